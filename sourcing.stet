@@ -1,0 +1,1 @@
+// Decides which warehouses and stores should fill each line of an order.
