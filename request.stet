@@ -1,0 +1,52 @@
+// What the order service passes in, and the reasons for refusing it.
+//
+// The numbers are plain Ints, checked here, so that a refusal can say which row is wrong.
+import time { Date }
+
+pub data Order {
+  // The day that transit days count from.
+  ships_on: Date,
+  // The last day on which an arrival is on time.
+  promised_by: Date,
+  lines: List<Line>,
+}
+
+// Lines that name the same `set` are a matched set.
+pub data Line { sku: Text, quantity: Int, set: Text? = none }
+
+// One product at one warehouse or store. `on_hand` may be negative, as a store's count can be.
+pub data Stock { location: Text, sku: Text, on_hand: Int, protected: Int = 0 }
+
+// One way to send a shipment from a location to this order's customer. `cost` is for the whole
+// shipment, in the currency's smallest unit.
+pub data Rate { location: Text, service: Text, cost: Int, transit_days: Int }
+
+pub type Problem =
+  | quantity_not_positive(line: Size)
+  | too_many_units
+  | negative_protected(location: Text, sku: Text)
+  | repeated_stock(location: Text, sku: Text)
+
+pub Problem is Shown {
+  fn text(self) -> Text {
+    match self {
+      :quantity_not_positive(line) => "the quantity on line {line} must be at least 1"
+      :too_many_units => "the order's quantities add up to more than 64 bits can hold"
+      :negative_protected(location, sku) => "the protected stock of {sku} at {location} is negative"
+      :repeated_stock(location, sku) => "the snapshot lists {sku} at {location} more than once"
+    }
+  }
+}
+
+// Once this has passed, no sum of the order's quantities can overflow.
+pub fn check_lines(lines: [Line]) {
+  claim succeeds
+    == (lines.all(line => line.quantity >= 1)
+      and lines.sum(line => line.quantity) <= Int.max_value())
+
+  if lines.find_where(line => line.quantity < 1) is some(at) {
+    fail Problem.quantity_not_positive(at)
+  }
+
+  if lines.sum(line => i128(line.quantity)) > Int.max_value() { fail Problem.too_many_units }
+}
