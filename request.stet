@@ -26,6 +26,8 @@ pub type Problem =
   | too_many_units
   | negative_protected(location: Text, sku: Text)
   | repeated_stock(location: Text, sku: Text)
+  | negative_cost(location: Text, service: Text)
+  | bad_transit_days(location: Text, service: Text)
 
 pub Problem is Shown {
   fn text(self) -> Text {
@@ -34,6 +36,9 @@ pub Problem is Shown {
       :too_many_units => "the order's quantities add up to more than 64 bits can hold"
       :negative_protected(location, sku) => "the protected stock of {sku} at {location} is negative"
       :repeated_stock(location, sku) => "the snapshot lists {sku} at {location} more than once"
+      :negative_cost(location, service) => "the cost of {service} from {location} is negative"
+      :bad_transit_days(location, service) =>
+        "the transit days of {service} from {location} are negative, or end after the year 9999"
     }
   }
 }

@@ -1,0 +1,14 @@
+// Short ways to write the requests that the tests use.
+import time { Date }
+import ./request { Line, Order, Rate }
+
+pub fn march(day: Int) -> Date { Date.of(2027, 3, day) else panic("March has no day {day}") }
+
+// Three days in transit keep this order's promise, and four don't.
+pub fn order_of(lines: [Line]) -> Order {
+  Order { ships_on: march(1), promised_by: march(4), lines }
+}
+
+pub fn rate(location: Str, cost: Int, days: Int) -> Rate {
+  Rate { location, service: "{days}-day", cost, transit_days: days }
+}
