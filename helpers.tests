@@ -1,6 +1,6 @@
 // Short ways to write the requests that the tests use.
 import time { Date }
-import ./request { Line, Order, Rate }
+import ./request { Line, Order, Rate, Stock }
 
 pub fn march(day: Int) -> Date { Date.of(2027, 3, day) else panic("March has no day {day}") }
 
@@ -11,4 +11,11 @@ pub fn order_of(lines: [Line]) -> Order {
 
 pub fn rate(location: Str, cost: Int, days: Int) -> Rate {
   Rate { location, service: "{days}-day", cost, transit_days: days }
+}
+
+pub fn loose(sku: Str, quantity: Int) -> Line { Line { sku, quantity } }
+pub fn in_set(set: Str, sku: Str, quantity: Int) -> Line { Line { sku, quantity, set } }
+
+pub fn held(location: Str, sku: Str, on_hand: Int, protected: Int = 0) -> Stock {
+  Stock { location, sku, on_hand, protected }
 }

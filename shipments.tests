@@ -1,0 +1,37 @@
+import ./helpers { held, in_set, loose, order_of, rate }
+import ./request { Stock, check_lines }
+import ./sources
+
+// Draws on Leeds and then York.
+fn allocated(lines: [Line], stock: [Stock], homes: [(Text, Text)] = []) -> Allocation {
+  check_lines(lines)
+  ranked = sources.rank(order_of(lines), [rate("leeds", 500, 1), rate("york", 600, 1)])
+  allocate(lines, Inventory(stock, lines), Routing { sources: ranked, homes: Map.of_pairs(homes) })
+}
+
+fn item(line: Size, sku: Str, quantity: Int) -> Item { Item { line, sku, quantity } }
+
+test "a line is split between locations, and the rest waits" {
+  got = allocated([loose("mug", 9)], [held("leeds", "mug", 5, 2), held("york", "mug", 4)])
+  expect got.shipments.map(each => each.items) == [[item(0, "mug", 3)], [item(0, "mug", 4)]]
+  expect got.waiting == [item(0, "mug", 2)]
+}
+
+test "lines for the same product share its stock, and the earlier one is filled first" {
+  got = allocated([loose("mug", 2), loose("mug", 2)], [held("york", "mug", 3)])
+  expect got.shipments.map(each => each.items) == [[item(0, "mug", 2), item(1, "mug", 1)]]
+  expect got.waiting == [item(1, "mug", 1)]
+}
+
+test "a loose line doesn't take a part that a set needs" {
+  lines = [loose("cup", 2), in_set("tea", "cup", 1), in_set("tea", "pot", 1)]
+  got = allocated(lines, [held("york", "cup", 2), held("york", "pot", 1)], [("tea", "york")])
+  expect got.shipments[0].items == [item(0, "cup", 1), item(1, "cup", 1), item(2, "pot", 1)]
+  expect got.waiting == [item(0, "cup", 1)]
+}
+
+test "a set with no home waits whole" {
+  got = allocated([in_set("tea", "cup", 2), in_set("tea", "pot", 1)], [held("york", "cup", 2)])
+  expect got.shipments.is_empty()
+  expect got.waiting == [item(0, "cup", 2), item(1, "pot", 1)]
+}
