@@ -28,6 +28,7 @@ pub type Problem =
   | repeated_stock(location: Text, sku: Text)
   | negative_cost(location: Text, service: Text)
   | bad_transit_days(location: Text, service: Text)
+  | too_costly
 
 pub Problem is Shown {
   fn text(self) -> Text {
@@ -39,6 +40,7 @@ pub Problem is Shown {
       :negative_cost(location, service) => "the cost of {service} from {location} is negative"
       :bad_transit_days(location, service) =>
         "the transit days of {service} from {location} are negative, or end after the year 9999"
+      :too_costly => "the shipments' costs add up to more than 64 bits can hold"
     }
   }
 }

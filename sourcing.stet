@@ -1,1 +1,74 @@
 // Decides which warehouses and stores should fill each line of an order.
+import ./inventory { Inventory }
+import ./request { Order, Problem, Rate, Stock }
+import ./search/route
+import ./shipments { Item, Shipment, drawn, keeps_sets_whole, shipped, units_of_line, were_ordered }
+import ./sources { is_best_rate, is_quoted }
+
+pub data Plan {
+  // The least late come first.
+  shipments: List<Shipment>,
+  waiting: List<Item>,
+  // The total price of the shipments.
+  cost: Int,
+}
+
+// Proposes shipments for an order. It reserves nothing, and keeps nothing between calls.
+export fn plan(order: Order, stock: [Stock], rates: [Rate]) -> Plan fails Problem {
+  // What ships and what waits add up to what was ordered, and there's nothing else in the plan.
+  claim if succeeds {
+    every at, line in order.lines {
+      shipped(result.shipments, at) + units_of_line(result.waiting, at) == line.quantity
+    }
+  }
+
+  claim if succeeds {
+    were_ordered(result.waiting, order.lines) and every shipment in result.shipments {
+      shipment.items.size >= 1 and were_ordered(shipment.items, order.lines)
+    }
+  }
+
+  // A shelf that's drawn on keeps its protected stock.
+  claim if succeeds {
+    every row in stock {
+      taken = drawn(result.shipments, row.location, row.sku)
+      taken <= 0 or row.on_hand - taken >= row.protected
+    }
+  }
+
+  // Nobody is sent to pick something that isn't there.
+  claim if succeeds {
+    every location: Text, sku: Text {
+      taken = drawn(result.shipments, location, sku)
+      taken <= 0 or any row in stock {
+        row.location == location and row.sku == sku and taken <= row.on_hand
+      }
+    }
+  }
+
+  // A shipment that has any of a matched set has all of it.
+  claim if succeeds {
+    every shipment in result.shipments { keeps_sets_whole(shipment.items, order.lines) }
+  }
+
+  // Dates and prices come from the caller's rates, and no location ships slowly to save money.
+  claim if succeeds {
+    every shipment in result.shipments {
+      is_quoted(order, rates, shipment.source) and is_best_rate(order, rates, shipment.source.rate)
+    }
+  }
+
+  claim if succeeds {
+    result.cost == result.shipments.sum(each => each.source.rate.cost)
+  }
+
+  request.check_lines(order.lines)
+  inventory = Inventory(stock, order.lines)
+  routing = route.choose(order.lines, inventory, sources.rank(order, rates))
+  allocation = shipments.allocate(order.lines, inventory, routing)
+  cost = Int.of(allocation.shipments.sum(each => i128(each.source.rate.cost))) else fail :too_costly
+  Plan { shipments: allocation.shipments, waiting: allocation.waiting, cost }
+}
+
+// Says what's wrong with a request, in words for the caller's log.
+export fn describe(problem: Problem) -> Text { "{problem}" }

@@ -1,0 +1,69 @@
+import ./helpers { held, in_set, loose, march, order_of, rate }
+import ./request { Line }
+
+fn planned(lines: [Line], stock: [Stock], rates: [Rate]) -> Plan {
+  plan(order_of(lines), stock, rates)
+}
+
+// Writes a plan as "leeds: 2 mug, 1 pot; waits: 1 mug".
+fn Plan.summary(self) -> Text {
+  var parts = @shipments.map(each => "{each.source.rate.location}: {listed(each.items)}")
+  if not @waiting.is_empty() { parts.push("waits: {listed(@waiting)}") }
+  parts.join("; ")
+}
+
+fn listed(items: [Item]) -> Text { items.map(item => "{item.quantity} {item.sku}").join(", ") }
+
+test "an empty order has an empty plan" {
+  expect planned([], [held("leeds", "mug", 1)], [rate("leeds", 500, 1)]).summary() == ""
+}
+
+test "stock at a location with no rate can't be shipped" {
+  lines = [loose("mug", 1), in_set("tea", "mug", 2)]
+  expect planned(lines, [held("leeds", "mug", 9)], []).summary() == "waits: 1 mug, 2 mug"
+}
+
+test "protected stock stays on the shelf, even if the order has to wait" {
+  got = planned([loose("mug", 4)], [held("leeds", "mug", 5, 2)], [rate("leeds", 500, 1)])
+  expect got.summary() == "leeds: 3 mug; waits: 1 mug"
+}
+
+test "the promise is kept, however cheap a late shipment is" {
+  stock = [held("leeds", "mug", 1), held("york", "mug", 1)]
+  got = planned([loose("mug", 1)], stock, [rate("leeds", 1, 4), rate("york", 99_000, 3)])
+  expect got.summary() == "york: 1 mug"
+  expect got.cost == 99_000 and got.shipments[0].source.arrives == march(4)
+}
+
+test "what can't be on time arrives as soon as it can" {
+  stock = [held("leeds", "mug", 1), held("york", "mug", 2), held("hull", "mug", 2)]
+  rates = [rate("leeds", 900, 3), rate("york", 100, 9), rate("hull", 800, 5)]
+  got = planned([loose("mug", 2)], stock, rates)
+  expect got.summary() == "leeds: 1 mug; hull: 1 mug"
+  expect got.shipments.map(each => each.source.days_late) == [0, 2]
+}
+
+test "a matched set waits unless one place can spare all of it" {
+  lines = [in_set("tea", "cup", 2), in_set("tea", "pot", 1)]
+  stock = [held("leeds", "cup", 2), held("york", "cup", 2, 1), held("york", "pot", 1)]
+  rates = [rate("leeds", 500, 1), rate("york", 500, 1), rate("hull", 900, 9)]
+  expect planned(lines, stock, rates).summary() == "waits: 2 cup, 1 pot"
+
+  more = stock[..] + [held("hull", "cup", 2), held("hull", "pot", 1)]
+  expect planned(lines, more, rates).summary() == "hull: 2 cup, 1 pot"
+}
+
+test "a set that has the same product on two lines needs both at one place" {
+  lines = [in_set("pair", "lamp", 1), in_set("pair", "lamp", 1)]
+  stock = [held("leeds", "lamp", 1), held("york", "lamp", 2)]
+  rates = [rate("leeds", 100, 1), rate("york", 500, 1)]
+  expect planned(lines, stock, rates).summary() == "york: 1 lamp, 1 lamp"
+}
+
+test "the largest numbers don't overflow" {
+  most = Int.max_value()
+  stock = [held("leeds", "mug", most), held("york", "mug", most), held("york", "pot", 1)]
+  rates = [rate("leeds", most, 900), rate("york", most, 901)]
+  expect planned([loose("mug", most)], stock, rates).cost == most
+  expect planned([loose("mug", 1), loose("pot", 1)], stock, rates) fails :too_costly
+}
