@@ -1,0 +1,168 @@
+package sourcing
+
+// #cgo LDFLAGS: ${SRCDIR}/lib/libsourcing.a -lm
+// #include <stdlib.h>
+// #include "lib/sourcing.h"
+import "C"
+
+import (
+	_ "embed"
+	"fmt"
+	"runtime"
+	"time"
+	"unicode/utf8"
+	"unsafe"
+)
+
+// Go's build cache ignores an archive in LDFLAGS, but notices a change to an embedded file.
+//
+//go:embed lib/libsourcing.a
+var _ string
+
+func callLibrary(request Request) (Plan, error) {
+	var loan loan
+	defer loan.pinner.Unpin()
+	order, stock, rates := loan.order(request.Order), loan.stock(request.Stock), loan.rates(request.Rates)
+	if loan.err != nil {
+		return Plan{}, loan.err
+	}
+
+	// The reason why a call stopped is kept by the thread that made it.
+	runtime.LockOSThread()
+	defer runtime.UnlockOSThread()
+
+	// The result lives in this heap, so it has to be copied out before we return.
+	heap := (*C.sourcing_Heap)(C.calloc(1, C.sizeof_sourcing_Heap))
+	defer C.free(unsafe.Pointer(heap))
+	defer C.sourcing_free_heap(heap)
+
+	var result C.sourcing_PlanOrProblem
+	if C.sourcing_try_plan(heap, &order, stock, rates, &result) != C.sourcing_RETURNED {
+		return Plan{}, stopped()
+	}
+	payload := unsafe.Pointer(&result.anon0)
+	if result.kind != C.sourcing_PlanOrProblem_ok {
+		return Plan{}, refusal(heap, (*C.sourcing_Problem)(payload))
+	}
+	return goPlan((*C.sourcing_Plan)(payload)), nil
+}
+
+func stopped() error {
+	return fmt.Errorf("sourcing: the planner stopped: %s", C.GoString(C.sourcing_stopped()))
+}
+
+func refusal(heap *C.sourcing_Heap, problem *C.sourcing_Problem) error {
+	var message C.sourcing_Text
+	if C.sourcing_try_describe(heap, problem, &message) != C.sourcing_RETURNED {
+		return stopped()
+	}
+	return fmt.Errorf("%w: %s", ErrInvalidRequest, goText(message))
+}
+
+// A loan pins Go's memory while the library reads it in place. The library would stop at a bad
+// date or string too, but that would look like its own fault, so they're refused here.
+type loan struct {
+	pinner runtime.Pinner
+	err    error
+}
+
+func lend[From, To any](l *loan, values []From, convert func(From) To) (*To, C.size_t) {
+	if len(values) == 0 {
+		return nil, 0
+	}
+	converted := make([]To, len(values))
+	for i, value := range values {
+		converted[i] = convert(value)
+	}
+	l.pinner.Pin(&converted[0])
+	return &converted[0], C.size_t(len(converted))
+}
+
+func (l *loan) text(s string) C.sourcing_Text {
+	if s == "" {
+		return C.sourcing_Text{}
+	}
+	if !utf8.ValidString(s) {
+		l.err = fmt.Errorf("%w: %q isn't UTF-8", ErrInvalidRequest, s)
+	}
+	data := unsafe.StringData(s)
+	l.pinner.Pin(data)
+	return C.sourcing_Text{data: (*C.char)(unsafe.Pointer(data)), size: C.size_t(len(s))}
+}
+
+func (l *loan) date(field string, d Date) C.sourcing_Date {
+	if !d.isValid() {
+		l.err = fmt.Errorf("%w: %s is %s, which isn't a date", ErrInvalidRequest, field, d)
+	}
+	return C.sourcing_Date{year: C.int64_t(d.Year), month: C.int64_t(d.Month), day: C.int64_t(d.Day)}
+}
+
+func (l *loan) order(order Order) C.sourcing_Order {
+	data, size := lend(l, order.Lines, func(line Line) C.sourcing_Line {
+		return C.sourcing_Line{
+			sku:      l.text(line.SKU),
+			quantity: C.int64_t(line.Quantity),
+			set:      C.sourcing_TextOrNone{is_some: line.Set != "", value: l.text(line.Set)},
+		}
+	})
+	return C.sourcing_Order{
+		ships_on:    l.date("ShipsOn", order.ShipsOn),
+		promised_by: l.date("PromisedBy", order.PromisedBy),
+		lines:       C.sourcing_LineList{data: data, size: size},
+	}
+}
+
+func (l *loan) stock(rows []Stock) C.sourcing_StockSlice {
+	data, size := lend(l, rows, func(row Stock) C.sourcing_Stock {
+		return C.sourcing_Stock{
+			location:   l.text(row.Location),
+			sku:        l.text(row.SKU),
+			on_hand:    C.int64_t(row.OnHand),
+			protected_: C.int64_t(row.Protected),
+		}
+	})
+	return C.sourcing_StockSlice{data: data, size: size}
+}
+
+func (l *loan) rates(rates []Rate) C.sourcing_RateSlice {
+	data, size := lend(l, rates, func(rate Rate) C.sourcing_Rate {
+		return C.sourcing_Rate{
+			location:     l.text(rate.Location),
+			service:      l.text(rate.Service),
+			cost:         C.int64_t(rate.Cost),
+			transit_days: C.int64_t(rate.TransitDays),
+		}
+	})
+	return C.sourcing_RateSlice{data: data, size: size}
+}
+
+func goText(text C.sourcing_Text) string {
+	return string(unsafe.Slice((*byte)(unsafe.Pointer(text.data)), text.size))
+}
+
+func goPlan(plan *C.sourcing_Plan) Plan {
+	var shipments []Shipment
+	for _, shipment := range unsafe.Slice(plan.shipments.data, plan.shipments.size) {
+		rate, arrives := shipment.source.rate, shipment.source.arrives
+		shipments = append(shipments, Shipment{
+			Rate: Rate{
+				Location:    goText(rate.location),
+				Service:     goText(rate.service),
+				Cost:        int64(rate.cost),
+				TransitDays: int64(rate.transit_days),
+			},
+			Arrives:  Date{int(arrives.year), time.Month(arrives.month), int(arrives.day)},
+			DaysLate: int64(shipment.source.days_late),
+			Items:    goItems(shipment.items),
+		})
+	}
+	return Plan{Shipments: shipments, Waiting: goItems(plan.waiting), Cost: int64(plan.cost)}
+}
+
+func goItems(list C.sourcing_ItemList) []Item {
+	var items []Item
+	for _, item := range unsafe.Slice(list.data, list.size) {
+		items = append(items, Item{Line: int(item.line), SKU: goText(item.sku), Quantity: int64(item.quantity)})
+	}
+	return items
+}

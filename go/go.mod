@@ -1,0 +1,3 @@
+module sourcing
+
+go 1.24

@@ -1,0 +1,73 @@
+// Package sourcing decides which warehouses and stores should fill each line of an order.
+//
+// The planner is written in Stet. This package only carries values to it and back.
+package sourcing
+
+import "errors"
+
+// ErrInvalidRequest is wrapped by each error that the request is to blame for.
+var ErrInvalidRequest = errors.New("sourcing: invalid request")
+
+// Request is all that the planner knows.
+type Request struct {
+	Order Order
+	Stock []Stock
+	Rates []Rate
+}
+
+// Order is what the customer asked for, and was promised.
+type Order struct {
+	ShipsOn    Date // The day that transit days count from.
+	PromisedBy Date // The last day on which an arrival is on time.
+	Lines      []Line
+}
+
+// Line is a quantity of one product.
+type Line struct {
+	SKU      string
+	Quantity int64
+	Set      string // Lines with the same Set leave together, or wait together. "" is no set.
+}
+
+// Stock is one product at one warehouse or store.
+type Stock struct {
+	Location  string
+	SKU       string
+	OnHand    int64
+	Protected int64 // How many must stay on the shelf.
+}
+
+// Rate is one way to send a shipment from a location to this order's customer.
+// A location may have several, and one that has none ships nothing.
+type Rate struct {
+	Location    string
+	Service     string
+	Cost        int64 // For the whole shipment, in the currency's smallest unit.
+	TransitDays int64 // Calendar days, including any for picking and packing.
+}
+
+// Plan is a proposal. Nothing has been reserved.
+type Plan struct {
+	Shipments []Shipment // At most one from each location, with the least late first.
+	Waiting   []Item
+	Cost      int64 // The total price of the shipments.
+}
+
+// Shipment is what one location sends, and at which of its rates.
+type Shipment struct {
+	Rate
+	Arrives  Date
+	DaysLate int64 // 0 if it keeps the promise.
+	Items    []Item
+}
+
+// Item is some units of one line.
+type Item struct {
+	Line     int // An index into Order.Lines.
+	SKU      string
+	Quantity int64
+}
+
+// PlanOrder proposes shipments for an order. A lack of stock isn't an error: those units wait.
+// Any number of goroutines may call it at once.
+func PlanOrder(request Request) (Plan, error) { return callLibrary(request) }
