@@ -29,6 +29,7 @@ pub type Problem =
   | negative_cost(location: Text, service: Text)
   | bad_transit_days(location: Text, service: Text)
   | too_costly
+  | negative_search_steps
 
 pub Problem is Shown {
   fn text(self) -> Text {
@@ -41,6 +42,7 @@ pub Problem is Shown {
       :bad_transit_days(location, service) =>
         "the transit days of {service} from {location} are negative, or end after the year 9999"
       :too_costly => "the shipments' costs add up to more than 64 bits can hold"
+      :negative_search_steps => "the limit on search steps is negative"
     }
   }
 }

@@ -1,9 +1,17 @@
 // Decides which warehouses and stores should fill each line of an order.
 import ./inventory { Inventory }
 import ./request { Order, Problem, Rate, Stock }
-import ./search/route
+import ./search/route { Outcome }
 import ./shipments { Item, Shipment, drawn, keeps_sets_whole, shipped, units_of_line, were_ordered }
 import ./sources { is_best_rate, is_quoted }
+
+export const default_search_steps = 100_000_000
+
+pub data Options {
+  // A limit on the work of a search. It's a count and not a time, so that a request always gets the
+  // same plan.
+  search_steps: Int = default_search_steps,
+}
 
 pub data Plan {
   // The least late come first.
@@ -11,10 +19,12 @@ pub data Plan {
   waiting: List<Item>,
   // The total price of the shipments.
   cost: Int,
+  outcome: Outcome,
 }
 
 // Proposes shipments for an order. It reserves nothing, and keeps nothing between calls.
-export fn plan(order: Order, stock: [Stock], rates: [Rate]) -> Plan fails Problem {
+export fn plan(order: Order, stock: [Stock], rates: [Rate], options: Options = Options {}) -> Plan
+    fails Problem {
   // What ships and what waits add up to what was ordered, and there's nothing else in the plan.
   claim if succeeds {
     every at, line in order.lines {
@@ -62,12 +72,18 @@ export fn plan(order: Order, stock: [Stock], rates: [Rate]) -> Plan fails Proble
     result.cost == result.shipments.sum(each => each.source.rate.cost)
   }
 
+  if options.search_steps < 0 { fail :negative_search_steps }
   request.check_lines(order.lines)
   inventory = Inventory(stock, order.lines)
-  routing = route.choose(order.lines, inventory, sources.rank(order, rates))
-  allocation = shipments.allocate(order.lines, inventory, routing)
+  choice = route.choose(order.lines, inventory, sources.rank(order, rates), options.search_steps)
+  allocation = shipments.allocate(order.lines, inventory, choice.routing)
   cost = Int.of(allocation.shipments.sum(each => i128(each.source.rate.cost))) else fail :too_costly
-  Plan { shipments: allocation.shipments, waiting: allocation.waiting, cost }
+  Plan {
+    shipments: allocation.shipments,
+    waiting: allocation.waiting,
+    cost,
+    outcome: choice.outcome,
+  }
 }
 
 // Says what's wrong with a request, in words for the caller's log.

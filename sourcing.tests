@@ -67,3 +67,36 @@ test "the largest numbers don't overflow" {
   expect planned([loose("mug", most)], stock, rates).cost == most
   expect planned([loose("mug", 1), loose("pot", 1)], stock, rates) fails :too_costly
 }
+
+// The desk set fits at either store, but the bed set needs the only lamp in Leeds.
+fn competing_sets(options: Options) -> Plan {
+  lines = [
+    in_set("desk", "lamp", 1),
+    in_set("desk", "desk", 2),
+    in_set("bed", "lamp", 1),
+    in_set("bed", "bed", 1),
+  ]
+
+  stock = [
+    held("leeds", "lamp", 1),
+    held("leeds", "desk", 2),
+    held("leeds", "bed", 1),
+    held("york", "lamp", 1),
+    held("york", "desk", 2),
+  ]
+
+  plan(order_of(lines), stock, [rate("leeds", 100, 1), rate("york", 900, 1)], options)
+}
+
+test "a set makes way for one that has nowhere else to go" {
+  got = competing_sets(Options {})
+  expect got.summary() == "leeds: 1 lamp, 1 bed; york: 1 lamp, 2 desk"
+  expect got.outcome == :best
+}
+
+test "a search that's cut short says so" {
+  got = competing_sets(Options { search_steps: 0 })
+  expect got.summary() == "leeds: 1 lamp, 2 desk; waits: 1 lamp, 1 bed"
+  expect got.outcome == :maybe_sooner
+  expect competing_sets(Options { search_steps: -1 }) fails :negative_search_steps
+}

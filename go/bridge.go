@@ -19,6 +19,14 @@ import (
 //go:embed lib/libsourcing.a
 var _ string
 
+// DefaultSearchSteps is the limit for a Request that doesn't set SearchSteps.
+const DefaultSearchSteps = C.sourcing_default_search_steps
+
+var outcomes = map[C.sourcing_Outcome]Outcome{
+	C.sourcing_Outcome_best:         Best,
+	C.sourcing_Outcome_maybe_sooner: MaybeSooner,
+}
+
 func callLibrary(request Request) (Plan, error) {
 	var loan loan
 	defer loan.pinner.Unpin()
@@ -36,8 +44,9 @@ func callLibrary(request Request) (Plan, error) {
 	defer C.free(unsafe.Pointer(heap))
 	defer C.sourcing_free_heap(heap)
 
+	options := C.sourcing_Options{search_steps: C.int64_t(request.SearchSteps)}
 	var result C.sourcing_PlanOrProblem
-	if C.sourcing_try_plan(heap, &order, stock, rates, &result) != C.sourcing_RETURNED {
+	if C.sourcing_try_plan(heap, &order, stock, rates, &options, &result) != C.sourcing_RETURNED {
 		return Plan{}, stopped()
 	}
 	payload := unsafe.Pointer(&result.anon0)
@@ -156,7 +165,12 @@ func goPlan(plan *C.sourcing_Plan) Plan {
 			Items:    goItems(shipment.items),
 		})
 	}
-	return Plan{Shipments: shipments, Waiting: goItems(plan.waiting), Cost: int64(plan.cost)}
+	return Plan{
+		Shipments: shipments,
+		Waiting:   goItems(plan.waiting),
+		Cost:      int64(plan.cost),
+		Outcome:   outcomes[plan.outcome],
+	}
 }
 
 func goItems(list C.sourcing_ItemList) []Item {

@@ -13,6 +13,10 @@ type Request struct {
 	Order Order
 	Stock []Stock
 	Rates []Rate
+
+	// SearchSteps limits the work of a search, and 0 means DefaultSearchSteps. It's a count and
+	// not a time, so that a request always gets the same plan.
+	SearchSteps int64
 }
 
 // Order is what the customer asked for, and was promised.
@@ -51,7 +55,19 @@ type Plan struct {
 	Shipments []Shipment // At most one from each location, with the least late first.
 	Waiting   []Item
 	Cost      int64 // The total price of the shipments.
+	Outcome   Outcome
 }
+
+// Outcome says how far the search got within SearchSteps. Whichever it is, the plan's quantities
+// add up, protected stock is left alone and sets are whole.
+type Outcome string
+
+const (
+	// Best means that no plan is better.
+	Best Outcome = "best"
+	// MaybeSooner means that another way to place the matched sets might ship more, or sooner.
+	MaybeSooner Outcome = "maybe sooner"
+)
 
 // Shipment is what one location sends, and at which of its rates.
 type Shipment struct {
@@ -70,4 +86,9 @@ type Item struct {
 
 // PlanOrder proposes shipments for an order. A lack of stock isn't an error: those units wait.
 // Any number of goroutines may call it at once.
-func PlanOrder(request Request) (Plan, error) { return callLibrary(request) }
+func PlanOrder(request Request) (Plan, error) {
+	if request.SearchSteps == 0 {
+		request.SearchSteps = DefaultSearchSteps
+	}
+	return callLibrary(request)
+}

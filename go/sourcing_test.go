@@ -32,6 +32,7 @@ func TestEveryFieldOfAPlanComesBack(t *testing.T) {
 		},
 		Waiting: []Item{{2, "mug", 1}},
 		Cost:    2100,
+		Outcome: Best,
 	}
 	if err != nil || !reflect.DeepEqual(got, want) {
 		t.Fatalf("got %+v, %v\nwant %+v", got, err, want)
@@ -41,7 +42,7 @@ func TestEveryFieldOfAPlanComesBack(t *testing.T) {
 func TestNilSlicesAreEmpty(t *testing.T) {
 	today := DateOf(time.Now())
 	got, err := PlanOrder(Request{Order: Order{ShipsOn: today, PromisedBy: today}})
-	if err != nil || !reflect.DeepEqual(got, Plan{}) {
+	if err != nil || !reflect.DeepEqual(got, Plan{Outcome: Best}) {
 		t.Fatalf("got %+v, %v", got, err)
 	}
 }
@@ -52,6 +53,7 @@ func TestARefusalSaysWhatIsWrong(t *testing.T) {
 		"the protected stock of cup at store is negative": func(r *Request) { r.Stock[2].Protected = -1 },
 		"the snapshot lists mug at store more than once":  func(r *Request) { r.Stock[2].SKU = "mug" },
 		"the cost of ground from warehouse is negative":   func(r *Request) { r.Rates[0].Cost = -1 },
+		"the limit on search steps is negative":           func(r *Request) { r.SearchSteps = -1 },
 		"PromisedBy is 0000-00-00, which isn't a date":    func(r *Request) { r.Order.PromisedBy = Date{} },
 		"ShipsOn is 2028-02-30, which isn't a date":       func(r *Request) { r.Order.ShipsOn.Day = 30 },
 		`"\xff" isn't UTF-8`:                              func(r *Request) { r.Stock[0].Location = "\xff" },

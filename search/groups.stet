@@ -11,7 +11,13 @@ pub data Group {
   products: List<Product>,
   // The largest come first, since they're the hardest to fit.
   sets: List<MatchedSet>,
+  waves: List<Wave>,
 }
+
+// The sources from `first` up to `end`, which are all equally late.
+pub data Wave { days_late: Int, first: Size, end: Size }
+
+pub fn Wave.has(self, source: Size) -> Bool { @first <= source < @end }
 
 pub data Product {
   // The units on all of its lines, and on those that aren't in a set.
@@ -19,14 +25,26 @@ pub data Product {
   loose: Int,
   // What each source can give.
   spare: List<Int>,
+  // What each wave can give, up to `ordered`.
+  spare_by_wave: List<Int>,
 }
 
-// Each product appears once in `parts`, by its position in the group.
-pub data MatchedSet { name: Text, parts: List<Part> }
+pub data MatchedSet {
+  name: Text,
+  // Each product appears once, by its position in the group.
+  parts: List<Part>,
+  // The sources that have all of it, if nothing else is taken.
+  holders: List<Size>,
+}
+
 pub data Part { product: Size, quantity: Int }
 
 // The source that each of a group's sets leaves from, or none if it waits.
 pub type Homes = List<Size?>
+
+pub fn Group.wave_of(self, source: Size) -> Size {
+  @waves.partition_point(wave => wave.end <= source)
+}
 
 pub fn split(lines: [Line], inventory: Inventory, sources: [Source]) -> List<Group> {
   var links = UnionFind(), first_with_sku = Map<Text, Size>(), first_in_set = Map<Text, Size>()
@@ -37,10 +55,21 @@ pub fn split(lines: [Line], inventory: Inventory, sources: [Source]) -> List<Gro
 
   var linked = Map<Size, List<Line>>()
   for at, line in lines { linked.get_or_insert(links.find(at), []).push(line) }
-  linked.map((_, members) => group_of(members, inventory, sources))
+  waves = waves_of(sources)
+  linked.map((_, members) => group_of(members, inventory, sources, waves))
 }
 
-fn group_of(lines: [Line], inventory: Inventory, sources: [Source]) -> Group {
+fn waves_of(sources: [Source]) -> List<Wave> {
+  var waves = List<Wave>(), first = 0
+  for run in sources.chunks_by(source => source.days_late) {
+    waves.push(Wave { days_late: run[0].days_late, first, end: first + run.size })
+    first += run.size
+  }
+
+  waves
+}
+
+fn group_of(lines: [Line], inventory: Inventory, sources: [Source], waves: [Wave]) -> Group {
   var products = List<Product>(), parts_by_set = Map<Text, Map<Size, Int>>()
   for sku, wanted in lines.group_by(line => line.sku) {
     for line in wanted {
@@ -48,17 +77,33 @@ fn group_of(lines: [Line], inventory: Inventory, sources: [Source]) -> Group {
       parts_by_set.get_or_insert(name, Map()).get_or_insert(products.size, 0) += line.quantity
     }
 
-    products.push(Product {
-      ordered: wanted.sum(line => line.quantity),
-      loose: wanted.sum(line => if line.set is none { line.quantity } else { 0 }),
-      spare: sources.map(source => inventory.spare(source.rate.location, sku)),
-    })
+    spare = sources.map(source => inventory.spare(source.rate.location, sku))
+    products.push(product_of(wanted, spare, waves))
   }
 
-  var sets = parts_by_set.map((name, parts) => {
-    MatchedSet { name, parts: parts.map((product, quantity) => Part { product, quantity }) }
+  var sets = parts_by_set.map((name, quantities) => set_of(name, quantities, products))
+  sets.sort_by(set => -set.parts.sum(part => part.quantity))
+  Group { products, sets, waves }
+}
+
+fn product_of(lines: [Line], take spare: List<Int>, waves: [Wave]) -> Product {
+  ordered = lines.sum(line => line.quantity)
+  loose = lines.sum(line => if line.set is none { line.quantity } else { 0 })
+  spare_by_wave = waves.map(wave => {
+    Int(min(spare[wave.first..wave.end].sum(units => i128(units)), i128(ordered)))
   })
 
-  sets.sort_by(set => -set.parts.sum(part => part.quantity))
-  Group { products, sets }
+  Product { ordered, loose, spare, spare_by_wave }
+}
+
+fn set_of(name: Text, quantities: Map<Size, Int>, products: [Product]) -> MatchedSet {
+  parts = quantities.map((product, quantity) => Part { product, quantity })
+  var holders = List<Size>()
+  for source in 0..products[parts[0].product].spare.size {
+    if parts.all(part => products[part.product].spare[source] >= part.quantity) {
+      holders.push(source)
+    }
+  }
+
+  MatchedSet { name, parts, holders }
 }

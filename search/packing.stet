@@ -1,5 +1,6 @@
 // Fits matched sets into the stock of single sources.
-import ./groups { Group, Homes, MatchedSet }
+import ./budget { Budget }
+import ./groups { Group, Homes, MatchedSet, Wave }
 
 // The units of each of a group's products that are left at each source.
 type Shelves { units: List<List<Int>> }
@@ -16,15 +17,50 @@ fn Shelves.remove(edit self, set: MatchedSet, source: Size) {
   for part in set.parts { @units[part.product][source] -= part.quantity }
 }
 
+fn Shelves.put_back(edit self, set: MatchedSet, source: Size) {
+  for part in set.parts { @units[part.product][source] += part.quantity }
+}
+
 // Sends each set in turn to the first source that still has all of it.
 pub fn first_fit(group: Group) -> Homes {
   var shelves = Shelves(group), homes: Homes = []
-  sources = List.filled_by(group.products[0].spare.size, source => source)
   for set in group.sets {
-    home = sources.find_where(source => shelves.holds(set, source))
+    home = copy set.holders.first_where(source => shelves.holds(set, source))
     if home is some(source) { shelves.remove(set, source) }
     homes.push(home)
   }
 
   homes
+}
+
+// Moves the sets that leave in this wave among its sources, so that they all fit. Returns none if
+// there's no way to.
+pub fn repack(group: Group, homes: Homes, wave: Wave, edit budget: Budget) -> Homes? {
+  budget.spend(homes.size + group.products.sum(product => product.spare.size))
+  var packing = Packing { shelves: Shelves(group), homes, members: [], wave }
+  for at, home in homes {
+    if home is some(source) and wave.has(source) { packing.members.push(at) }
+  }
+
+  if packing.place_from(0, group, edit budget) { packing.homes } else { none }
+}
+
+// `members` has the positions of the sets that are being moved.
+type Packing { shelves: Shelves, homes: Homes, members: List<Size>, wave: Wave }
+
+fn Packing.place_from(edit self, next: Size, group: Group, edit budget: Budget) -> Bool {
+  if next == @members.size { return true }
+
+  at = @members[next]
+  set = group.sets[at]
+  budget.spend(set.holders.size * set.parts.size)
+  for source in set.holders {
+    if not (@wave.has(source) and @shelves.holds(set, source)) { continue }
+    @homes[at] = source
+    @shelves.remove(set, source)
+    if @place_from(next + 1, group, edit budget) { return true }
+    @shelves.put_back(set, source)
+  }
+
+  false
 }

@@ -1,0 +1,108 @@
+// Finds how soon a group can arrive, without looking at any price.
+//
+// Loose units simply take the soonest stock that the sets leave. So all that has to be searched for
+// is the wave that each set leaves in.
+import ./budget { Budget, OutOfSteps }
+import ./groups { Group, Homes }
+import ./packing
+
+// What the customer puts up with. Less is better, and an earlier field outranks a later one.
+type Delay { waiting: Int, late: Int, days_late: i128 }
+
+Delay is Ordered
+
+// The units of each product that leave in each wave.
+pub type Draws = List<List<Int>>
+
+// Returns the homes that give the least delay, or the best that were found before the budget ran
+// out.
+pub fn soonest(group: Group, edit budget: Budget) -> Homes {
+  first = packing.first_fit(group)
+  var search = Search { best: first, delay: delay_of(group, draws_of(group, first)) }
+
+  // This is the usual case, and it spends nothing.
+  if search.delay == delay_of(group, draws_of(group, [])) { return first }
+
+  search.extend(group, [], edit budget) catch OutOfSteps(_) {}
+  search.best
+}
+
+type Search { best: Homes, delay: Delay }
+
+// Tries each way to place the sets that come after those in `homes`.
+fn Search.extend(edit self, group: Group, homes: Homes, edit budget: Budget) {
+  set = group.sets[homes.size]
+  var choices: Homes = []
+  for run in set.holders.chunks_by(source => group.wave_of(source)) { choices.push(run[0]) }
+  choices.push(none)
+
+  for choice in choices {
+    budget.spend(steps_to_draw(group))
+    var next = homes + [choice]
+    delay = delay_of(group, hopeful_draws(group, next) else continue)
+    if delay >= @delay { continue }
+
+    if choice is some(source) {
+      wave = group.waves[group.wave_of(source)]
+      next = packing.repack(group, next, wave, edit budget) else continue
+    }
+
+    if next.size < group.sets.size {
+      @extend(group, next, edit budget)
+    } else {
+      @best = next
+      @delay = delay
+    }
+  }
+}
+
+// Every set in `homes` has to fit where it is.
+pub fn draws_of(group: Group, homes: Homes) -> Draws {
+  hopeful_draws(group, homes) else panic("the sets were already packed")
+}
+
+// Returns none if the sets in `homes` take more from a wave than it has. The sets that come after
+// those are treated as loose units that can't leave before their first holder does. So no way of
+// placing them has less delay than this, and the answer is exact once they're all placed.
+fn hopeful_draws(group: Group, homes: Homes) -> Draws? {
+  var draws = List.filled(group.products.size, List.filled(group.waves.size, 0))
+  var released = copy draws
+  for at, set in group.sets {
+    is_placed = at < homes.size
+    source = (if is_placed { homes[at] } else { set.holders.first() }) else continue
+    wave = group.wave_of(source)
+    edit units = if is_placed { draws } else { released }
+    for part in set.parts { units[part.product][wave] += part.quantity }
+  }
+
+  for at, product in group.products {
+    var wanted = product.loose
+    for wave, spare in product.spare_by_wave {
+      if draws[at][wave] > spare { return none }
+      wanted += released[at][wave]
+      taken = min(wanted, spare - draws[at][wave])
+      draws[at][wave] += taken
+      wanted -= taken
+    }
+  }
+
+  draws
+}
+
+fn steps_to_draw(group: Group) -> Int {
+  group.sets.sum(set => 1 + set.parts.size) + group.products.size * group.waves.size
+}
+
+fn delay_of(group: Group, draws: Draws) -> Delay {
+  var delay = Delay { waiting: 0, late: 0, days_late: 0 }
+  for at, product in group.products {
+    delay.waiting += product.ordered - draws[at].sum()
+    for wave, units in draws[at] {
+      days_late = group.waves[wave].days_late
+      if days_late > 0 { delay.late += units }
+      delay.days_late += i128(units) * days_late
+    }
+  }
+
+  delay
+}
