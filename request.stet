@@ -21,6 +21,16 @@ pub data Stock { location: Text, sku: Text, on_hand: Int, protected: Int = 0 }
 // shipment, in the currency's smallest unit.
 pub data Rate { location: Text, service: Text, cost: Int, transit_days: Int }
 
+export const default_search_steps = 100_000_000
+
+pub data Options {
+  // What it's worth to avoid each shipment after the first, on top of its price.
+  split_cost: Int = 0,
+  // A limit on the work of a search. It's a count and not a time, so that a request always gets the
+  // same plan.
+  search_steps: Int = default_search_steps,
+}
+
 pub type Problem =
   | quantity_not_positive(line: Size)
   | too_many_units
@@ -29,6 +39,7 @@ pub type Problem =
   | negative_cost(location: Text, service: Text)
   | bad_transit_days(location: Text, service: Text)
   | too_costly
+  | negative_split_cost
   | negative_search_steps
 
 pub Problem is Shown {
@@ -42,6 +53,7 @@ pub Problem is Shown {
       :bad_transit_days(location, service) =>
         "the transit days of {service} from {location} are negative, or end after the year 9999"
       :too_costly => "the shipments' costs add up to more than 64 bits can hold"
+      :negative_split_cost => "the cost of a split is negative"
       :negative_search_steps => "the limit on search steps is negative"
     }
   }
@@ -58,4 +70,9 @@ pub fn check_lines(lines: [Line]) {
   }
 
   if lines.sum(line => i128(line.quantity)) > Int.max_value() { fail Problem.too_many_units }
+}
+
+pub fn check_options(options: Options) {
+  if options.split_cost < 0 { fail Problem.negative_split_cost }
+  if options.search_steps < 0 { fail Problem.negative_search_steps }
 }

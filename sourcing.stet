@@ -1,17 +1,9 @@
 // Decides which warehouses and stores should fill each line of an order.
 import ./inventory { Inventory }
-import ./request { Order, Problem, Rate, Stock }
+import ./request { Options, Order, Problem, Rate, Stock }
 import ./search/route { Outcome }
 import ./shipments { Item, Shipment, drawn, keeps_sets_whole, shipped, units_of_line, were_ordered }
 import ./sources { is_best_rate, is_quoted }
-
-export const default_search_steps = 100_000_000
-
-pub data Options {
-  // A limit on the work of a search. It's a count and not a time, so that a request always gets the
-  // same plan.
-  search_steps: Int = default_search_steps,
-}
 
 pub data Plan {
   // The least late come first.
@@ -72,10 +64,10 @@ export fn plan(order: Order, stock: [Stock], rates: [Rate], options: Options = O
     result.cost == result.shipments.sum(each => each.source.rate.cost)
   }
 
-  if options.search_steps < 0 { fail :negative_search_steps }
+  request.check_options(options)
   request.check_lines(order.lines)
   inventory = Inventory(stock, order.lines)
-  choice = route.choose(order.lines, inventory, sources.rank(order, rates), options.search_steps)
+  choice = route.choose(order.lines, inventory, sources.rank(order, rates), options)
   allocation = shipments.allocate(order.lines, inventory, choice.routing)
   cost = Int.of(allocation.shipments.sum(each => i128(each.source.rate.cost))) else fail :too_costly
   Plan {

@@ -100,3 +100,39 @@ test "a search that's cut short says so" {
   expect got.outcome == :maybe_sooner
   expect competing_sets(Options { search_steps: -1 }) fails :negative_search_steps
 }
+
+// The two stores have one item each, for 300 a shipment, and the warehouse has both.
+fn mug_and_pot(warehouse_cost: Int, options: Options = Options {}) -> Plan {
+  stock = [
+    held("leeds", "mug", 1),
+    held("york", "pot", 1),
+    held("depot", "mug", 9),
+    held("depot", "pot", 9),
+  ]
+
+  rates = [rate("leeds", 300, 1), rate("york", 300, 1), rate("depot", warehouse_cost, 3)]
+  plan(order_of([loose("mug", 1), loose("pot", 1)]), stock, rates, options)
+}
+
+test "an order is split only if that's cheaper" {
+  expect mug_and_pot(each(599, 600)).summary() == "depot: 1 mug, 1 pot"
+  expect mug_and_pot(601).summary() == "leeds: 1 mug; york: 1 pot"
+}
+
+test "a split has to save more than the split cost, which isn't part of the price" {
+  expect mug_and_pot(800, Options { split_cost: 200 }).summary() == "depot: 1 mug, 1 pot"
+  expect mug_and_pot(801, Options { split_cost: 200 }).cost == 600
+}
+
+test "a search for savings that's cut short still keeps the promise" {
+  got = mug_and_pot(599, Options { search_steps: 0 })
+  expect got.summary() == "leeds: 1 mug; york: 1 pot"
+  expect got.outcome == :maybe_cheaper
+}
+
+test "sets that don't fit together get another source, though the totals were enough" {
+  lines = [in_set("a", "tile", 3), in_set("b", "tile", 2), in_set("c", "tile", 2)]
+  stock = [held("leeds", "tile", 6), held("york", "tile", 1), held("hull", "tile", 2)]
+  rates = [rate("leeds", 100, 1), rate("york", 100, 1), rate("hull", 900, 1)]
+  expect planned(lines, stock, rates).summary() == "leeds: 3 tile, 2 tile; hull: 2 tile"
+}

@@ -23,8 +23,9 @@ var _ string
 const DefaultSearchSteps = C.sourcing_default_search_steps
 
 var outcomes = map[C.sourcing_Outcome]Outcome{
-	C.sourcing_Outcome_best:         Best,
-	C.sourcing_Outcome_maybe_sooner: MaybeSooner,
+	C.sourcing_Outcome_best:          Best,
+	C.sourcing_Outcome_maybe_cheaper: MaybeCheaper,
+	C.sourcing_Outcome_maybe_sooner:  MaybeSooner,
 }
 
 func callLibrary(request Request) (Plan, error) {
@@ -44,7 +45,10 @@ func callLibrary(request Request) (Plan, error) {
 	defer C.free(unsafe.Pointer(heap))
 	defer C.sourcing_free_heap(heap)
 
-	options := C.sourcing_Options{search_steps: C.int64_t(request.SearchSteps)}
+	options := C.sourcing_Options{
+		split_cost:   C.int64_t(request.SplitCost),
+		search_steps: C.int64_t(request.SearchSteps),
+	}
 	var result C.sourcing_PlanOrProblem
 	if C.sourcing_try_plan(heap, &order, stock, rates, &options, &result) != C.sourcing_RETURNED {
 		return Plan{}, stopped()

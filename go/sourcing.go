@@ -14,6 +14,10 @@ type Request struct {
 	Stock []Stock
 	Rates []Rate
 
+	// SplitCost is what it's worth to avoid each shipment after the first, on top of its price.
+	// It steers the choice, and isn't part of Plan.Cost.
+	SplitCost int64
+
 	// SearchSteps limits the work of a search, and 0 means DefaultSearchSteps. It's a count and
 	// not a time, so that a request always gets the same plan.
 	SearchSteps int64
@@ -65,6 +69,8 @@ type Outcome string
 const (
 	// Best means that no plan is better.
 	Best Outcome = "best"
+	// MaybeCheaper means that no plan ships more, or sooner, but one might do as well for less.
+	MaybeCheaper Outcome = "maybe cheaper"
 	// MaybeSooner means that another way to place the matched sets might ship more, or sooner.
 	MaybeSooner Outcome = "maybe sooner"
 )

@@ -54,6 +54,7 @@ func TestARefusalSaysWhatIsWrong(t *testing.T) {
 		"the snapshot lists mug at store more than once":  func(r *Request) { r.Stock[2].SKU = "mug" },
 		"the cost of ground from warehouse is negative":   func(r *Request) { r.Rates[0].Cost = -1 },
 		"the limit on search steps is negative":           func(r *Request) { r.SearchSteps = -1 },
+		"the cost of a split is negative":                 func(r *Request) { r.SplitCost = -1 },
 		"PromisedBy is 0000-00-00, which isn't a date":    func(r *Request) { r.Order.PromisedBy = Date{} },
 		"ShipsOn is 2028-02-30, which isn't a date":       func(r *Request) { r.Order.ShipsOn.Day = 30 },
 		`"\xff" isn't UTF-8`:                              func(r *Request) { r.Stock[0].Location = "\xff" },

@@ -44,7 +44,8 @@ fn Search.extend(edit self, group: Group, homes: Homes, edit budget: Budget) {
 
     if choice is some(source) {
       wave = group.waves[group.wave_of(source)]
-      next = packing.repack(group, next, wave, edit budget) else continue
+      next =
+        packing.repack(group, next, wave, List.filled(wave.end, true), edit budget) else continue
     }
 
     if next.size < group.sets.size {

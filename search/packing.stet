@@ -33,20 +33,35 @@ pub fn first_fit(group: Group) -> Homes {
   homes
 }
 
-// Moves the sets that leave in this wave among its sources, so that they all fit. Returns none if
-// there's no way to.
-pub fn repack(group: Group, homes: Homes, wave: Wave, edit budget: Budget) -> Homes? {
-  budget.spend(homes.size + group.products.sum(product => product.spare.size))
-  var packing = Packing { shelves: Shelves(group), homes, members: [], wave }
+// Returns the positions of the sets that leave in this wave.
+pub fn leaving_in(wave: Wave, homes: Homes) -> List<Size> {
+  var members = List<Size>()
   for at, home in homes {
-    if home is some(source) and wave.has(source) { packing.members.push(at) }
+    if home is some(source) and wave.has(source) { members.push(at) }
   }
 
+  members
+}
+
+// Moves the sets that leave in this wave among its usable sources, so that they all fit. Returns
+// none if there's no way to.
+pub fn repack(
+  group: Group,
+  homes: Homes,
+  wave: Wave,
+  is_usable: [Bool],
+  edit budget: Budget,
+) -> Homes? {
+  members = leaving_in(wave, homes)
+  if members.is_empty() { return homes }
+
+  budget.spend(homes.size + group.products.size * is_usable.size)
+  may_use = List.filled_by(is_usable.size, source => is_usable[source] and wave.has(source))
+  var packing = Packing { shelves: Shelves(group), homes, members, may_use }
   if packing.place_from(0, group, edit budget) { packing.homes } else { none }
 }
 
-// `members` has the positions of the sets that are being moved.
-type Packing { shelves: Shelves, homes: Homes, members: List<Size>, wave: Wave }
+type Packing { shelves: Shelves, homes: Homes, members: List<Size>, may_use: List<Bool> }
 
 fn Packing.place_from(edit self, next: Size, group: Group, edit budget: Budget) -> Bool {
   if next == @members.size { return true }
@@ -55,7 +70,7 @@ fn Packing.place_from(edit self, next: Size, group: Group, edit budget: Budget) 
   set = group.sets[at]
   budget.spend(set.holders.size * set.parts.size)
   for source in set.holders {
-    if not (@wave.has(source) and @shelves.holds(set, source)) { continue }
+    if not (@may_use[source] and @shelves.holds(set, source)) { continue }
     @homes[at] = source
     @shelves.remove(set, source)
     if @place_from(next + 1, group, edit budget) { return true }

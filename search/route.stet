@@ -1,9 +1,10 @@
 // Chooses the sources that an order draws on, and the one that each matched set leaves from.
 import ../inventory { Inventory }
-import ../request { Line }
+import ../request { Line, Options }
 import ../shipments { Routing }
 import ../sources { Source }
-import ./budget { Budget }
+import ./budget { Budget, OutOfSteps }
+import ./cover { Cover, Task }
 import ./dates
 import ./groups { Group }
 
@@ -11,31 +12,60 @@ import ./groups { Group }
 pub type Outcome =
   // No plan is better.
   | best
+  // No plan ships more, or sooner, but one might do as well for less.
+  | maybe_cheaper
   // Another way to place the matched sets might ship more, or sooner.
   | maybe_sooner
 
 pub data Choice { routing: Routing, outcome: Outcome }
 
 // `sources` has to be ranked, with the least late first.
-pub fn choose(lines: [Line], inventory: Inventory, sources: [Source], search_steps: Int) -> Choice {
+pub fn choose(lines: [Line], inventory: Inventory, sources: [Source], options: Options) -> Choice {
   claim every source in result.routing.sources { sources.has(source) }
 
   // The easy groups go first, so that a hard one can't use up their steps.
   var all = groups.split(lines, inventory, sources)
   all.sort_by(group => group.sets.size)
 
-  var budget = Budget(search_steps)
-  placements = all.map(group => dates.soonest(group, edit budget))
+  // Each search has a budget of its own, so that looking for savings takes nothing from the dates.
+  var for_dates = Budget(options.search_steps), for_cost = Budget(options.search_steps)
+  placements = all.map(group => dates.soonest(group, edit for_dates))
 
-  var homes = Map<Text, Text>()
+  weights = weights_of(sources, options.split_cost)
+  task = Task { groups: all, placements, weights }
+  var best = cover.first(task)
+  cover.improve(task, edit best, edit for_cost) catch OutOfSteps(_) {}
+
+  outcome: Outcome = if for_dates.has_run_out {
+    :maybe_sooner
+  } else if for_cost.has_run_out {
+    :maybe_cheaper
+  } else {
+    :best
+  }
+
+  Choice { routing: routing_of(best, all, sources), outcome }
+}
+
+// A lighter choice of sources costs less, or costs the same in fewer shipments. The first shipment
+// isn't a split, but charging every plan for it changes no comparison.
+fn weights_of(sources: [Source], split_cost: Int) -> List<i128> {
+  sources.map(source => (i128(source.rate.cost) + split_cost) * (sources.size + 1) + 1)
+}
+
+fn routing_of(chosen: Cover, all: [Group], sources: [Source]) -> Routing {
+  claim every source in result.sources { sources.has(source) }
+
+  var used = List<Source>(), homes = Map<Text, Text>()
+  for at, source in sources {
+    if chosen.is_used[at] { used.push(source) }
+  }
+
   for at, group in all {
-    for set, home in placements[at] {
+    for set, home in chosen.placements[at] {
       if home is some(source) { homes[group.sets[set].name] = sources[source].rate.location }
     }
   }
 
-  Choice {
-    routing: Routing { sources, homes },
-    outcome: if budget.has_run_out { :maybe_sooner } else { :best },
-  }
+  Routing { sources: used, homes }
 }
