@@ -136,3 +136,25 @@ test "sets that don't fit together get another source, though the totals were en
   rates = [rate("leeds", 100, 1), rate("york", 100, 1), rate("hull", 900, 1)]
   expect planned(lines, stock, rates).summary() == "leeds: 3 tile, 2 tile; hull: 2 tile"
 }
+
+test "if only one of two sets can be on time, the cheaper late shipment is chosen" {
+  lines = [
+    in_set("desk", "lamp", 1),
+    in_set("desk", "desk", 1),
+    in_set("bed", "lamp", 1),
+    in_set("bed", "bed", 1),
+  ]
+
+  stock = [
+    held("leeds", "lamp", 1),
+    held("leeds", "desk", 1),
+    held("leeds", "bed", 1),
+    held("york", "lamp", 1),
+    held("york", "desk", 1),
+    held("hull", "lamp", 1),
+    held("hull", "bed", 1),
+  ]
+
+  rates = [rate("leeds", 100, 1), rate("york", 200, 5), rate("hull", 900, 5)]
+  expect planned(lines, stock, rates).summary() == "leeds: 1 lamp, 1 bed; york: 1 lamp, 1 desk"
+}

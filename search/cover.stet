@@ -22,6 +22,7 @@ pub fn first(task: Task) -> Cover {
 // lightest that was found by then.
 pub fn improve(task: Task, edit best: Cover, edit budget: Budget) {
   all = task.needs()
+  budget.spend(size_of(all) + task.weights.size)
   var search = Search { task, all, decisions: List.filled(task.weights.size, :undecided) }
   search.visit(all, 0, edit best, edit budget)
 }
@@ -42,6 +43,7 @@ fn Search.visit(edit self, unmet: [Need], weight: i128, edit best: Cover, edit b
   // The need with the fewest offers makes the fewest branches.
   scarcest = unmet.min_by(need => need.offers.size) else {
     if @finish(edit best, edit budget) is some(need) {
+      // allow(may-not-terminate): That call has a need, so each call that it makes uses another source.
       @visit([need], weight, edit best, edit budget)
     }
 

@@ -18,16 +18,34 @@ pub type Draws = List<List<Int>>
 // out.
 pub fn soonest(group: Group, edit budget: Budget) -> Homes {
   first = packing.first_fit(group)
-  var search = Search { best: first, delay: delay_of(group, draws_of(group, first)) }
+  delay = delay_of(group, draws_of(group, first))
 
   // This is the usual case, and it spends nothing.
-  if search.delay == delay_of(group, draws_of(group, [])) { return first }
+  if delay == delay_of(group, draws_of(group, [])) { return first }
 
+  var search = Search { found: [first], delay, wants_ties: false }
   search.extend(group, [], edit budget) catch OutOfSteps(_) {}
-  search.best
+  search.found[0]
 }
 
-type Search { best: Homes, delay: Delay }
+// Returns `best`, and then each other way to put the sets in waves that has the same delay. One of
+// those may be cheaper. `best` has to have the least delay.
+pub fn equally_soon(group: Group, best: Homes, edit budget: Budget) -> List<Homes> {
+  if group.sets.is_empty() { return [best] }
+
+  var search = Search { found: [], delay: delay_of(group, draws_of(group, best)), wants_ties: true }
+  search.extend(group, [], edit budget)
+  search.found.retain(homes => waves_of(group, homes) != waves_of(group, best))
+  search.found.insert(0, best)
+  search.found
+}
+
+fn waves_of(group: Group, homes: Homes) -> List<Size?> {
+  homes.map(home => home.map(source => group.wave_of(source)))
+}
+
+// Everything in `found` has this delay.
+type Search { found: List<Homes>, delay: Delay, wants_ties: Bool }
 
 // Tries each way to place the sets that come after those in `homes`.
 fn Search.extend(edit self, group: Group, homes: Homes, edit budget: Budget) {
@@ -40,18 +58,20 @@ fn Search.extend(edit self, group: Group, homes: Homes, edit budget: Budget) {
     budget.spend(steps_to_draw(group))
     var next = homes + [choice]
     delay = delay_of(group, hopeful_draws(group, next) else continue)
-    if delay >= @delay { continue }
+    if delay > @delay or (delay == @delay and not @wants_ties) { continue }
 
     if choice is some(source) {
       wave = group.waves[group.wave_of(source)]
-      next =
-        packing.repack(group, next, wave, List.filled(wave.end, true), edit budget) else continue
+      next = packing.repack(group, next, wave, List.filled(group.source_count(), true), edit budget)
+        else continue
     }
 
     if next.size < group.sets.size {
+      // allow(may-not-terminate): Each call places one more set.
       @extend(group, next, edit budget)
     } else {
-      @best = next
+      if delay < @delay { @found.clear() }
+      @found.push(next)
       @delay = delay
     }
   }

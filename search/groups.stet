@@ -42,6 +42,8 @@ pub data Part { product: Size, quantity: Int }
 // The source that each of a group's sets leaves from, or none if it waits.
 pub type Homes = List<Size?>
 
+pub fn Group.source_count(self) -> Size { @products[0].spare.size }
+
 pub fn Group.wave_of(self, source: Size) -> Size {
   @waves.partition_point(wave => wave.end <= source)
 }

@@ -73,6 +73,8 @@ fn Packing.place_from(edit self, next: Size, group: Group, edit budget: Budget) 
     if not (@may_use[source] and @shelves.holds(set, source)) { continue }
     @homes[at] = source
     @shelves.remove(set, source)
+
+    // allow(may-not-terminate): Each call places one more set.
     if @place_from(next + 1, group, edit budget) { return true }
     @shelves.put_back(set, source)
   }

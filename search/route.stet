@@ -6,7 +6,7 @@ import ../sources { Source }
 import ./budget { Budget, OutOfSteps }
 import ./cover { Cover, Task }
 import ./dates
-import ./groups { Group }
+import ./groups { Group, Homes }
 
 // How far the search got within its limit.
 pub type Outcome =
@@ -34,7 +34,10 @@ pub fn choose(lines: [Line], inventory: Inventory, sources: [Source], options: O
   weights = weights_of(sources, options.split_cost)
   task = Task { groups: all, placements, weights }
   var best = cover.first(task)
-  cover.improve(task, edit best, edit for_cost) catch OutOfSteps(_) {}
+  {
+    cover.improve(task, edit best, edit for_cost)
+    if not for_dates.has_run_out { try_ties(task, edit best, edit for_cost) }
+  } catch OutOfSteps(_) {}
 
   outcome: Outcome = if for_dates.has_run_out {
     :maybe_sooner
@@ -45,6 +48,31 @@ pub fn choose(lines: [Line], inventory: Inventory, sources: [Source], options: O
   }
 
   Choice { routing: routing_of(best, all, sources), outcome }
+}
+
+// Sets can sometimes trade waves without changing the delay, as when either of two could have the
+// last part. This tries every combination of such trades.
+fn try_ties(task: Task, edit best: Cover, edit budget: Budget) {
+  var ties = List<List<Homes>>()
+  for at, group in task.groups {
+    ties.push(dates.equally_soon(group, task.placements[at], edit budget))
+  }
+
+  // `picked` counts like an odometer. All zeros is `task` itself, which has been tried.
+  var picked = List.filled(ties.size, 0)
+  while advance(edit picked, ties) {
+    placements = List.filled_by(ties.size, at => ties[at][picked[at]])
+    cover.improve(Task { ..task, placements }, edit best, edit budget)
+  }
+}
+
+fn advance(edit picked: [Int], ties: [List<Homes>]) -> Bool {
+  for at, choices in ties {
+    picked[at] = (picked[at] + 1) % choices.size
+    if picked[at] > 0 { return true }
+  }
+
+  false
 }
 
 // A lighter choice of sources costs less, or costs the same in fewer shipments. The first shipment

@@ -1,0 +1,178 @@
+// Compares the planner with a model that tries every way to ship a small order. The model is
+// written from NOTES.md, and calls none of the planner's code.
+import random { Rng }
+import ./helpers { held, order_of }
+import ./request { Line, Options, Order, Rate, Stock }
+import ./sourcing { Plan }
+
+data Request { order: Order, stock: List<Stock>, rates: List<Rate>, split_cost: Int }
+
+// Less is better, and an earlier field outranks a later one.
+data Score {
+  waiting: Int = 0,
+  late: Int = 0,
+  days_late: Int = 0,
+  cost: Int = 0,
+  shipments: Int = 0,
+}
+
+Score is Ordered
+
+const locations: List<Text> = ["leeds", "york", "hull", "bath"]
+const skus: List<Text> = ["cup", "pot", "mug"]
+
+fn Score.with_shipment(self, request: Request, rate: Rate, units: Int) -> Score {
+  allowed = request.order.promised_by.day_number() - request.order.ships_on.day_number()
+  is_late = rate.transit_days > allowed
+  Score {
+    waiting: @waiting,
+    late: @late + if is_late { units } else { 0 },
+    days_late: @days_late + if is_late { units * (rate.transit_days - allowed) } else { 0 },
+    cost: @cost + rate.cost + if @shipments > 0 { request.split_cost } else { 0 },
+    shipments: @shipments + 1,
+  }
+}
+
+fn score_of(request: Request, plan: Plan) -> Score {
+  var score = Score { waiting: plan.waiting.sum(item => item.quantity) }
+  for each in plan.shipments {
+    score = score.with_shipment(request, each.source.rate, each.items.sum(item => item.quantity))
+  }
+
+  score
+}
+
+// A piece can't be divided. It's a matched set or one loose unit, and lists a SKU for each unit.
+fn pieces_of(lines: [Line]) -> List<List<Text>> {
+  var pieces = List<List<Text>>(), sets = Map<Text, List<Text>>()
+  for line in lines {
+    for _ in 0..line.quantity {
+      if line.set is some(name) {
+        sets.get_or_insert(name, []).push(line.sku)
+      } else {
+        pieces.push([line.sku])
+      }
+    }
+  }
+
+  sets.values() + pieces
+}
+
+fn can_send(request: Request, location: Text, box: [Text]) -> Bool {
+  request.rates.any(rate => rate.location == location) and box.all(sku => {
+    request.stock.any(row => {
+      row.location == location
+        and row.sku == sku
+        and row.on_hand - box.count(each => each == sku) >= row.protected
+    })
+  })
+}
+
+// Tries the first piece in each location's box and left to wait, and then the other pieces.
+fn best_score(
+  request: Request,
+  pieces: [List<Text>],
+  edit boxes: List<List<Text>>,
+  waiting: Int,
+) -> Score {
+  piece = pieces.first() else return priced(request, boxes, waiting)
+  var best = best_score(request, pieces[1..], edit boxes, waiting + piece.size)
+  for at, location in locations {
+    boxes[at].extend(piece)
+    if can_send(request, location, boxes[at]) {
+      score = best_score(request, pieces[1..], edit boxes, waiting)
+      if score < best { best = score }
+    }
+
+    boxes[at].truncate(boxes[at].size - piece.size)
+  }
+
+  best
+}
+
+fn priced(request: Request, boxes: [List<Text>], waiting: Int) -> Score {
+  var score = Score { waiting }
+  for at, box in boxes {
+    if box.is_empty() { continue }
+    rates = request.rates.filter(rate => rate.location == locations[at])
+    scores = rates.map(rate => score.with_shipment(request, rate, box.size))
+    score = scores.min() else panic("a box is only filled where there's a rate")
+  }
+
+  score
+}
+
+// Stock is scarce and prices are few, so that sets compete and plans tie.
+fn small_request(edit rng: Rng) -> Request {
+  var lines = List<Line>(), stock = List<Stock>(), rates = List<Rate>()
+  products = 1 + rng.below(skus.size)
+  for _ in 0..1 + rng.below(6) {
+    set = rng.below(6)
+    lines.push(Line {
+      sku: skus[rng.below(products)],
+      quantity: 1 + rng.below(3) / 2,
+      set: if set < 4 { "set {set}" } else { none },
+    })
+  }
+
+  for location in locations {
+    for sku in skus {
+      if rng.below(5) > 0 {
+        stock.push(held(location, sku, rng.below(6) - 1, rng.below(3) / 2))
+      }
+    }
+
+    for service in 0..(rng.below(6) + 2) / 3 {
+      cost = rng.below(6)
+      rates.push(Rate { location, service: "{service}", cost, transit_days: 1 + rng.below(6) })
+    }
+  }
+
+  Request { order: order_of(lines), stock, rates, split_cost: rng.below(2) * rng.below(4) }
+}
+
+fn Request.plan(self, search_steps: Int = 1_000_000) -> Plan {
+  sourcing.plan(@order, @stock, @rates, Options { split_cost: @split_cost, search_steps })
+}
+
+fn Request.best(self) -> Score {
+  var boxes = List.filled(locations.size, List<Text>())
+  best_score(self, pieces_of(@order.lines), edit boxes, 0)
+}
+
+fn expect_best_plan(seed: u64) {
+  var rng = random.new(seed)
+  request = small_request(edit rng)
+  plan = request.plan()
+  expect plan.outcome == :best
+  expect score_of(request, plan) == request.best()
+}
+
+test "no way to ship a small order beats its plan" (seed: u64) { expect_best_plan(seed) }
+
+test "orders that once went wrong" {
+  expect_best_plan(675)  // Two ways to place the sets tied on dates, and the dearer was chosen.
+  expect_best_plan(18_368_832_626_289_790_523)  // A set was repacked that a later wave also held.
+}
+
+test "a search that's cut short claims no more than it found" (seed: u64, steps: u8) {
+  var rng = random.new(seed)
+  request = small_request(edit rng)
+  plan = request.plan(steps)
+  got = score_of(request, plan)
+  best = request.best()
+  match plan.outcome {
+    :best => expect got == best
+    :maybe_cheaper => expect Score { ..got, cost: best.cost, shipments: best.shipments } == best
+    :maybe_sooner => expect got >= best
+  }
+}
+
+test "the order of the snapshot and the rates makes no difference" (seed: u64) {
+  var rng = random.new(seed)
+  request = small_request(edit rng)
+  var shuffled = copy request
+  rng.shuffle(edit shuffled.stock)
+  rng.shuffle(edit shuffled.rates)
+  expect shuffled.plan() == request.plan()
+}
