@@ -1,0 +1,157 @@
+package sourcing
+
+import (
+	"fmt"
+	"math/rand/v2"
+	"reflect"
+	"slices"
+	"sync"
+	"testing"
+	"time"
+)
+
+// A shape describes random orders for a retailer whose locations each stock part of the range.
+type shape struct {
+	lines, sets, warehouses, stores int
+	extraUnits                      int64 // Added to each line, so that it takes many stores to fill.
+	flatRate                        bool  // Every location charges the same, so many plans tie.
+}
+
+func (s shape) request(seed uint64) Request {
+	rng := rand.New(rand.NewPCG(seed, 0))
+	request := Request{Order: Order{ShipsOn: Date{2027, time.March, 1}, PromisedBy: Date{2027, time.March, 5}}}
+	for i := range s.lines {
+		line := Line{SKU: fmt.Sprint("sku", i), Quantity: 1 + s.extraUnits + rng.Int64N(2)*rng.Int64N(4)}
+		if i < 2*s.sets {
+			line.Set = fmt.Sprint("set", i/2)
+		}
+		if i > 0 && rng.IntN(10) == 0 {
+			line.SKU = fmt.Sprint("sku", rng.IntN(i))
+		}
+		request.Order.Lines = append(request.Order.Lines, line)
+	}
+
+	for i := range s.warehouses + s.stores {
+		location, percentStocked, most := fmt.Sprint("store", i), 30, int64(7)
+		if i < s.warehouses {
+			location, percentStocked, most = fmt.Sprint("warehouse", i), 50, 40
+		}
+		for sku := range s.lines {
+			if rng.IntN(100) < percentStocked {
+				row := Stock{location, fmt.Sprint("sku", sku), 1 + rng.Int64N(most), rng.Int64N(3)}
+				request.Stock = append(request.Stock, row)
+			}
+		}
+		cost, days := 500+rng.Int64N(700), 1+rng.Int64N(6)
+		if s.flatRate {
+			request.Rates = append(request.Rates, Rate{location, "flat", 800, days})
+		} else {
+			request.Rates = append(request.Rates,
+				Rate{location, "ground", cost, days}, Rate{location, "express", 2 * cost, max(days-1, 1)})
+		}
+	}
+	return request
+}
+
+// checkedPlan plans an order, and checks the spec's rules on what reaches Go.
+func checkedPlan(t *testing.T, request Request) Plan {
+	t.Helper()
+	plan, err := PlanOrder(request)
+	if err != nil {
+		t.Fatal(err)
+	}
+
+	lines := request.Order.Lines
+	spare := map[[2]string]int64{}
+	for _, row := range request.Stock {
+		spare[[2]string{row.Location, row.SKU}] = row.OnHand - row.Protected
+	}
+	totals, homes, seen := make([]int64, len(lines)), map[string]string{}, map[string]bool{}
+	count := func(item Item, location string) {
+		totals[item.Line] += item.Quantity
+		set := lines[item.Line].Set
+		if home, ok := homes[set]; ok && set != "" && home != location {
+			t.Errorf("%s is split between %q and %q", set, home, location)
+		}
+		homes[set] = location
+	}
+	for _, item := range plan.Waiting {
+		count(item, "")
+	}
+	for _, shipment := range plan.Shipments {
+		if seen[shipment.Location] {
+			t.Errorf("%s ships twice", shipment.Location)
+		}
+		seen[shipment.Location] = true
+		for _, item := range shipment.Items {
+			count(item, shipment.Location)
+			shelf := [2]string{shipment.Location, item.SKU}
+			if spare[shelf] -= item.Quantity; spare[shelf] < 0 {
+				t.Errorf("%v is overdrawn", shelf)
+			}
+		}
+	}
+	if !slices.EqualFunc(totals, lines, func(total int64, line Line) bool { return total == line.Quantity }) {
+		t.Errorf("the totals are %v, for %v", totals, lines)
+	}
+	return plan
+}
+
+func TestGoroutinesDoNotDisturbEachOther(t *testing.T) {
+	requests, plans := make([]Request, 20), make([]Plan, 20)
+	for i := range requests {
+		requests[i] = shape{lines: 8, sets: 2, warehouses: 3, stores: 30}.request(uint64(i))
+		plans[i] = checkedPlan(t, requests[i])
+	}
+
+	var callers sync.WaitGroup
+	for range 8 {
+		callers.Add(1)
+		go func() {
+			defer callers.Done()
+			for _, i := range rand.Perm(len(requests)) {
+				if plan, err := PlanOrder(requests[i]); err != nil || !reflect.DeepEqual(plan, plans[i]) {
+					t.Errorf("order %d got %+v, %v", i, plan, err)
+				}
+			}
+		}()
+	}
+	callers.Wait()
+}
+
+// BenchmarkPlanOrder also reports the share of plans that are known to be the best.
+func BenchmarkPlanOrder(b *testing.B) {
+	for _, s := range []shape{
+		{lines: 5, sets: 1, warehouses: 5, stores: 60},
+		{lines: 20, sets: 3, warehouses: 5, stores: 60},
+		{lines: 50, sets: 6, warehouses: 8, stores: 96},
+		{lines: 50, sets: 6, stores: 96},
+		{lines: 50, sets: 6, stores: 96, flatRate: true},
+		{lines: 1, extraUnits: 40, stores: 96},
+		{lines: 5, extraUnits: 20, stores: 96},
+		{lines: 5, extraUnits: 20, stores: 96, flatRate: true},
+		{lines: 200, sets: 20, warehouses: 8, stores: 96},
+		{lines: 200, sets: 20, stores: 96},
+		{lines: 1000, sets: 100, warehouses: 20, stores: 500},
+	} {
+		requests := make([]Request, 20)
+		for i := range requests {
+			requests[i] = s.request(uint64(i))
+		}
+		b.Run(fmt.Sprintf("%v", s), func(b *testing.B) {
+			var best, cost float64
+			for i := range b.N {
+				plan, err := PlanOrder(requests[i%len(requests)])
+				if err != nil {
+					b.Fatal(err)
+				}
+				cost += float64(plan.Cost)
+				if plan.Outcome == Best {
+					best++
+				}
+			}
+			b.ReportMetric(100*best/float64(b.N), "%best")
+			b.ReportMetric(cost/float64(b.N), "cost/op")
+		})
+	}
+}
