@@ -1,7 +1,7 @@
 // Compares the planner with a model that tries every way to ship a small order. The model is
 // written from NOTES.md, and calls none of the planner's code.
 import random { Rng }
-import ./helpers { held, order_of }
+import ./helpers { held, loose, order_of, rate }
 import ./request { Line, Options, Order, Rate, Stock }
 import ./sourcing { Plan }
 
@@ -175,4 +175,39 @@ test "the order of the snapshot and the rates makes no difference" (seed: u64) {
   rng.shuffle(edit shuffled.stock)
   rng.shuffle(edit shuffled.rates)
   expect shuffled.plan() == request.plan()
+}
+
+// Small orders hardly use the search's bound, so this has more locations and larger quantities.
+// Everything is loose and on time, so that the model only has to try each subset of the locations.
+// A large scale makes the bound's floats round away the differences between prices and quantities.
+test "no subset of ten locations fills a bulk order for less" (seed: u64) {
+  var rng = random.new(seed)
+  base_cost = [0, 500, 1 << 58][rng.below(3)]
+  scale = [1, 1 << 54][rng.below(2)]
+  spread = [1, 3, 500][rng.below(3)]
+  rates = List.filled_by(10, at => rate("store {at}", base_cost + rng.below(spread), 1))
+  lines = skus.map(sku => loose(sku, (1 + rng.below(15)) * scale + rng.below(2)))
+  shelves = rates.map(_ => skus.map(_ => rng.below(2) * rng.below(8) * scale + rng.below(2)))
+
+  var best = Score { waiting: Int.max_value() }
+  for subset in 0..1 << rates.size {
+    var score = Score {}, left = lines.map(line => line.quantity)
+    for at, each in rates {
+      if ((subset >> at) & 1) == 0 { continue }
+      score.cost += each.cost
+      score.shipments += 1
+      for sku, units in shelves[at] { left[sku] = max(0, left[sku] - units) }
+    }
+
+    score.waiting = left.sum()
+    if score < best { best = score }
+  }
+
+  var stock = List<Stock>()
+  for at, each in rates {
+    for sku, units in shelves[at] { stock.push(held(each.location, skus[sku], units)) }
+  }
+
+  request = Request { order: order_of(lines), stock, rates, split_cost: 0 }
+  expect score_of(request, request.plan()) == best
 }

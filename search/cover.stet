@@ -2,9 +2,10 @@
 //
 // It's a branch and bound. The dates are settled before it starts, and it only looks at choices
 // that keep them, which is why a saving can never cost the customer a day.
+import ./bound
 import ./budget { Budget }
 import ./groups { Group, Homes }
-import ./needs { Need }
+import ./needs { Need, size_of }
 import ./packing
 
 // A complete answer: the sources to use, their total weight, and each group's homes among them.
@@ -23,7 +24,13 @@ pub fn first(task: Task) -> Cover {
 pub fn improve(task: Task, edit best: Cover, edit budget: Budget) {
   all = task.needs()
   budget.spend(size_of(all) + task.weights.size)
-  var search = Search { task, all, decisions: List.filled(task.weights.size, :undecided) }
+  var search = Search {
+    task,
+    all,
+    decisions: List.filled(task.weights.size, :undecided),
+    float_weights: task.weights.map(weight => F64(weight)),
+  }
+
   search.visit(all, 0, edit best, edit budget)
 }
 
@@ -33,35 +40,69 @@ fn Task.needs(self) -> List<Need> {
   all
 }
 
+// The rounds spent on a bound. A branch needs fewer, since it starts from its parent's prices.
+const first_rounds = 100
+const later_rounds = 8
+
 type Decision = undecided | used | unused
-type Search { task: Task, all: [Need], decisions: List<Decision> }
+type Search { task: Task, all: [Need], decisions: List<Decision>, float_weights: List<F64> }
 
 // Tries each way to meet `unmet`, on top of the sources in use, which weigh `weight`.
-fn Search.visit(edit self, unmet: [Need], weight: i128, edit best: Cover, edit budget: Budget) {
+fn Search.visit(
+  edit self,
+  take unmet: List<Need>,
+  weight: i128,
+  edit best: Cover,
+  edit budget: Budget,
+) {
   if weight >= best.weight { return }
+  if unmet.is_empty() { unmet.push(@finish(edit best, edit budget) else return) }
 
-  // The need with the fewest offers makes the fewest branches.
-  scarcest = unmet.min_by(need => need.offers.size) else {
-    if @finish(edit best, edit budget) is some(need) {
-      // allow(may-not-terminate): That call has a need, so each call that it makes uses another source.
-      @visit([need], weight, edit best, edit budget)
+  rounds = if weight == 0 { first_rounds } else { later_rounds }
+  floor = bound.raise(edit unmet, @float_weights, room(best, weight), rounds, edit budget)
+  if floor.least > room(best, weight) { return }
+
+  var ruled_out = List<Size>()
+  for source, loss in floor.losses {
+    if @is_undecided(source) and floor.least + loss > room(best, weight) {
+      @decisions[source] = :unused
+      ruled_out.push(source)
     }
-
-    return
   }
 
   // A source is ruled out once its branch is done, so no choice is tried twice.
-  for offer in scarcest.offers {
-    budget.spend(size_of(unmet))
-    @decisions[offer.source] = :used
-    if needs.after(unmet, offer.source, source => @decisions[source] is :undecided) is some(rest) {
-      @visit(rest, weight + @task.weights[offer.source], edit best, edit budget)
+  var least = floor.least
+  for source in @branches(unmet).sorted_by(source => floor.losses[source]) {
+    loss = floor.losses[source]
+    if least + max(loss, 0.0) > room(best, weight) { break }
+
+    budget.spend(size_of(unmet) + @decisions.size)
+    @decisions[source] = :used
+    if needs.after(unmet, source, other => @is_undecided(other)) is some(rest) {
+      // allow(may-not-terminate): Each call uses one more source.
+      @visit(rest, weight + @task.weights[source], edit best, edit budget)
     }
 
-    @decisions[offer.source] = :unused
+    @decisions[source] = :unused
+    ruled_out.push(source)
+    least -= min(loss, 0.0)
   }
 
-  for offer in scarcest.offers { @decisions[offer.source] = :undecided }
+  for source in ruled_out { @decisions[source] = :undecided }
+}
+
+// The most that can be added to `weight`, for a cover that's lighter than `best`. It errs upward.
+fn room(best: Cover, weight: i128) -> F64 {
+  F64(best.weight - weight - 1) * (1.0 + bound.rounding_margin)
+}
+
+fn Search.is_undecided(self, source: Size) -> Bool { @decisions[source] is :undecided }
+
+// Returns the undecided sources for the need that has the fewest. One of them has to be used.
+fn Search.branches(self, unmet: [Need]) -> List<Size> {
+  scarcest = unmet.min_by(need => need.offers.count(offer => @is_undecided(offer.source)))
+    else panic("there's always a need to branch on")
+  scarcest.offers.map(offer => offer.source).filter(source => @is_undecided(source))
 }
 
 // Packs the sets into the sources in use, and makes that the best cover. If some don't fit, it
@@ -74,7 +115,7 @@ fn Search.finish(self, edit best: Cover, edit budget: Budget) -> Need? {
       placements[at] = packing.repack(group, placements[at], wave, is_used, edit budget) else {
         members = packing.leaving_in(wave, placements[at])
         holders = Set.of(members.flat_map(set => group.sets[set].holders)).keys()
-        return needs.one_of(holders.filter(it => wave.has(it) and @decisions[it] is :undecided))
+        return needs.one_of(holders.filter(it => wave.has(it) and @is_undecided(it)))
       }
     }
   }
@@ -110,5 +151,3 @@ fn Task.trimmed(self, all: [Need], take is_used: List<Bool>, placements: [Homes]
 
   Cover { is_used, weight, placements }
 }
-
-fn size_of(unmet: [Need]) -> Int { unmet.sum(need => 1 + need.offers.size) }

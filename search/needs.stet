@@ -3,7 +3,13 @@ import ./dates
 import ./groups { Group, Homes }
 
 // The chosen sources' offers have to add up to `amount`. No offer is 0, or more than `amount`.
-pub data Need { amount: Int, offers: List<Offer> }
+pub data Need {
+  amount: Int,
+  offers: List<Offer>,
+  // What a unit is thought to be worth. It's kept here so that a branch starts from its parent's.
+  price: F64 = 0.0,
+}
+
 pub data Offer { source: Size, units: Int }
 
 // Sources that meet these needs can send as much in each wave as `homes` does, unless several sets
@@ -54,8 +60,11 @@ pub fn after(needs: [Need], chosen: Size, is_undecided: fn(Size) -> Bool) -> Lis
     }
 
     if missing > 0 { return none }
-    rest.push(Need { amount, offers })
+    rest.push(Need { amount, offers, price: need.price })
   }
 
   rest
 }
+
+// How many steps it takes to look at these needs once.
+pub fn size_of(needs: [Need]) -> Int { needs.sum(need => 1 + need.offers.size) }

@@ -78,7 +78,18 @@ fn advance(edit picked: [Int], ties: [List<Homes>]) -> Bool {
 // A lighter choice of sources costs less, or costs the same in fewer shipments. The first shipment
 // isn't a split, but charging every plan for it changes no comparison.
 fn weights_of(sources: [Source], split_cost: Int) -> List<i128> {
-  sources.map(source => (i128(source.rate.cost) + split_cost) * (sources.size + 1) + 1)
+  weights = sources.map(source => (i128(source.rate.cost) + split_cost) * (sources.size + 1) + 1)
+
+  // At a flat rate this makes each weight 1, so a bound of 4.2 shipments shows that 5 is the best.
+  var divisor: i128 = 0
+  for weight in weights { divisor = gcd(weight, divisor) }
+  weights.map(weight => weight / divisor)
+}
+
+fn gcd(a: i128, b: i128) -> i128 {
+  var larger = a, smaller = b
+  while smaller > 0 { (larger, smaller) = (smaller, larger % smaller) }
+  larger
 }
 
 fn routing_of(chosen: Cover, all: [Group], sources: [Source]) -> Routing {
