@@ -131,6 +131,30 @@ fn small_request(edit rng: Rng) -> Request {
   Request { order: order_of(lines), stock, rates, split_cost: rng.below(2) * rng.below(4) }
 }
 
+// Up to six sets of two products, so that many are alike and few fit where they're first tried.
+fn crowded_request(edit rng: Rng) -> Request {
+  var request = small_request(edit rng), lines = List<Line>()
+  for set in 0..3 + rng.below(4) {
+    for _ in 0..1 + rng.below(2) {
+      lines.push(Line { sku: skus[rng.below(2)], quantity: 1 + rng.below(2), set: "set {set}" })
+    }
+  }
+
+  if rng.below(2) == 0 { lines.push(loose(skus[0], 1)) }
+  request.order.lines = lines
+  request
+}
+
+type Kind = small | crowded
+
+fn request_of(kind: Kind, seed: u64) -> Request {
+  var rng = random.new(seed)
+  match kind {
+    :small => small_request(edit rng)
+    :crowded => crowded_request(edit rng)
+  }
+}
+
 fn Request.plan(self, search_steps: Int = 1_000_000) -> Plan {
   sourcing.plan(@order, @stock, @rates, Options { split_cost: @split_cost, search_steps })
 }
@@ -140,25 +164,27 @@ fn Request.best(self) -> Score {
   best_score(self, pieces_of(@order.lines), edit boxes, 0)
 }
 
-fn expect_best_plan(seed: u64) {
-  var rng = random.new(seed)
-  request = small_request(edit rng)
+fn expect_best_plan(kind: Kind, seed: u64) {
+  request = request_of(kind, seed)
   plan = request.plan()
   expect plan.outcome == :best
   expect score_of(request, plan) == request.best()
 }
 
-test "no way to ship a small order beats its plan" (seed: u64) { expect_best_plan(seed) }
-
-test "orders that once went wrong" {
-  expect_best_plan(675)  // Two ways to place the sets tied on dates, and the dearer was chosen.
-  expect_best_plan(18_368_832_626_289_790_523)  // A set was repacked that a later wave also held.
+test "no way to ship a small order beats its plan" (kind: Kind, seed: u64) {
+  expect_best_plan(kind, seed)
 }
 
-test "a search that's cut short claims no more than it found" (seed: u64, steps: u8) {
-  var rng = random.new(seed)
-  request = small_request(edit rng)
-  plan = request.plan(steps)
+test "orders that once went wrong" {
+  expect_best_plan(:small, 675)  // Two placements tied on dates, and the dearer was chosen.
+
+  // A set was repacked that a later wave also held.
+  expect_best_plan(:small, 18_368_832_626_289_790_523)
+}
+
+test "a search that's cut short claims no more than it found" (kind: Kind, seed: u64, steps: u16) {
+  request = request_of(kind, seed)
+  plan = request.plan(steps % 1000)
   got = score_of(request, plan)
   best = request.best()
   match plan.outcome {
@@ -168,10 +194,9 @@ test "a search that's cut short claims no more than it found" (seed: u64, steps:
   }
 }
 
-test "the order of the snapshot and the rates makes no difference" (seed: u64) {
-  var rng = random.new(seed)
-  request = small_request(edit rng)
-  var shuffled = copy request
+test "the order of the snapshot and the rates makes no difference" (kind: Kind, seed: u64) {
+  request = request_of(kind, seed)
+  var shuffled = copy request, rng = random.new(seed)
   rng.shuffle(edit shuffled.stock)
   rng.shuffle(edit shuffled.rates)
   expect shuffled.plan() == request.plan()

@@ -158,3 +158,15 @@ test "if only one of two sets can be on time, the cheaper late shipment is chose
   rates = [rate("leeds", 100, 1), rate("york", 200, 5), rate("hull", 900, 5)]
   expect planned(lines, stock, rates).summary() == "leeds: 1 lamp, 1 bed; york: 1 lamp, 1 desk"
 }
+
+test "forty copies of a set are planned exactly, though thirty stores can each send only one" {
+  lines = List.filled_by(40, at => in_set("pair {at}", "lamp", 2))
+  stock = List.filled_by(30, at => held("store {at}", "lamp", 3))
+  rates = List.filled_by(30, at => rate("store {at}", 100 + at, 1 + at % 6))
+  short = planned(lines, stock, rates)
+  expect short.outcome == :best and short.shipments.size == 30 and short.waiting.size == 10
+
+  enough = planned(lines[..10], stock, rates)
+  expect enough.outcome == :best
+  expect enough.cost == 1000 + 0 + 1 + 2 + 6 + 7 + 8 + 12 + 13 + 14 + 18
+}

@@ -119,6 +119,40 @@ func TestGoroutinesDoNotDisturbEachOther(t *testing.T) {
 	callers.Wait()
 }
 
+func TestOrdersOfRealSizeGetTheBestPlan(t *testing.T) {
+	for _, s := range []shape{
+		{lines: 50, sets: 6, warehouses: 8, stores: 96},
+		{lines: 50, sets: 6, stores: 96, flatRate: true},
+		{lines: 5, extraUnits: 20, stores: 96},
+	} {
+		for seed := range uint64(20) {
+			if plan := checkedPlan(t, s.request(seed)); plan.Outcome != Best {
+				t.Errorf("%+v, seed %d: %s", s, seed, plan.Outcome)
+			}
+		}
+	}
+}
+
+func TestAnOrderTooLargeToSolveStillGetsAPlanOnTime(t *testing.T) {
+	plan := checkedPlan(t, shape{lines: 1000, sets: 100, warehouses: 20, stores: 500}.request(1))
+	isLate := func(shipment Shipment) bool { return shipment.DaysLate > 0 }
+	if plan.Outcome != MaybeCheaper || len(plan.Waiting) > 0 || slices.ContainsFunc(plan.Shipments, isLate) {
+		t.Errorf("%s, with %d items waiting", plan.Outcome, len(plan.Waiting))
+	}
+}
+
+func TestAHundredThousandSetsFitOnTheStack(t *testing.T) {
+	request := shape{lines: 1, stores: 96}.request(1)
+	request.Stock[0].OnHand = 1_000_000
+	request.Order.Lines = nil
+	for i := range 100_000 {
+		request.Order.Lines = append(request.Order.Lines, Line{"sku0", 1 + int64(i%3), fmt.Sprint("set", i)})
+	}
+	if plan := checkedPlan(t, request); len(plan.Waiting) > 0 {
+		t.Errorf("%d items wait", len(plan.Waiting))
+	}
+}
+
 // BenchmarkPlanOrder also reports the share of plans that are known to be the best.
 func BenchmarkPlanOrder(b *testing.B) {
 	for _, s := range []shape{

@@ -49,12 +49,7 @@ type Search { found: List<Homes>, delay: Delay, wants_ties: Bool }
 
 // Tries each way to place the sets that come after those in `homes`.
 fn Search.extend(edit self, group: Group, homes: Homes, edit budget: Budget) {
-  set = group.sets[homes.size]
-  var choices: Homes = []
-  for run in set.holders.chunks_by(source => group.wave_of(source)) { choices.push(run[0]) }
-  choices.push(none)
-
-  for choice in choices {
+  for choice in choices_for_next(group, homes) {
     budget.spend(steps_to_draw(group))
     var next = homes + [choice]
     delay = delay_of(group, hopeful_draws(group, next) else continue)
@@ -77,23 +72,47 @@ fn Search.extend(edit self, group: Group, homes: Homes, edit budget: Budget) {
   }
 }
 
+// Returns a holder from each wave that the next set could leave in, and then none, for waiting.
+fn choices_for_next(group: Group, homes: Homes) -> Homes {
+  soonest = hopeful_waves(group, homes)[homes.size] else return [none]
+  var choices: Homes = []
+  for run in group.sets[homes.size].holders.chunks_by(source => group.wave_of(source)) {
+    if group.wave_of(run[0]) >= soonest { choices.push(run[0]) }
+  }
+
+  choices + [none]
+}
+
+// Returns the wave of each set in `homes`, and then the soonest that each other set could have.
+fn hopeful_waves(group: Group, homes: Homes) -> List<Size?> {
+  var waves = waves_of(group, homes)
+  for set in group.sets[homes.size..] {
+    twins_wave: Size? = if set.is_twin { waves[waves.size - 1] } else { 0 }
+    if set.soonest_wave is some(own) and twins_wave is some(twins) {
+      waves.push(max(own, twins))
+    } else {
+      waves.push(none)
+    }
+  }
+
+  waves
+}
+
 // Every set in `homes` has to fit where it is.
 pub fn draws_of(group: Group, homes: Homes) -> Draws {
   hopeful_draws(group, homes) else panic("the sets were already packed")
 }
 
 // Returns none if the sets in `homes` take more from a wave than it has. The sets that come after
-// those are treated as loose units that can't leave before their first holder does. So no way of
+// those are treated as loose units that can't leave before their soonest wave. So no way of
 // placing them has less delay than this, and the answer is exact once they're all placed.
 fn hopeful_draws(group: Group, homes: Homes) -> Draws? {
   var draws = List.filled(group.products.size, List.filled(group.waves.size, 0))
   var released = copy draws
-  for at, set in group.sets {
-    is_placed = at < homes.size
-    source = (if is_placed { homes[at] } else { set.holders.first() }) else continue
-    wave = group.wave_of(source)
-    edit units = if is_placed { draws } else { released }
-    for part in set.parts { units[part.product][wave] += part.quantity }
+  for at, hope in hopeful_waves(group, homes) {
+    wave = hope else continue
+    edit units = if at < homes.size { draws } else { released }
+    for part in group.sets[at].parts { units[part.product][wave] += part.quantity }
   }
 
   for at, product in group.products {

@@ -9,7 +9,7 @@ import ../sources { Source }
 
 pub data Group {
   products: List<Product>,
-  // The largest come first, since they're the hardest to fit.
+  // The largest come first, since they're the hardest to fit, and twins are side by side.
   sets: List<MatchedSet>,
   waves: List<Wave>,
 }
@@ -35,9 +35,16 @@ pub data MatchedSet {
   parts: List<Part>,
   // The sources that have all of it, if nothing else is taken.
   holders: List<Size>,
+  // Whether the set before it has the same parts. Swapping twins changes nothing, so the searches
+  // never send one from an earlier source than the twin before it.
+  is_twin: Bool = false,
+  // The first wave by which there's stock for it and for the twins before it.
+  soonest_wave: Size? = none,
 }
 
 pub data Part { product: Size, quantity: Int }
+
+Part is Ordered
 
 // The source that each of a group's sets leaves from, or none if it waits.
 pub type Homes = List<Size?>
@@ -46,6 +53,17 @@ pub fn Group.source_count(self) -> Size { @products[0].spare.size }
 
 pub fn Group.wave_of(self, source: Size) -> Size {
   @waves.partition_point(wave => wave.end <= source)
+}
+
+// How many of this set a source could send, if it sent nothing else.
+pub fn Group.copies_at(self, set: MatchedSet, source: Size) -> Int {
+  set.copies(product => @products[product].spare[source])
+}
+
+pub fn MatchedSet.copies(self, units_of: fn(Size) -> Int) -> Int {
+  var copies = Int.max_value()
+  for part in @parts { copies = min(copies, units_of(part.product) / part.quantity) }
+  copies
 }
 
 pub fn split(lines: [Line], inventory: Inventory, sources: [Source]) -> List<Group> {
@@ -84,8 +102,26 @@ fn group_of(lines: [Line], inventory: Inventory, sources: [Source], waves: [Wave
   }
 
   var sets = parts_by_set.map((name, quantities) => set_of(name, quantities, products))
-  sets.sort_by(set => -set.parts.sum(part => part.quantity))
-  Group { products, sets, waves }
+  sets.sort_by(set => (-set.parts.sum(part => part.quantity), set.parts[..]))
+  var group = Group { products, sets, waves }
+  group.mark_twins()
+  group
+}
+
+fn Group.mark_twins(edit self) {
+  // The twins so far have taken `taken` copies from the holder at `next`, and all that the holders
+  // before it have.
+  var next = 0, taken = 0
+  for at in 0..@sets.size {
+    is_twin = at > 0 and @sets[at].parts == @sets[at - 1].parts
+    @sets[at].is_twin = is_twin
+    if not is_twin { (next, taken) = (0, 0) }
+
+    source = @sets[at].holders.get(next) else continue
+    @sets[at].soonest_wave = @wave_of(source)
+    taken += 1
+    if taken == @copies_at(@sets[at], source) { (next, taken) = (next + 1, 0) }
+  }
 }
 
 fn product_of(lines: [Line], take spare: List<Int>, waves: [Wave]) -> Product {

@@ -1,6 +1,7 @@
 // Says what a choice of sources has to supply, for an order to arrive as soon as it can.
 import ./dates
 import ./groups { Group, Homes }
+import ./packing
 
 // The chosen sources' offers have to add up to `amount`. No offer is 0, or more than `amount`.
 pub data Need {
@@ -12,8 +13,8 @@ pub data Need {
 
 pub data Offer { source: Size, units: Int }
 
-// Sources that meet these needs can send as much in each wave as `homes` does, unless several sets
-// turn out to want the same stock.
+// Sources that meet these needs can send as much in each wave as `homes` does, unless different
+// sets turn out to want the same stock.
 pub fn of_group(group: Group, homes: Homes) -> List<Need> {
   var needs = List<Need>()
   for product, by_wave in dates.draws_of(group, homes) {
@@ -31,9 +32,15 @@ pub fn of_group(group: Group, homes: Homes) -> List<Need> {
     }
   }
 
-  for at, set in group.sets {
-    wave = group.waves[group.wave_of(homes[at] else continue)]
-    needs.push(one_of(set.holders.filter(source => wave.has(source))))
+  for wave in group.waves {
+    for twins in packing.leaving_in(wave, homes).chunks_by(at => group.sets[at].parts[..]) {
+      set = group.sets[twins[0]]
+      offers = set.holders.filter(source => wave.has(source)).map(source => {
+        Offer { source, units: min(group.copies_at(set, source), twins.size) }
+      })
+
+      needs.push(Need { amount: twins.size, offers })
+    }
   }
 
   needs

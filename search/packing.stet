@@ -21,6 +21,17 @@ fn Shelves.put_back(edit self, set: MatchedSet, source: Size) {
   for part in set.parts { @units[part.product][source] += part.quantity }
 }
 
+// Returns the first of these sources that holds the set, if between them they hold `wanted` copies.
+fn Shelves.first_with_room(self, set: MatchedSet, wanted: Int, sources: [Size]) -> Size? {
+  var missing = wanted
+  for source in sources {
+    missing -= set.copies(product => @units[product][source])
+    if missing <= 0 { return copy sources.first_where(each => @holds(set, each)) }
+  }
+
+  none
+}
+
 // Sends each set in turn to the first source that still has all of it.
 pub fn first_fit(group: Group) -> Homes {
   var shelves = Shelves(group), homes: Homes = []
@@ -56,28 +67,35 @@ pub fn repack(
   if members.is_empty() { return homes }
 
   budget.spend(homes.size + group.products.size * is_usable.size)
-  may_use = List.filled_by(is_usable.size, source => is_usable[source] and wave.has(source))
-  var packing = Packing { shelves: Shelves(group), homes, members, may_use }
-  if packing.place_from(0, group, edit budget) { packing.homes } else { none }
-}
+  var shelves = Shelves(group), packed = copy homes
+  in_a_row = twins_in_a_row(group, members)
 
-type Packing { shelves: Shelves, homes: Homes, members: List<Size>, may_use: List<Bool> }
-
-fn Packing.place_from(edit self, next: Size, group: Group, edit budget: Budget) -> Bool {
-  if next == @members.size { return true }
-
-  at = @members[next]
-  set = group.sets[at]
-  budget.spend(set.holders.size * set.parts.size)
-  for source in set.holders {
-    if not (@may_use[source] and @shelves.holds(set, source)) { continue }
-    @homes[at] = source
-    @shelves.remove(set, source)
-
-    // allow(may-not-terminate): Each call places one more set.
-    if @place_from(next + 1, group, edit budget) { return true }
-    @shelves.put_back(set, source)
+  // The members before `next` are placed, and it's to be tried at the sources from `first` on.
+  var next = 0, first = wave.first
+  while next < members.size {
+    set = group.sets[members[next]]
+    budget.spend(set.holders.size * set.parts.size)
+    usable = set.holders.filter(source => first <= source < wave.end and is_usable[source])
+    if shelves.first_with_room(set, in_a_row[next], usable) is some(source) {
+      shelves.remove(set, source)
+      packed[members[next]] = source
+      first = if in_a_row[next] > 1 { source } else { wave.first }
+      next += 1
+    } else {
+      if next == 0 { return none }
+      next -= 1
+      source = packed[members[next]] else panic("the members before `next` are placed")
+      shelves.put_back(group.sets[members[next]], source)
+      first = source + 1
+    }
   }
 
-  false
+  packed
+}
+
+// For each of these sets, counts it and the twins that come straight after it.
+fn twins_in_a_row(group: Group, members: [Size]) -> List<Int> {
+  members
+    .chunks_by(at => group.sets[at].parts[..])
+    .flat_map(run => { List.filled_by(run.size, at => run.size - at) })
 }
