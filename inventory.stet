@@ -6,9 +6,18 @@ pub type Inventory { units: Map<(Text, Text), Count> }
 
 type Count = Int where it >= 0
 
+pub spec fn is_sound(stock: [Stock]) -> Bool {
+  every i in 0..stock.size {
+    stock[i].protected >= 0 and every j in 0..i {
+      stock[i].location != stock[j].location or stock[i].sku != stock[j].sku
+    }
+  }
+}
+
 // Reads the snapshot's rows for the products on these lines. The others are ignored, so a fault in
 // one of them doesn't hold up the order.
 pub fn Inventory.new(stock: [Stock], lines: [Line]) -> Inventory {
+  claim if is_sound(stock) { succeeds }
   claim if succeeds {
     every row in stock {
       if lines.any(line => line.sku == row.sku) {
@@ -34,6 +43,10 @@ pub fn Inventory.new(stock: [Stock], lines: [Line]) -> Inventory {
         units.get((seen.location, seen.sku)) is some(n)
           and n == max(0, seen.on_hand - seen.protected)
       }
+    }
+
+    invariant every key, _ in units {
+      any j in 0..at { stock[j].location == key.0 and stock[j].sku == key.1 }
     }
 
     if not ordered.has(row.sku) { continue }

@@ -62,7 +62,7 @@ pub fn allocate(lines: [Line], inventory: Inventory, routing: Routing) -> Alloca
     drawn(result.shipments, location, sku) <= inventory.spare(location, sku)
   }
 
-  claim were_ordered(result.waiting, lines)
+  claim were_ordered(result.waiting, lines), keeps_sets_whole(result.waiting, lines)
   claim every shipment in result.shipments {
     routing.sources.has(shipment.source)
       and shipment.items.size >= 1

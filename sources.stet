@@ -12,6 +12,11 @@ pub spec fn lateness(order: Order, rate: Rate) -> Int {
   max(0, order.ships_on.day_number() + rate.transit_days - order.promised_by.day_number())
 }
 
+pub spec fn is_usable(order: Order, rate: Rate) -> Bool {
+  // Day 2,932,896 is the last of the year 9999.
+  rate.cost >= 0 and 0 <= rate.transit_days <= 2_932_896 - order.ships_on.day_number()
+}
+
 pub spec fn is_quoted(order: Order, rates: [Rate], source: Source) -> Bool {
   rates.has(source.rate)
     and source.arrives.day_number() == order.ships_on.day_number() + source.rate.transit_days
@@ -31,6 +36,13 @@ pub spec fn is_best_rate(order: Order, rates: [Rate], chosen: Rate) -> Bool {
 // Returns one source for each location that has a rate. The least late come first, and among those
 // the cheapest. The order of `rates` makes no difference.
 pub fn rank(order: Order, rates: [Rate]) -> List<Source> {
+  claim succeeds == every rate in rates { is_usable(order, rate) }
+  claim if succeeds {
+    every rate in rates {
+      any source in result { source.rate.location == rate.location }
+    }
+  }
+
   claim if succeeds {
     every source in result {
       is_quoted(order, rates, source) and is_best_rate(order, rates, source.rate)
@@ -45,7 +57,7 @@ pub fn rank(order: Order, rates: [Rate]) -> List<Source> {
         and is_best_rate(order, rates[..at], source.rate)
     }
 
-    invariant every seen in rates[..at] { best.has(seen.location) }
+    invariant every seen in rates[..at] { best.has(seen.location) and is_usable(order, seen) }
 
     source = quote(order, rate)
     if best.get(rate.location) is some(rival) and not source.is_before(rival) { continue }

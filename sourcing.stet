@@ -1,9 +1,9 @@
 // Decides which warehouses and stores should fill each line of an order.
-import ./inventory { Inventory }
+import ./inventory { Inventory, is_sound }
 import ./request { Options, Order, Problem, Rate, Stock }
 import ./search/route { Outcome }
 import ./shipments { Item, Shipment, drawn, keeps_sets_whole, shipped, units_of_line, were_ordered }
-import ./sources { is_best_rate, is_quoted }
+import ./sources { is_best_rate, is_quoted, is_usable }
 
 pub data Plan {
   // The least late come first.
@@ -14,9 +14,21 @@ pub data Plan {
   outcome: Outcome,
 }
 
+spec fn is_well_formed(order: Order, stock: [Stock], rates: [Rate], options: Options) -> Bool {
+  order.lines.all(line => line.quantity >= 1)
+    and order.lines.sum(line => line.quantity) <= Int.max_value()
+    and is_sound(stock)
+    and rates.all(rate => is_usable(order, rate))
+    and options.split_cost >= 0
+    and options.search_steps >= 0
+}
+
 // Proposes shipments for an order. It reserves nothing, and keeps nothing between calls.
 export fn plan(order: Order, stock: [Stock], rates: [Rate], options: Options = Options {}) -> Plan
     fails Problem {
+  // A well-formed request isn't refused, however little stock there is.
+  claim if is_well_formed(order, stock, rates, options) { succeeds or fails :too_costly }
+
   // What ships and what waits add up to what was ordered, and there's nothing else in the plan.
   claim if succeeds {
     every at, line in order.lines {
@@ -48,7 +60,8 @@ export fn plan(order: Order, stock: [Stock], rates: [Rate], options: Options = O
     }
   }
 
-  // A shipment that has any of a matched set has all of it.
+  // A shipment that has any of a matched set has all of it, and so do the items that wait.
+  claim if succeeds { keeps_sets_whole(result.waiting, order.lines) }
   claim if succeeds {
     every shipment in result.shipments { keeps_sets_whole(shipment.items, order.lines) }
   }
