@@ -1,0 +1,42 @@
+package main
+
+import (
+	_ "embed"
+	"strings"
+	"testing"
+)
+
+//go:embed order.json
+var sampleOrder string
+
+func TestTheSampleOrder(t *testing.T) {
+	const want = `leeds by ground for 600, arriving 2027-03-04, on time
+  line 2: 3 x shirt
+depot by express for 1200, arriving 2027-03-03, on time
+  line 0: 1 x jacket
+  line 1: 1 x trousers
+perth by ground for 700, arriving 2027-03-06, 2 day(s) late
+  line 3: 1 x tie
+waiting
+  line 3: 1 x tie
+shipping costs 2500 (best)
+`
+	var out strings.Builder
+	if err := run(strings.NewReader(sampleOrder), &out); err != nil || out.String() != want {
+		t.Fatalf("got %v, and:\n%s", err, out.String())
+	}
+}
+
+func TestAFaultyRequestPrintsNoPlan(t *testing.T) {
+	for _, fault := range []struct{ old, new, message string }{
+		{`"Protected"`, `"Protect"`, `unknown field "Protect"`},
+		{"2027-03-04", "2027-02-30", "day out of range"},
+		{`"Quantity": 3`, `"Quantity": 0`, "the quantity on line 2 must be at least 1"},
+	} {
+		var out strings.Builder
+		err := run(strings.NewReader(strings.Replace(sampleOrder, fault.old, fault.new, 1)), &out)
+		if err == nil || !strings.Contains(err.Error(), fault.message) || out.Len() > 0 {
+			t.Errorf("with %s, got %v and %q", fault.new, err, out.String())
+		}
+	}
+}
