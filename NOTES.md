@@ -11,6 +11,10 @@ SPEC.md is silent on these. Each says what the planner does today.
 - **What is a split worth?** Only its shipping, unless the caller sets a `split_cost`.
 - **Does a shipment's price depend on what's in it?** No. A rate is a flat price for one shipment.
 - **Can lines have different promises?** No. An order has one promised date.
+- **Do weekends and cut-off times count?** The planner adds calendar days to the shipping date. The
+  caller has to include anything else in a rate's transit days.
+- **Is a warehouse preferred to a store?** No. They differ only in their stock and rates, and either
+  may have protected stock.
 
 ## Rules that must always hold
 1. On every line, what ships and what waits add up to what was ordered.
@@ -20,3 +24,23 @@ SPEC.md is silent on these. Each says what the planner does today.
 5. Nothing waits that could have shipped.
 6. A shipment's price and arrival date come from a rate that the caller gave, and a late one says so.
 7. Shipping costs no more than the rules above make necessary.
+
+Rules 4, 5 and 7 take a search, whose work is limited. A plan's `Outcome` has to say when the limit
+left one in doubt: `MaybeCheaper` for rule 7, and `MaybeSooner` for all three.
+
+## Other rules
+- A line that isn't in a set may be split between locations, and may ship in part while the rest waits.
+- A matched set is the whole quantity of each of its lines. Two suits that may travel apart are two sets.
+- If several loose lines want the same product, the earlier line gets the stock first.
+- Every unit counts the same, whatever its product, and whether or not it's in a set.
+- Among a location's services that are equally late and equally priced, the fastest is used.
+- The same request always gets the same plan, in whatever order its stock and rates are listed.
+- A product with no stock row at a location, or with a negative count, has nothing to ship there.
+- A promised date that's before the shipping date is accepted, and makes every shipment late.
+- An order with no lines gets an empty plan.
+- Names are compared exactly, so `Leeds` and `leeds` are different locations.
+- A request is refused for a quantity below 1, a negative cost, transit time or limit, an invalid date,
+  an arrival after the year 9999, text that isn't UTF-8, or units or costs whose total overflows 64 bits.
+- It's also refused if an ordered product has negative protected stock, or two rows at one location.
+  Those faults are ignored in products that weren't ordered.
+- Lines are numbered from 0, in plans and in errors.

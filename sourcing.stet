@@ -26,7 +26,7 @@ spec fn is_well_formed(order: Order, stock: [Stock], rates: [Rate], options: Opt
 // Proposes shipments for an order. It reserves nothing, and keeps nothing between calls.
 export fn plan(order: Order, stock: [Stock], rates: [Rate], options: Options = Options {}) -> Plan
     fails Problem {
-  // A well-formed request isn't refused, however little stock there is.
+  // A well-formed request isn't refused for lack of stock, but only if its total cost overflows.
   claim if is_well_formed(order, stock, rates, options) { succeeds or fails :too_costly }
 
   // What ships and what waits add up to what was ordered, and there's nothing else in the plan.
@@ -66,7 +66,7 @@ export fn plan(order: Order, stock: [Stock], rates: [Rate], options: Options = O
     every shipment in result.shipments { keeps_sets_whole(shipment.items, order.lines) }
   }
 
-  // Dates and prices come from the caller's rates, and no location ships slowly to save money.
+  // Dates and prices come from the caller's rates, and no location ships late to save money.
   claim if succeeds {
     every shipment in result.shipments {
       is_quoted(order, rates, shipment.source) and is_best_rate(order, rates, shipment.source.rate)
