@@ -6,10 +6,13 @@ pub type Inventory { units: Map<(Text, Text), Count> }
 
 type Count = Int where it >= 0
 
-pub spec fn is_sound(stock: [Stock]) -> Bool {
+// Whether the rows for the products on these lines have no faults. The others may have any.
+pub spec fn is_sound(stock: [Stock], lines: [Line]) -> Bool {
   every i in 0..stock.size {
-    stock[i].protected >= 0 and every j in 0..i {
-      stock[i].location != stock[j].location or stock[i].sku != stock[j].sku
+    if lines.any(line => line.sku == stock[i].sku) {
+      stock[i].protected >= 0 and every j in 0..i {
+        stock[i].location != stock[j].location or stock[i].sku != stock[j].sku
+      }
     }
   }
 }
@@ -17,7 +20,7 @@ pub spec fn is_sound(stock: [Stock]) -> Bool {
 // Reads the snapshot's rows for the products on these lines. The others are ignored, so a fault in
 // one of them doesn't hold up the order.
 pub fn Inventory.new(stock: [Stock], lines: [Line]) -> Inventory {
-  claim if is_sound(stock) { succeeds }
+  claim succeeds == is_sound(stock, lines)
   claim if succeeds {
     every row in stock {
       if lines.any(line => line.sku == row.sku) {
@@ -38,6 +41,7 @@ pub fn Inventory.new(stock: [Stock], lines: [Line]) -> Inventory {
   ordered = Set.of(lines.map(line => line.sku))
   var units = Map<(Text, Text), Count>()
   for at, row in stock {
+    invariant is_sound(stock[..at], lines)
     invariant every seen in stock[..at] {
       if ordered.has(seen.sku) {
         units.get((seen.location, seen.sku)) is some(n)

@@ -17,7 +17,7 @@ pub data Plan {
 spec fn is_well_formed(order: Order, stock: [Stock], rates: [Rate], options: Options) -> Bool {
   order.lines.all(line => line.quantity >= 1)
     and order.lines.sum(line => line.quantity) <= Int.max_value()
-    and is_sound(stock)
+    and is_sound(stock, order.lines)
     and rates.all(rate => is_usable(order, rate))
     and options.split_cost >= 0
     and options.search_steps >= 0
@@ -28,6 +28,9 @@ export fn plan(order: Order, stock: [Stock], rates: [Rate], options: Options = O
     fails Problem {
   // A well-formed request isn't refused for lack of stock, but only if its total cost overflows.
   claim if is_well_formed(order, stock, rates, options) { succeeds or fails :too_costly }
+
+  // A faulty request never gets a plan.
+  claim if succeeds { is_well_formed(order, stock, rates, options) }
 
   // What ships and what waits add up to what was ordered, and there's nothing else in the plan.
   claim if succeeds {

@@ -23,6 +23,13 @@ test "stock at a location with no rate can't be shipped" {
   expect planned(lines, [held("leeds", "mug", 9)], []).summary() == "waits: 1 mug, 2 mug"
 }
 
+test "faulty rows hold up only the orders for their product" {
+  stock = [held("leeds", "pot", 1, -1), held("leeds", "pot", 2), held("leeds", "mug", 1)]
+  rates = [rate("leeds", 500, 1)]
+  expect planned([loose("mug", 1)], stock, rates).summary() == "leeds: 1 mug"
+  expect planned([loose("pot", 1)], stock, rates) fails :negative_protected("leeds", "pot")
+}
+
 test "protected stock stays on the shelf, even if the order has to wait" {
   got = planned([loose("mug", 4)], [held("leeds", "mug", 5, 2)], [rate("leeds", 500, 1)])
   expect got.summary() == "leeds: 3 mug; waits: 1 mug"
