@@ -6,7 +6,8 @@ import ./sources
 fn allocated(lines: [Line], stock: [Stock], homes: [(Text, Text)] = []) -> Allocation {
   check_lines(lines)
   ranked = sources.rank(order_of(lines), [rate("leeds", 500, 1), rate("york", 600, 1)])
-  allocate(lines, Inventory(stock, lines), Routing { sources: ranked, homes: Map.of_pairs(homes) })
+  routing = Routing { locations: Set.of(["leeds", "york"]), homes: Map.of_pairs(homes) }
+  allocate(lines, Inventory(stock, lines), ranked, routing)
 }
 
 fn item(line: Size, sku: Str, quantity: Int) -> Item { Item { line, sku, quantity } }

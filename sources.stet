@@ -33,10 +33,19 @@ pub spec fn is_best_rate(order: Order, rates: [Rate], chosen: Rate) -> Bool {
   }
 }
 
+pub spec fn are_distinct(sources: [Source]) -> Bool {
+  every j in 0..sources.size, i in 0..j { sources[i].rate.location != sources[j].rate.location }
+}
+
+pub spec fn are_least_late_first(sources: [Source]) -> Bool {
+  every j in 0..sources.size, i in 0..j { sources[i].days_late <= sources[j].days_late }
+}
+
 // Returns one source for each location that has a rate. The least late come first, and among those
 // the cheapest. The order of `rates` makes no difference.
 pub fn rank(order: Order, rates: [Rate]) -> List<Source> {
   claim succeeds == every rate in rates { is_usable(order, rate) }
+  claim if succeeds { are_distinct(result) and are_least_late_first(result) }
   claim if succeeds {
     every rate in rates {
       any source in result { source.rate.location == rate.location }

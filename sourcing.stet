@@ -2,7 +2,9 @@
 import ./inventory { Inventory, is_sound }
 import ./request { Options, Order, Problem, Rate, Stock }
 import ./search/route { Outcome }
-import ./shipments { Item, Shipment, drawn, keeps_sets_whole, shipped, units_of_line, were_ordered }
+import ./shipments {
+  Item, Shipment, are_in_order, drawn, keeps_sets_whole, shipped, units_of_line, were_ordered,
+}
 import ./sources { is_best_rate, is_quoted, is_usable }
 
 pub data Plan {
@@ -45,6 +47,9 @@ export fn plan(order: Order, stock: [Stock], rates: [Rate], options: Options = O
     }
   }
 
+  // No location ships twice, and the least late come first.
+  claim if succeeds { are_in_order(result.shipments) }
+
   // A shelf that's drawn on keeps its protected stock.
   claim if succeeds {
     every row in stock {
@@ -83,8 +88,9 @@ export fn plan(order: Order, stock: [Stock], rates: [Rate], options: Options = O
   request.check_options(options)
   request.check_lines(order.lines)
   inventory = Inventory(stock, order.lines)
-  choice = route.choose(order.lines, inventory, sources.rank(order, rates), options)
-  allocation = shipments.allocate(order.lines, inventory, choice.routing)
+  ranked = sources.rank(order, rates)
+  choice = route.choose(order.lines, inventory, ranked, options)
+  allocation = shipments.allocate(order.lines, inventory, ranked, choice.routing)
   cost = Int.of(allocation.shipments.sum(each => i128(each.source.rate.cost))) else fail :too_costly
   Plan {
     shipments: allocation.shipments,

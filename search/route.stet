@@ -21,8 +21,6 @@ pub data Choice { routing: Routing, outcome: Outcome }
 
 // `sources` has to be ranked, with the least late first.
 pub fn choose(lines: [Line], inventory: Inventory, sources: [Source], options: Options) -> Choice {
-  claim every source in result.routing.sources { sources.has(source) }
-
   // The easy groups go first, so that a hard one can't use up their steps.
   var all = groups.split(lines, inventory, sources)
   all.sort_by(group => group.sets.size)
@@ -93,11 +91,9 @@ fn gcd(a: i128, b: i128) -> i128 {
 }
 
 fn routing_of(chosen: Cover, all: [Group], sources: [Source]) -> Routing {
-  claim every source in result.sources { sources.has(source) }
-
-  var used = List<Source>(), homes = Map<Text, Text>()
+  var locations = Set<Text>(), homes = Map<Text, Text>()
   for at, source in sources {
-    if chosen.is_used[at] { used.push(source) }
+    if chosen.is_used[at] { locations.add(source.rate.location) }
   }
 
   for at, group in all {
@@ -106,5 +102,5 @@ fn routing_of(chosen: Cover, all: [Group], sources: [Source]) -> Routing {
     }
   }
 
-  Routing { sources: used, homes }
+  Routing { locations, homes }
 }
