@@ -7,6 +7,8 @@ import ./shipments {
 }
 import ./sources { is_best_rate, is_quoted, is_usable }
 
+part proofs/sourcing
+
 pub data Plan {
   // The least late come first.
   shipments: List<Shipment>,
@@ -28,8 +30,11 @@ spec fn is_well_formed(order: Order, stock: [Stock], rates: [Rate], options: Opt
 // Proposes shipments for an order. It reserves nothing, and keeps nothing between calls.
 export fn plan(order: Order, stock: [Stock], rates: [Rate], options: Options = Options {}) -> Plan
     fails Problem {
-  // A well-formed request isn't refused for lack of stock, but only if its total cost overflows.
-  claim if is_well_formed(order, stock, rates, options) { succeeds or fails :too_costly }
+  // A well-formed request gets a plan, however little stock there is. It can only be too costly if
+  // all of its rates together overflow.
+  claim if is_well_formed(order, stock, rates, options) {
+    succeeds or (fails :too_costly and rates.sum(rate => rate.cost) > Int.max_value())
+  }
 
   // A faulty request never gets a plan.
   claim if succeeds { is_well_formed(order, stock, rates, options) }
@@ -91,6 +96,7 @@ export fn plan(order: Order, stock: [Stock], rates: [Rate], options: Options = O
   ranked = sources.rank(order, rates)
   choice = route.choose(order.lines, inventory, ranked, options)
   allocation = shipments.allocate(order.lines, inventory, ranked, choice.routing)
+  proof costs_at_most_all_rates(allocation.shipments, rates)
   cost = Int.of(allocation.shipments.sum(each => i128(each.source.rate.cost))) else fail :too_costly
   Plan {
     shipments: allocation.shipments,
