@@ -1,10 +1,9 @@
 // Decides which warehouses and stores should fill each line of an order.
 import ./inventory { Inventory, is_sound }
+import ./picking { Item, keeps_sets_whole, units_of_line, were_ordered }
 import ./request { Options, Order, Problem, Rate, Stock }
 import ./search/route { Outcome }
-import ./shipments {
-  Item, Shipment, are_in_order, drawn, keeps_sets_whole, shipped, units_of_line, were_ordered,
-}
+import ./shipments { Shipment, are_in_order, drawn, shipped }
 import ./sources { is_best_rate, is_quoted, is_usable }
 
 part proofs/sourcing
