@@ -1,5 +1,6 @@
 // Fills the box that leaves one location.
 import ./inventory { Inventory }
+import ./kits { Kit, are_kits_of }
 import ./request { Line }
 
 // Some units of one line. `line` is its position in the order, from 0.
@@ -20,7 +21,7 @@ pub spec fn were_ordered(items: [Item], lines: [Line]) -> Bool {
   }
 }
 
-pub spec fn are_matched(a: Line, b: Line) -> Bool { a.set is not none and a.set == b.set }
+spec fn are_matched(a: Line, b: Line) -> Bool { a.set is not none and a.set == b.set }
 
 // Whether these items have all of each matched set, or none of it.
 pub spec fn keeps_sets_whole(items: [Item], lines: [Line]) -> Bool {
@@ -31,56 +32,88 @@ pub spec fn keeps_sets_whole(items: [Item], lines: [Line]) -> Bool {
   }
 }
 
-spec fn is_homed(line: Line, homes: Map<Text, Text>, location: Text) -> Bool {
-  line.set is some(name) and homes.get(name) == location
+// What hasn't been put in a box yet: the units of each line, and the spare stock.
+pub data Remains { units: List<Int>, stock: Inventory }
+
+// Whether there's a count for each line, and each matched set is all there or all gone.
+pub spec fn Remains.is_from(self, lines: [Line]) -> Bool {
+  @units.size == lines.size
+    and (every at, line in lines { line.quantity >= 1 and @units[at] >= 0 })
+    and every i in 0..lines.size, j in 0..lines.size {
+      if are_matched(lines[i], lines[j]) and @units[i] != 0 { @units[j] == lines[j].quantity }
+    }
+}
+
+// Whether these items, taken from this location, are all that has gone since `before`.
+pub spec fn Remains.follows(self, before: Remains, items: [Item], location: Text) -> Bool {
+  @units.size == before.units.size
+    and (every at in 0..@units.size { @units[at] + units_of_line(items, at) == before.units[at] })
+    and every place: Text, sku: Text {
+      taken = if place == location { units_of_sku(items, sku) } else { 0 }
+      @stock.spare(place, sku) + taken == before.stock.spare(place, sku)
+    }
 }
 
 // Takes from one location the sets that leave from there, and then all that it can give to the
 // other lines. The sets go first, since a loose line could use up one of their parts.
-pub fn pick(
+pub fn Remains.pick(
+  edit self,
   lines: [Line],
+  kits: [Kit],
   homes: Map<Text, Text>,
   location: Text,
-  edit left: List<Int>,
-  edit stock: Inventory,
 ) -> List<Item> {
-  proved require left.size == lines.size, every units in left { units >= 0 }
-  claim left.size == lines.size, were_ordered(result, lines)
-  claim every at in 0..lines.size {
-    left[at] >= 0 and left[at] + units_of_line(result, at) == (old left)[at]
-  }
+  proved require @is_from(lines), are_kits_of(kits, lines)
+  claim @is_from(lines), @follows(old self, result, location), were_ordered(result, lines)
+  claim keeps_sets_whole(result, lines)
 
-  claim every at, line in lines {
-    if line.set is not none {
-      left[at] == if is_homed(line, homes, location) { 0 } else { (old left)[at] }
+  var items = List<Item>()
+  for kit in kits {
+    invariant @is_from(lines), @follows(old self, items, location), were_ordered(items, lines)
+
+    if @has(kit) and homes.get(kit.name) == location and kit.fits(@stock, location) {
+      @take_kit(lines, kit, location)
+      items.extend(kit.items)
     }
   }
 
-  claim every place: Text, sku: Text {
-    taken = if place == location { units_of_sku(result, sku) } else { 0 }
-    stock.spare(place, sku) + taken == (old stock).spare(place, sku)
+  items.append(@pick_loose(lines, location))
+  items.sort_by(item => item.line)
+  items
+}
+
+fn Remains.has(self, kit: Kit) -> Bool { @units[kit.items[0].line] > 0 }
+
+fn Remains.take_kit(edit self, lines: [Line], kit: Kit, location: Text) {
+  proved require @is_from(lines), kit.is_from(lines), @has(kit), kit.fits(@stock, location)
+  claim @is_from(lines), @follows(old self, kit.items, location)
+
+  for at, item in kit.items {
+    invariant @follows(old self, kit.items[..at], location)
+
+    prove units_of_sku(kit.items[..at], item.sku) + item.quantity
+      <= units_of_sku(kit.items, item.sku)
+    @stock.draw(location, item.sku, item.quantity)
+    @units[item.line] -= item.quantity
   }
+}
+
+fn Remains.pick_loose(edit self, lines: [Line], location: Text) -> List<Item> {
+  proved require @is_from(lines)
+  claim @is_from(lines), @follows(old self, result, location), were_ordered(result, lines)
 
   var items = List<Item>()
   for at, line in lines {
-    name = line.set else continue
-    if homes.get(name) != location or left[at] == 0 { continue }
-    if stock.spare(location, line.sku) < left[at] { panic("a set was sent where it doesn't fit") }
-    stock.draw(location, line.sku, left[at])
-    items.push(Item { line: at, sku: line.sku, quantity: left[at] })
-    left[at] = 0
-  }
+    invariant @is_from(lines), @follows(old self, items, location), were_ordered(items, lines)
 
-  for at, line in lines {
-    if line.set is not none { continue }
-    quantity = min(left[at], stock.spare(location, line.sku))
+    if line.set is not none or @units[at] == 0 { continue }
+    quantity = min(@units[at], @stock.spare(location, line.sku))
     if quantity == 0 { continue }
-    stock.draw(location, line.sku, quantity)
+    @stock.draw(location, line.sku, quantity)
     items.push(Item { line: at, sku: line.sku, quantity })
-    left[at] -= quantity
+    @units[at] -= quantity
   }
 
-  items.sort_by(item => item.line)
   items
 }
 

@@ -3,8 +3,9 @@
 // Every unit that's shipped goes through here, so the rules about quantities, protected stock and
 // matched sets hold whichever locations were chosen.
 import ./inventory { Inventory }
+import ./kits
 import ./picking {
-  Item, are_matched, items_left, keeps_sets_whole, pick, units_of_line, units_of_sku, were_ordered,
+  Item, Remains, items_left, keeps_sets_whole, units_of_line, units_of_sku, were_ordered,
 }
 import ./request { Line }
 import ./sources { Source, are_distinct, are_least_late_first }
@@ -34,7 +35,7 @@ pub spec fn are_in_order(shipments: [Shipment]) -> Bool {
   }
 }
 
-// Panics if a set was sent to a location that doesn't have it, which would be a bug in the caller.
+// A set that doesn't fit where it was sent isn't shipped from there.
 pub fn allocate(
   lines: [Line],
   inventory: Inventory,
@@ -42,7 +43,10 @@ pub fn allocate(
   routing: Routing,
 ) -> Allocation {
   proved require every line in lines { line.quantity >= 1 }
+  proved require lines.sum(line => line.quantity) <= Int.max_value()
   proved require are_distinct(sources), are_least_late_first(sources)
+  claim never panics
+  claim terminates
   claim are_in_order(result.shipments)
   claim every at, line in lines {
     shipped(result.shipments, at) + units_of_line(result.waiting, at) == line.quantity
@@ -60,27 +64,36 @@ pub fn allocate(
       and keeps_sets_whole(shipment.items, lines)
   }
 
-  var shipments = List<Shipment>(), left = lines.map(line => line.quantity), stock = copy inventory
+  sets = kits.gather(lines)
+  var shipments = List<Shipment>()
+  var left = Remains { units: lines.map(line => line.quantity), stock: inventory }
   for turn, source in sources {
-    invariant are_in_order(shipments)
+    invariant are_in_order(shipments), left.is_from(lines)
     invariant every shipment in shipments { sources[..turn].has(shipment.source) }
-    invariant left.size == lines.size
-    invariant every at, line in lines {
-      left[at] >= 0 and shipped(shipments, at) + left[at] == line.quantity
-    }
-
+    invariant every at, line in lines { shipped(shipments, at) + left.units[at] == line.quantity }
     invariant every location: Text, sku: Text {
-      drawn(shipments, location, sku) + stock.spare(location, sku) == inventory.spare(location, sku)
-    }
-
-    invariant every i in 0..lines.size, j in 0..lines.size {
-      if are_matched(lines[i], lines[j]) and left[i] != 0 { left[j] == lines[j].quantity }
+      drawn(shipments, location, sku) + left.stock.spare(location, sku)
+        == inventory.spare(location, sku)
     }
 
     if not routing.locations.has(source.rate.location) { continue }
-    items = pick(lines, routing.homes, source.rate.location, edit left, edit stock)
+    items = left.pick(lines, sets, routing.homes, source.rate.location)
     if not items.is_empty() { shipments.push(Shipment { source, items }) }
   }
 
-  Allocation { shipments, waiting: items_left(lines, left) }
+  Allocation { shipments, waiting: items_left(lines, left.units) }
+}
+
+// Whether everything went where this routing said that it would.
+pub fn Routing.was_followed(self, lines: [Line], allocation: Allocation) -> Bool {
+  allocation.waiting.all(item => @agrees(lines[item.line], none))
+    and allocation.shipments.all(shipment => {
+      location = shipment.source.rate.location
+      @locations.has(location) and shipment.items.all(item => @agrees(lines[item.line], location))
+    })
+}
+
+fn Routing.agrees(self, line: Line, home: Str?) -> Bool {
+  name = line.set else return true
+  @homes.get(name) == home
 }

@@ -1,12 +1,16 @@
 import ./helpers { held, in_set, loose, order_of, rate }
 import ./request { Stock, check_lines }
+import ./search/route { Choice }
 import ./sources
 
-// Draws on Leeds and then York.
-fn allocated(lines: [Line], stock: [Stock], homes: [(Text, Text)] = []) -> Allocation {
+fn routing_of(homes: [(Text, Text)], locations: [Text] = ["leeds", "york"]) -> Routing {
+  Routing { locations: Set.of(locations), homes: Map.of_pairs(homes) }
+}
+
+// Leeds is ranked before York, and both are on time.
+fn allocated(lines: [Line], stock: [Stock], routing: Routing = routing_of([])) -> Allocation {
   check_lines(lines)
   ranked = sources.rank(order_of(lines), [rate("leeds", 500, 1), rate("york", 600, 1)])
-  routing = Routing { locations: Set.of(["leeds", "york"]), homes: Map.of_pairs(homes) }
   allocate(lines, Inventory(stock, lines), ranked, routing)
 }
 
@@ -26,7 +30,9 @@ test "lines for the same product share its stock, and the earlier one is filled 
 
 test "a loose line doesn't take a part that a set needs" {
   lines = [loose("cup", 2), in_set("tea", "cup", 1), in_set("tea", "pot", 1)]
-  got = allocated(lines, [held("york", "cup", 2), held("york", "pot", 1)], [("tea", "york")])
+  got = allocated(lines, [held("york", "cup", 2), held("york", "pot", 1)], routing_of([
+    ("tea", "york"),
+  ]))
   expect got.shipments[0].items == [item(0, "cup", 1), item(1, "cup", 1), item(2, "pot", 1)]
   expect got.waiting == [item(0, "cup", 1)]
 }
@@ -35,4 +41,16 @@ test "a set with no home waits whole" {
   got = allocated([in_set("tea", "cup", 2), in_set("tea", "pot", 1)], [held("york", "cup", 2)])
   expect got.shipments.is_empty()
   expect got.waiting == [item(0, "cup", 2), item(1, "pot", 1)]
+}
+
+test "a set that's sent where it doesn't fit waits whole, and the plan isn't called the best" {
+  lines = [in_set("tea", "pot", 1), in_set("tea", "cup", 1), in_set("tea", "cup", 1)]
+  choice = Choice { routing: routing_of([("tea", "york")]), outcome: :best }
+  short = allocated(lines, [held("york", "pot", 1), held("york", "cup", 1)], choice.routing)
+  expect short.shipments.is_empty() and short.waiting.size == 3
+  expect choice.outcome_for(lines, short) == :maybe_sooner
+
+  enough = allocated(lines, [held("york", "pot", 1), held("york", "cup", 2)], choice.routing)
+  expect enough.waiting.is_empty()
+  expect choice.outcome_for(lines, enough) == :best
 }

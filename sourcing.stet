@@ -101,7 +101,7 @@ export fn plan(order: Order, stock: [Stock], rates: [Rate], options: Options = O
     shipments: allocation.shipments,
     waiting: allocation.waiting,
     cost,
-    outcome: choice.outcome,
+    outcome: choice.outcome_for(order.lines, allocation),
   }
 }
 

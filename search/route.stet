@@ -1,7 +1,7 @@
 // Chooses the sources that an order draws on, and the one that each matched set leaves from.
 import ../inventory { Inventory }
 import ../request { Line, Options }
-import ../shipments { Routing }
+import ../shipments { Allocation, Routing }
 import ../sources { Source }
 import ./budget { Budget, OutOfSteps }
 import ./cover { Cover, Task }
@@ -18,6 +18,11 @@ pub type Outcome =
   | maybe_sooner
 
 pub data Choice { routing: Routing, outcome: Outcome }
+
+// What the search found out only holds for a plan that does as it said.
+pub fn Choice.outcome_for(self, lines: [Line], allocation: Allocation) -> Outcome {
+  if @routing.was_followed(lines, allocation) { @outcome } else { :maybe_sooner }
+}
 
 // `sources` has to be ranked, with the least late first.
 pub fn choose(lines: [Line], inventory: Inventory, sources: [Source], options: Options) -> Choice {
