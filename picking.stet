@@ -54,6 +54,10 @@ pub spec fn Remains.follows(self, before: Remains, items: [Item], location: Text
     }
 }
 
+pub spec fn Remains.could_send(self, line: Line, location: Text) -> Bool {
+  line.set is none and @stock.spare(location, line.sku) > 0
+}
+
 // Takes from one location the sets that leave from there, and then all that it can give to the
 // other lines. The sets go first, since a loose line could use up one of their parts.
 pub fn Remains.pick(
@@ -66,6 +70,7 @@ pub fn Remains.pick(
   proved require @is_from(lines), are_kits_of(kits, lines)
   claim @is_from(lines), @follows(old self, result, location), were_ordered(result, lines)
   claim keeps_sets_whole(result, lines)
+  claim every at, line in lines { @units[at] == 0 or not @could_send(line, location) }
 
   var items = List<Item>()
   for kit in kits {
@@ -101,9 +106,11 @@ fn Remains.take_kit(edit self, lines: [Line], kit: Kit, location: Text) {
 fn Remains.pick_loose(edit self, lines: [Line], location: Text) -> List<Item> {
   proved require @is_from(lines)
   claim @is_from(lines), @follows(old self, result, location), were_ordered(result, lines)
+  claim every at, line in lines { @units[at] == 0 or not @could_send(line, location) }
 
   var items = List<Item>()
   for at, line in lines {
+    invariant every i in 0..at { @units[i] == 0 or not @could_send(lines[i], location) }
     invariant @is_from(lines), @follows(old self, items, location), were_ordered(items, lines)
 
     if line.set is not none or @units[at] == 0 { continue }

@@ -1,7 +1,7 @@
 // Turns a choice of locations into shipments.
 //
-// Every unit that's shipped goes through here, so the rules about quantities, protected stock and
-// matched sets hold whichever locations were chosen.
+// Every unit that's shipped goes through here, so the rules about quantities, protected stock,
+// matched sets and the promise hold whichever locations were chosen.
 import ./inventory { Inventory }
 import ./kits
 import ./picking {
@@ -27,6 +27,13 @@ pub spec fn drawn(shipments: [Shipment], location: Text, sku: Text) -> Int {
   })
 }
 
+// Whether all that's shipped of a line is late by no more than this.
+pub spec fn is_at_most_late(shipments: [Shipment], line: Int, days: Int) -> Bool {
+  every shipment in shipments {
+    shipment.source.days_late <= days or units_of_line(shipment.items, line) == 0
+  }
+}
+
 // Whether no location ships twice, and the least late come first.
 pub spec fn are_in_order(shipments: [Shipment]) -> Bool {
   every j in 0..shipments.size, i in 0..j {
@@ -44,7 +51,7 @@ pub fn allocate(
 ) -> Allocation {
   proved require every line in lines { line.quantity >= 1 }
   proved require lines.sum(line => line.quantity) <= Int.max_value()
-  proved require are_distinct(sources), are_least_late_first(sources)
+  proved require are_distinct(sources)
   claim never panics
   claim terminates
   claim are_in_order(result.shipments)
@@ -64,24 +71,51 @@ pub fn allocate(
       and keeps_sets_whole(shipment.items, lines)
   }
 
+  claim every source in sources, at in 0..lines.size {
+    location = source.rate.location
+    line = lines[at]
+    if line.set is none
+        and inventory.spare(location, line.sku) > drawn(result.shipments, location, line.sku) {
+      units_of_line(result.waiting, at) == 0
+        and is_at_most_late(result.shipments, at, source.days_late)
+    }
+  }
+
+  visits = in_turn(sources, routing)
   sets = kits.gather(lines)
   var shipments = List<Shipment>()
   var left = Remains { units: lines.map(line => line.quantity), stock: inventory }
-  for turn, source in sources {
+  for turn, source in visits {
     invariant are_in_order(shipments), left.is_from(lines)
-    invariant every shipment in shipments { sources[..turn].has(shipment.source) }
+    invariant every shipment in shipments { visits[..turn].has(shipment.source) }
     invariant every at, line in lines { shipped(shipments, at) + left.units[at] == line.quantity }
     invariant every location: Text, sku: Text {
       drawn(shipments, location, sku) + left.stock.spare(location, sku)
         == inventory.spare(location, sku)
     }
 
-    if not routing.locations.has(source.rate.location) { continue }
+    invariant every seen in visits[..turn], at in 0..lines.size {
+      if left.could_send(lines[at], seen.rate.location) {
+        left.units[at] == 0 and is_at_most_late(shipments, at, seen.days_late)
+      }
+    }
+
     items = left.pick(lines, sets, routing.homes, source.rate.location)
     if not items.is_empty() { shipments.push(Shipment { source, items }) }
   }
 
   Allocation { shipments, waiting: items_left(lines, left.units) }
+}
+
+// A location that wasn't chosen comes after the chosen ones that are as soon, but before any that's
+// later. So it only ships what the routing would have made late, or left to wait.
+fn in_turn(sources: [Source], routing: Routing) -> List<Source> {
+  proved require are_distinct(sources)
+  claim are_distinct(result), are_least_late_first(result)
+  claim every source in sources { result.has(source) },
+    every source in result { sources.has(source) }
+
+  sources.sorted_by(source => (source.days_late, not routing.locations.has(source.rate.location)))
 }
 
 // Whether everything went where this routing said that it would.

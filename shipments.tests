@@ -7,10 +7,11 @@ fn routing_of(homes: [(Text, Text)], locations: [Text] = ["leeds", "york"]) -> R
   Routing { locations: Set.of(locations), homes: Map.of_pairs(homes) }
 }
 
-// Leeds is ranked before York, and both are on time.
+// Leeds is ranked before York, and both are on time. Hull is the cheapest, and late.
 fn allocated(lines: [Line], stock: [Stock], routing: Routing = routing_of([])) -> Allocation {
   check_lines(lines)
-  ranked = sources.rank(order_of(lines), [rate("leeds", 500, 1), rate("york", 600, 1)])
+  rates = [rate("leeds", 500, 1), rate("york", 600, 1), rate("hull", 1, 4)]
+  ranked = sources.rank(order_of(lines), rates)
   allocate(lines, Inventory(stock, lines), ranked, routing)
 }
 
@@ -53,4 +54,22 @@ test "a set that's sent where it doesn't fit waits whole, and the plan isn't cal
   enough = allocated(lines, [held("york", "pot", 1), held("york", "cup", 2)], choice.routing)
   expect enough.waiting.is_empty()
   expect choice.outcome_for(lines, enough) == :best
+}
+
+fn Allocation.locations(self) -> List<Text> { @shipments.map(each => each.source.rate.location) }
+
+test "a location that wasn't chosen ships nothing that the chosen ones have as soon" {
+  lines = [loose("mug", 2)]
+  routing = routing_of([], ["york"])
+  got = allocated(lines, [held("leeds", "mug", 2), held("york", "mug", 2)], routing)
+  expect got.locations() == ["york"] and routing.was_followed(lines, got)
+}
+
+test "a routing that would make a unit late, or leave it waiting, is overruled" {
+  lines = [loose("mug", 2)]
+  stock = [held("leeds", "mug", 2), held("york", "mug", 1), held("hull", "mug", 2)]
+  routing = routing_of([], if each(true, false) { ["york", "hull"] } else { ["york"] })
+  got = allocated(lines, stock, routing)
+  expect got.locations() == ["york", "leeds"] and got.waiting.is_empty()
+  expect not routing.was_followed(lines, got)
 }

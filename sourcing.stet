@@ -1,10 +1,10 @@
 // Decides which warehouses and stores should fill each line of an order.
 import ./inventory { Inventory, is_sound }
 import ./picking { Item, keeps_sets_whole, units_of_line, were_ordered }
-import ./request { Options, Order, Problem, Rate, Stock }
+import ./request { Line, Options, Order, Problem, Rate, Stock }
 import ./search/route { Outcome }
-import ./shipments { Shipment, are_in_order, drawn, shipped }
-import ./sources { is_best_rate, is_quoted, is_usable }
+import ./shipments { Shipment, are_in_order, drawn, is_at_most_late, shipped }
+import ./sources { is_best_rate, is_quoted, is_usable, lateness }
 
 part proofs/sourcing
 
@@ -24,6 +24,21 @@ spec fn is_well_formed(order: Order, stock: [Stock], rates: [Rate], options: Opt
     and rates.all(rate => is_usable(order, rate))
     and options.split_cost >= 0
     and options.search_steps >= 0
+}
+
+// Whether a location could send this many units as well as the plan's, and keep its protected
+// stock.
+spec fn has_left(stock: [Stock], plan: Plan, location: Text, sku: Text, units: Int) -> Bool {
+  any row in stock {
+    row.location == location
+      and row.sku == sku
+      and row.on_hand - drawn(plan.shipments, location, sku) - units >= row.protected
+  }
+}
+
+// Whether a location is left with a unit of this line, which isn't in a set.
+spec fn could_send(stock: [Stock], plan: Plan, location: Text, line: Line) -> Bool {
+  line.set is none and has_left(stock, plan, location, line.sku, 1)
 }
 
 // Proposes shipments for an order. It reserves nothing, and keeps nothing between calls.
@@ -76,6 +91,24 @@ export fn plan(order: Order, stock: [Stock], rates: [Rate], options: Options = O
   claim if succeeds { keeps_sets_whole(result.waiting, order.lines) }
   claim if succeeds {
     every shipment in result.shipments { keeps_sets_whole(shipment.items, order.lines) }
+  }
+
+  // Nothing waits while a location that has a rate could send it.
+  claim if succeeds {
+    every rate in rates, at in 0..order.lines.size {
+      if could_send(stock, result, rate.location, order.lines[at]) {
+        units_of_line(result.waiting, at) == 0
+      }
+    }
+  }
+
+  // Nothing is late while a location could send it less late, at any price.
+  claim if succeeds {
+    every rate in rates, at in 0..order.lines.size {
+      if could_send(stock, result, rate.location, order.lines[at]) {
+        is_at_most_late(result.shipments, at, lateness(order, rate))
+      }
+    }
   }
 
   // Dates and prices come from the caller's rates, and no location ships late to save money.
