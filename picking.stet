@@ -1,6 +1,6 @@
 // Fills the box that leaves one location.
 import ./inventory { Inventory }
-import ./kits { Kit, are_kits_of }
+import ./kits { Kit, are_kits_of, units_in_set }
 import ./request { Line }
 
 // Some units of one line. `line` is its position in the order, from 0.
@@ -54,12 +54,20 @@ pub spec fn Remains.follows(self, before: Remains, items: [Item], location: Text
     }
 }
 
-pub spec fn Remains.could_send(self, line: Line, location: Text) -> Bool {
-  line.set is none and @stock.spare(location, line.sku) > 0
+// Whether a location has a unit of this line to spare, or all of the set that it's in.
+pub spec fn Remains.could_send(self, lines: [Line], line: Line, location: Text) -> Bool {
+  name = line.set else return @stock.spare(location, line.sku) > 0
+  @holds_set(lines, name, location)
 }
 
-// Takes from one location the sets that leave from there, and then all that it can give to the
-// other lines. The sets go first, since a loose line could use up one of their parts.
+spec fn Remains.holds_set(self, lines: [Line], name: Text, location: Text) -> Bool {
+  every sku: Text {
+    units_in_set(lines, name, sku) <= @stock.spare(location, sku)
+  }
+}
+
+// Takes from one location all that it can give. The sets that were sent there go first, since a
+// loose line could use up one of their parts. Any other set only gets what nothing else wanted.
 pub fn Remains.pick(
   edit self,
   lines: [Line],
@@ -70,20 +78,42 @@ pub fn Remains.pick(
   proved require @is_from(lines), are_kits_of(kits, lines)
   claim @is_from(lines), @follows(old self, result, location), were_ordered(result, lines)
   claim keeps_sets_whole(result, lines)
-  claim every at, line in lines { @units[at] == 0 or not @could_send(line, location) }
+  claim every at, line in lines { @units[at] == 0 or not @could_send(lines, line, location) }
+
+  var items = @pick_sets(lines, kits, location, name => homes.get(name) == location)
+  items.append(@pick_loose(lines, location))
+  items.append(@pick_sets(lines, kits, location, _ => true))
+  items.sort_by(item => item.line)
+  items
+}
+
+fn Remains.pick_sets(
+  edit self,
+  lines: [Line],
+  kits: [Kit],
+  location: Text,
+  may_take: pure fn(Text) -> Bool,
+) -> List<Item> {
+  proved require @is_from(lines), every kit in kits { kit.is_from(lines) }
+  claim @is_from(lines), @follows(old self, result, location), were_ordered(result, lines)
+  claim keeps_sets_whole(result, lines)
+  claim every kit in kits {
+    not (@has(kit) and may_take(kit.name) and @holds_set(lines, kit.name, location))
+  }
 
   var items = List<Item>()
-  for kit in kits {
+  for at, kit in kits {
     invariant @is_from(lines), @follows(old self, items, location), were_ordered(items, lines)
+    invariant every seen in kits[..at] {
+      not (@has(seen) and may_take(seen.name) and @holds_set(lines, seen.name, location))
+    }
 
-    if @has(kit) and homes.get(kit.name) == location and kit.fits(@stock, location) {
+    if @has(kit) and may_take(kit.name) and kit.fits(@stock, location) {
       @take_kit(lines, kit, location)
       items.extend(kit.items)
     }
   }
 
-  items.append(@pick_loose(lines, location))
-  items.sort_by(item => item.line)
   items
 }
 
@@ -106,11 +136,20 @@ fn Remains.take_kit(edit self, lines: [Line], kit: Kit, location: Text) {
 fn Remains.pick_loose(edit self, lines: [Line], location: Text) -> List<Item> {
   proved require @is_from(lines)
   claim @is_from(lines), @follows(old self, result, location), were_ordered(result, lines)
-  claim every at, line in lines { @units[at] == 0 or not @could_send(line, location) }
+  claim every at, line in lines {
+    if line.set is none {
+      @units[at] == 0 or @stock.spare(location, line.sku) == 0
+    } else {
+      units_of_line(result, at) == 0
+    }
+  }
 
   var items = List<Item>()
   for at, line in lines {
-    invariant every i in 0..at { @units[i] == 0 or not @could_send(lines[i], location) }
+    invariant every i in 0..at {
+      lines[i].set is not none or @units[i] == 0 or @stock.spare(location, lines[i].sku) == 0
+    }
+
     invariant @is_from(lines), @follows(old self, items, location), were_ordered(items, lines)
 
     if line.set is not none or @units[at] == 0 { continue }

@@ -3,7 +3,7 @@
 // Every unit that's shipped goes through here, so the rules about quantities, protected stock,
 // matched sets and the promise hold whichever locations were chosen.
 import ./inventory { Inventory }
-import ./kits
+import ./kits { units_in_set }
 import ./picking {
   Item, Remains, items_left, keeps_sets_whole, units_of_line, units_of_sku, were_ordered,
 }
@@ -42,7 +42,21 @@ pub spec fn are_in_order(shipments: [Shipment]) -> Bool {
   }
 }
 
-// A set that doesn't fit where it was sent isn't shipped from there.
+// Whether a location could spare a unit of this line, or all of its set, on top of these shipments.
+pub spec fn could_spare(
+  inventory: Inventory,
+  sent: [Shipment],
+  location: Text,
+  lines: [Line],
+  line: Line,
+) -> Bool {
+  name = line.set else return drawn(sent, location, line.sku) < inventory.spare(location, line.sku)
+  every sku: Text {
+    drawn(sent, location, sku) + units_in_set(lines, name, sku) <= inventory.spare(location, sku)
+  }
+}
+
+// The claims hold for any routing. Where following it would break one, it's overruled.
 pub fn allocate(
   lines: [Line],
   inventory: Inventory,
@@ -72,10 +86,7 @@ pub fn allocate(
   }
 
   claim every source in sources, at in 0..lines.size {
-    location = source.rate.location
-    line = lines[at]
-    if line.set is none
-        and inventory.spare(location, line.sku) > drawn(result.shipments, location, line.sku) {
+    if could_spare(inventory, result.shipments, source.rate.location, lines, lines[at]) {
       units_of_line(result.waiting, at) == 0
         and is_at_most_late(result.shipments, at, source.days_late)
     }
@@ -95,7 +106,7 @@ pub fn allocate(
     }
 
     invariant every seen in visits[..turn], at in 0..lines.size {
-      if left.could_send(lines[at], seen.rate.location) {
+      if left.could_send(lines, lines[at], seen.rate.location) {
         left.units[at] == 0 and is_at_most_late(shipments, at, seen.days_late)
       }
     }

@@ -73,3 +73,25 @@ test "a routing that would make a unit late, or leave it waiting, is overruled" 
   expect got.locations() == ["york", "leeds"] and got.waiting.is_empty()
   expect not routing.was_followed(lines, got)
 }
+
+test "a routing that would make a set late, or leave it waiting, is overruled" {
+  lines = [in_set("tea", "cup", 2), in_set("tea", "pot", 1)]
+  stock = [
+    held("york", "cup", 2),
+    held("york", "pot", 1),
+    held("hull", "cup", 2),
+    held("hull", "pot", 1),
+  ]
+  home = each("hull", "leeds", "nowhere")
+  routing =
+    routing_of(if home == "nowhere" { [] } else { [("tea", home)] }, ["leeds", "york", "hull"])
+  got = allocated(lines, stock, routing)
+  expect got.locations() == ["york"] and got.waiting.is_empty()
+  expect not routing.was_followed(lines, got)
+}
+
+test "a set that wasn't sent to a location doesn't take what a loose line needs there" {
+  lines = [in_set("pair", "cup", 2), loose("cup", 1)]
+  got = allocated(lines, [held("york", "cup", 2)])
+  expect got.waiting == [item(0, "cup", 2)]
+}

@@ -1,9 +1,10 @@
 // Decides which warehouses and stores should fill each line of an order.
 import ./inventory { Inventory, is_sound }
+import ./kits { units_in_set }
 import ./picking { Item, keeps_sets_whole, units_of_line, were_ordered }
 import ./request { Line, Options, Order, Problem, Rate, Stock }
 import ./search/route { Outcome }
-import ./shipments { Shipment, are_in_order, drawn, is_at_most_late, shipped }
+import ./shipments { Shipment, are_in_order, could_spare, drawn, is_at_most_late, shipped }
 import ./sources { is_best_rate, is_quoted, is_usable, lateness }
 
 part proofs/sourcing
@@ -26,19 +27,29 @@ spec fn is_well_formed(order: Order, stock: [Stock], rates: [Rate], options: Opt
     and options.search_steps >= 0
 }
 
-// Whether a location could send this many units as well as the plan's, and keep its protected
+// Whether a location could send this many units on top of what's sent, and keep its protected
 // stock.
-spec fn has_left(stock: [Stock], plan: Plan, location: Text, sku: Text, units: Int) -> Bool {
+spec fn has_left(stock: [Stock], sent: [Shipment], location: Text, sku: Text, units: Int) -> Bool {
   any row in stock {
     row.location == location
       and row.sku == sku
-      and row.on_hand - drawn(plan.shipments, location, sku) - units >= row.protected
+      and row.on_hand - drawn(sent, location, sku) - units >= row.protected
   }
 }
 
-// Whether a location is left with a unit of this line, which isn't in a set.
-spec fn could_send(stock: [Stock], plan: Plan, location: Text, line: Line) -> Bool {
-  line.set is none and has_left(stock, plan, location, line.sku, 1)
+// Whether a location is left with a unit of this line, or with all of the set that it's in.
+spec fn could_send(
+  stock: [Stock],
+  sent: [Shipment],
+  location: Text,
+  lines: [Line],
+  line: Line,
+) -> Bool {
+  name = line.set else return has_left(stock, sent, location, line.sku, 1)
+  every part in lines {
+    part.set != name
+      or has_left(stock, sent, location, part.sku, units_in_set(lines, name, part.sku))
+  }
 }
 
 // Proposes shipments for an order. It reserves nothing, and keeps nothing between calls.
@@ -96,7 +107,7 @@ export fn plan(order: Order, stock: [Stock], rates: [Rate], options: Options = O
   // Nothing waits while a location that has a rate could send it.
   claim if succeeds {
     every rate in rates, at in 0..order.lines.size {
-      if could_send(stock, result, rate.location, order.lines[at]) {
+      if could_send(stock, result.shipments, rate.location, order.lines, order.lines[at]) {
         units_of_line(result.waiting, at) == 0
       }
     }
@@ -105,7 +116,7 @@ export fn plan(order: Order, stock: [Stock], rates: [Rate], options: Options = O
   // Nothing is late while a location could send it less late, at any price.
   claim if succeeds {
     every rate in rates, at in 0..order.lines.size {
-      if could_send(stock, result, rate.location, order.lines[at]) {
+      if could_send(stock, result.shipments, rate.location, order.lines, order.lines[at]) {
         is_at_most_late(result.shipments, at, lateness(order, rate))
       }
     }
@@ -128,6 +139,14 @@ export fn plan(order: Order, stock: [Stock], rates: [Rate], options: Options = O
   ranked = sources.rank(order, rates)
   choice = route.choose(order.lines, inventory, ranked, options)
   allocation = shipments.allocate(order.lines, inventory, ranked, choice.routing)
+  prove every rate in rates, at in 0..order.lines.size {
+    if could_send(stock, allocation.shipments, rate.location, order.lines, order.lines[at]) {
+      could_spare(inventory, allocation.shipments, rate.location, order.lines, order.lines[at])
+    }
+  } by {
+    left_is_spare(stock, inventory, allocation.shipments, rate.location, order.lines, at)
+  }
+
   proof costs_at_most_all_rates(allocation.shipments, rates)
   cost = Int.of(allocation.shipments.sum(each => i128(each.source.rate.cost))) else fail :too_costly
   Plan {
