@@ -1,10 +1,12 @@
 // Decides which warehouses and stores should fill each line of an order.
 import ./inventory { Inventory, is_sound }
 import ./kits { units_in_set }
-import ./picking { Item, keeps_sets_whole, units_of_line, were_ordered }
+import ./picking { Item, keeps_sets_whole, units_of_line, units_of_sku, were_ordered }
 import ./request { Line, Options, Order, Problem, Rate, Stock }
 import ./search/route { Outcome }
-import ./shipments { Shipment, are_in_order, could_spare, drawn, is_at_most_late, shipped }
+import ./shipments {
+  Allocation, Shipment, are_in_order, could_spare, drawn, is_at_most_late, shipped,
+}
 import ./sources { is_best_rate, is_quoted, is_usable, lateness }
 
 part proofs/sourcing
@@ -50,6 +52,17 @@ spec fn could_send(
     part.set != name
       or has_left(stock, sent, location, part.sku, units_in_set(lines, name, part.sku))
   }
+}
+
+// Whether a location could fill all of these lines by itself, and keep its protected stock.
+spec fn holds_all(stock: [Stock], location: Text, lines: [Line]) -> Bool {
+  every line in lines {
+    has_left(stock, [], location, line.sku, units_ordered(lines, line.sku))
+  }
+}
+
+spec fn units_ordered(lines: [Line], sku: Text) -> Int {
+  lines.sum(line => if line.sku == sku { line.quantity } else { 0 })
 }
 
 // Proposes shipments for an order. It reserves nothing, and keeps nothing between calls.
@@ -122,6 +135,17 @@ export fn plan(order: Order, stock: [Stock], rates: [Rate], options: Options = O
     }
   }
 
+  // If one location has the whole order, the customer gets all of it, and no later than from there.
+  claim if succeeds {
+    every rate in rates {
+      if holds_all(stock, rate.location, order.lines) {
+        result.waiting.is_empty() and every shipment in result.shipments {
+          shipment.source.days_late <= lateness(order, rate)
+        }
+      }
+    }
+  }
+
   // Dates and prices come from the caller's rates, and no location ships late to save money.
   claim if succeeds {
     every shipment in result.shipments {
@@ -145,6 +169,16 @@ export fn plan(order: Order, stock: [Stock], rates: [Rate], options: Options = O
     }
   } by {
     left_is_spare(stock, inventory, allocation.shipments, rate.location, order.lines, at)
+  }
+
+  prove every rate in rates {
+    if holds_all(stock, rate.location, order.lines) {
+      allocation.waiting.is_empty() and every shipment in allocation.shipments {
+        shipment.source.days_late <= lateness(order, rate)
+      }
+    }
+  } by {
+    one_location_is_enough(stock, allocation, rate.location, lateness(order, rate), order.lines)
   }
 
   proof costs_at_most_all_rates(allocation.shipments, rates)
