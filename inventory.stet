@@ -20,6 +20,7 @@ pub spec fn is_sound(stock: [Stock], lines: [Line]) -> Bool {
 // Reads the snapshot's rows for the products on these lines. The others are ignored, so a fault in
 // one of them doesn't hold up the order.
 pub fn Inventory.new(stock: [Stock], lines: [Line]) -> Inventory {
+  claim never panics
   claim succeeds == is_sound(stock, lines)
   claim if succeeds {
     every row in stock {

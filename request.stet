@@ -61,6 +61,7 @@ pub Problem is Shown {
 
 // Once this has passed, no sum of the order's quantities can overflow.
 pub fn check_lines(lines: [Line]) {
+  claim never panics
   claim succeeds
     == (lines.all(line => line.quantity >= 1)
       and lines.sum(line => line.quantity) <= Int.max_value())

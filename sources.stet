@@ -23,12 +23,13 @@ pub spec fn is_quoted(order: Order, rates: [Rate], source: Source) -> Bool {
     and source.days_late == lateness(order, source.rate)
 }
 
-// Whether no other rate from the same location is less late, or is as late and cheaper.
+// Whether no other rate from the same location is less late, or as late and cheaper, or ties on
+// both and is faster.
 pub spec fn is_best_rate(order: Order, rates: [Rate], chosen: Rate) -> Bool {
   every other in rates {
     if other.location == chosen.location {
-      lateness(order, chosen) < lateness(order, other)
-        or (lateness(order, chosen) == lateness(order, other) and chosen.cost <= other.cost)
+      (lateness(order, chosen), chosen.cost, chosen.transit_days)
+        <= (lateness(order, other), other.cost, other.transit_days)
     }
   }
 }
@@ -44,6 +45,7 @@ pub spec fn are_least_late_first(sources: [Source]) -> Bool {
 // Returns one source for each location that has a rate. The least late come first, and among those
 // the cheapest. The order of `rates` makes no difference.
 pub fn rank(order: Order, rates: [Rate]) -> List<Source> {
+  claim never panics
   claim succeeds == every rate in rates { is_usable(order, rate) }
   claim if succeeds { are_distinct(result) and are_least_late_first(result) }
   claim if succeeds {

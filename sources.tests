@@ -12,6 +12,14 @@ test "a location that can't keep the promise uses its fastest service" {
   expect rank(order_of([]), rates) == [Source { rate: rates[1], arrives: march(6), days_late: 2 }]
 }
 
+test "of two services that keep the promise at one price, the faster is used" {
+  rates = [
+    Rate { ..rate("leeds", 400, 3), service: "a" },
+    Rate { ..rate("leeds", 400, 2), service: "b" },
+  ]
+  expect chosen(rates) == [rates[1]] and chosen(rates.reversed()) == [rates[1]]
+}
+
 test "sources are ranked by lateness, then cost, then speed, then name" {
   rates = [
     rate("york", 500, 3),
