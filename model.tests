@@ -2,7 +2,10 @@
 // written from NOTES.md, and calls none of the planner's code.
 import random { Rng }
 import ./helpers { held, loose, order_of, rate }
+import ./inventory { Inventory }
 import ./request { Line, Options, Order, Rate, Stock }
+import ./search/route
+import ./sources
 import ./sourcing { Plan }
 
 data Request { order: Order, stock: List<Stock>, rates: List<Rate>, split_cost: Int }
@@ -191,6 +194,47 @@ test "a search that's cut short claims no more than it found" (kind: Kind, seed:
     :best => expect got == best
     :maybe_cheaper => expect Score { ..got, cost: best.cost, shipments: best.shipments } == best
     :maybe_sooner => expect got >= best
+  }
+}
+
+// `allocate` overrules a routing that doesn't fit, which a plan that's already `maybe_sooner`
+// wouldn't show. So this looks at what the search itself asks for.
+test "the search never sends sets where they don't fit" (kind: Kind, seed: u64, steps: u16) {
+  request = request_of(kind, seed)
+  lines = request.order.lines
+  ranked = sources.rank(request.order, request.rates)
+  options = Options { search_steps: steps % 1000 }
+  routing = route.choose(lines, Inventory(request.stock, lines), ranked, options).routing
+  for _, home in routing.homes {
+    sent = lines.filter(line => line.set is some(name) and routing.homes.get(name) == home)
+    expect routing.locations.has(home)
+      and can_send(request, home, pieces_of(sent).flat_map(it => it))
+  }
+}
+
+fn has_rival_sets(lines: [Line]) -> Bool {
+  in_sets = lines.filter(line => line.set is not none)
+  in_sets.any(a => in_sets.any(b => a.sku == b.sku and a.set != b.set))
+}
+
+test "the dates are only in doubt if sets share a product" (kind: Kind, seed: u64, steps: u16) {
+  request = request_of(kind, seed)
+  expect request.plan(steps % 1000).outcome != :maybe_sooner or has_rival_sets(request.order.lines)
+}
+
+test "of two loose lines for a product, the earlier is filled first" (seed: u64, set_count: u8) {
+  var request = request_of(:small, seed)
+  for edit line in request.order.lines[min(set_count % 3, request.order.lines.size)..] {
+    line.set = none
+  }
+
+  // The line that each loose unit of a product is for, from the first to ship to the last to wait.
+  plan = request.plan()
+  items = plan.shipments.flat_map(each => each.items) + plan.waiting
+  for sku in skus {
+    loose_items =
+      items.filter(item => item.sku == sku and request.order.lines[item.line].set is none)
+    expect loose_items.map(item => item.line).is_sorted()
   }
 }
 

@@ -30,6 +30,31 @@ test "faulty rows hold up only the orders for their product" {
   expect planned([loose("pot", 1)], stock, rates) fails :negative_protected("leeds", "pot")
 }
 
+test "names that differ in case or spacing are different" {
+  other = each("Leeds", "leeds ")
+  rates = [rate("leeds", 500, 1)]
+  expect planned([loose("mug", 1)], [held(other, "mug", 1)], rates).summary() == "waits: 1 mug"
+  expect planned([loose("Mug", 1)], [held("leeds", "mug", 1)], rates).summary() == "waits: 1 Mug"
+}
+
+test "a larger set is sent late, if a smaller one would otherwise have to wait" {
+  lines = [
+    in_set("big", "cup", 2),
+    in_set("big", "pot", 1),
+    in_set("small", "cup", 1),
+    in_set("small", "mug", 1),
+  ]
+  stock = [
+    held("leeds", "cup", 2),
+    held("leeds", "pot", 1),
+    held("leeds", "mug", 1),
+    held("hull", "cup", 2),
+    held("hull", "pot", 1),
+  ]
+  got = planned(lines, stock, [rate("leeds", 500, 1), rate("hull", 500, 9)])
+  expect got.summary() == "leeds: 1 cup, 1 mug; hull: 2 cup, 1 pot"
+}
+
 test "protected stock stays on the shelf, even if the order has to wait" {
   got = planned([loose("mug", 4)], [held("leeds", "mug", 5, 2)], [rate("leeds", 500, 1)])
   expect got.summary() == "leeds: 3 mug; waits: 1 mug"
