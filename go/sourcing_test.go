@@ -2,7 +2,10 @@ package sourcing
 
 import (
 	"errors"
+	"fmt"
+	"math"
 	"reflect"
+	"strings"
 	"testing"
 	"time"
 )
@@ -47,6 +50,94 @@ func TestNilSlicesAreEmpty(t *testing.T) {
 	}
 }
 
+// summary writes a plan as "leeds [0 1], waiting [2], for 500: best", where the numbers are lines.
+func summary(plan Plan) string {
+	lines := func(items []Item) (lines []int) {
+		for _, item := range items {
+			lines = append(lines, item.Line)
+		}
+		return lines
+	}
+	var parts []string
+	for _, shipment := range plan.Shipments {
+		parts = append(parts, fmt.Sprint(shipment.Location, " ", lines(shipment.Items)))
+	}
+	if len(plan.Waiting) > 0 {
+		parts = append(parts, fmt.Sprint("waiting ", lines(plan.Waiting)))
+	}
+	return fmt.Sprintf("%s, for %d: %s", strings.Join(parts, ", "), plan.Cost, plan.Outcome)
+}
+
+func expectPlan(t *testing.T, request Request, want string) {
+	t.Helper()
+	if got := summary(checkedPlan(t, request)); got != want {
+		t.Errorf("got  %s\nwant %s", got, want)
+	}
+}
+
+// Three days in transit keep this order's promise, and four don't.
+func orderOf(lines ...Line) Order {
+	return Order{ShipsOn: Date{2027, time.March, 1}, PromisedBy: Date{2027, time.March, 4}, Lines: lines}
+}
+
+// Two stores can send one item each for 600 in all, and the depot can send both for 800.
+func mugAndPot() Request {
+	return Request{
+		Order: orderOf(Line{"mug", 1, ""}, Line{"pot", 1, ""}),
+		Stock: []Stock{{"leeds", "mug", 1, 0}, {"york", "pot", 1, 0}, {"depot", "mug", 9, 0}, {"depot", "pot", 9, 0}},
+		Rates: []Rate{{"leeds", "ground", 300, 1}, {"york", "ground", 300, 1}, {"depot", "ground", 800, 3}},
+	}
+}
+
+func TestASplitHasToSaveMoreThanSplitCost(t *testing.T) {
+	request := mugAndPot()
+	request.SplitCost = 199
+	expectPlan(t, request, "leeds [0], york [1], for 600: best")
+	request.SplitCost = 200
+	expectPlan(t, request, "depot [0 1], for 800: best")
+}
+
+func TestNoSplitCostIsWorthALateDelivery(t *testing.T) {
+	request := mugAndPot()
+	request.SplitCost = math.MaxInt64
+	request.Rates[2].TransitDays = 4
+	expectPlan(t, request, "leeds [0], york [1], for 600: best")
+}
+
+func TestASearchForSavingsThatIsCutShortSaysMaybeCheaper(t *testing.T) {
+	request := mugAndPot()
+	request.Rates[2].Cost = 599
+	expectPlan(t, request, "depot [0 1], for 599: best")
+	request.SearchSteps = 1
+	expectPlan(t, request, "leeds [0], york [1], for 600: maybe cheaper")
+}
+
+// The desk set fits at either store, but the bed set needs the only lamp in Leeds.
+func TestASearchForDatesThatIsCutShortSaysMaybeSooner(t *testing.T) {
+	request := Request{
+		Order: orderOf(Line{"lamp", 1, "desk"}, Line{"desk", 2, "desk"}, Line{"lamp", 1, "bed"}, Line{"bed", 1, "bed"}),
+		Stock: []Stock{
+			{"leeds", "lamp", 1, 0}, {"leeds", "desk", 2, 0}, {"leeds", "bed", 1, 0},
+			{"york", "lamp", 1, 0}, {"york", "desk", 2, 0},
+		},
+		Rates: []Rate{{"leeds", "ground", 100, 1}, {"york", "ground", 900, 1}},
+	}
+	expectPlan(t, request, "leeds [2 3], york [0 1], for 1000: best")
+	request.SearchSteps = 1
+	expectPlan(t, request, "leeds [0 1], waiting [2 3], for 100: maybe sooner")
+}
+
+func TestTheFirstAndLastDatesAreAccepted(t *testing.T) {
+	first, last := Date{0, time.January, 1}, Date{9999, time.December, 31}
+	request := mugAndPot()
+	request.Order.ShipsOn, request.Order.PromisedBy = last, first
+	request.Rates = []Rate{{"depot", "same day", 800, 0}}
+	got := checkedPlan(t, request).Shipments
+	if len(got) != 1 || got[0].Arrives != last || got[0].DaysLate != 3_652_424 {
+		t.Errorf("got %+v", got)
+	}
+}
+
 func TestARefusalSaysWhatIsWrong(t *testing.T) {
 	for want, spoil := range map[string]func(*Request){
 		"the quantity on line 2 must be at least 1":       func(r *Request) { r.Order.Lines[2].Quantity = 0 },
@@ -58,6 +149,17 @@ func TestARefusalSaysWhatIsWrong(t *testing.T) {
 		"PromisedBy is 0000-00-00, which isn't a date":    func(r *Request) { r.Order.PromisedBy = Date{} },
 		"ShipsOn is 2028-02-30, which isn't a date":       func(r *Request) { r.Order.ShipsOn.Day = 30 },
 		`"\xff" isn't UTF-8`:                              func(r *Request) { r.Stock[0].Location = "\xff" },
+
+		"ShipsOn is 10000-02-27, which isn't a date": func(r *Request) { r.Order.ShipsOn.Year = 10000 },
+		"the order's quantities add up to more than 64 bits can hold": func(r *Request) {
+			r.Order.Lines[2].Quantity = math.MaxInt64
+		},
+		"the shipments' costs add up to more than 64 bits can hold": func(r *Request) {
+			r.Rates[0].Cost = math.MaxInt64
+		},
+		"the transit days of ground from store are negative, or end after the year 9999": func(r *Request) {
+			r.Rates[1].TransitDays = -1
+		},
 	} {
 		request := teaOrder()
 		spoil(&request)
