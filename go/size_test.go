@@ -15,11 +15,16 @@ type shape struct {
 	lines, sets, warehouses, stores int
 	extraUnits                      int64 // Added to each line, so that it takes many stores to fill.
 	flatRate                        bool  // Every location charges the same, so many plans tie.
+	isRushed                        bool  // The promise allows one day, so most locations are late.
+	products                        int   // If it isn't 0, the lines share this many products, so that sets compete.
 }
 
 func (s shape) request(seed uint64) Request {
 	rng := rand.New(rand.NewPCG(seed, 0))
 	request := Request{Order: Order{ShipsOn: Date{2027, time.March, 1}, PromisedBy: Date{2027, time.March, 5}}}
+	if s.isRushed {
+		request.Order.PromisedBy.Day = 2
+	}
 	for i := range s.lines {
 		line := Line{SKU: fmt.Sprint("sku", i), Quantity: 1 + s.extraUnits + rng.Int64N(2)*rng.Int64N(4)}
 		if i < 2*s.sets {
@@ -27,6 +32,9 @@ func (s shape) request(seed uint64) Request {
 		}
 		if i > 0 && rng.IntN(10) == 0 {
 			line.SKU = fmt.Sprint("sku", rng.IntN(i))
+		}
+		if s.products > 0 {
+			line.SKU = fmt.Sprint("sku", rng.IntN(s.products))
 		}
 		request.Order.Lines = append(request.Order.Lines, line)
 	}
