@@ -70,15 +70,18 @@ func piecesOf(lines []Line) []piece {
 
 // A place is a location that has a rate.
 type place struct {
+	name  string
 	spare map[string]int64
 	rates []score // For a shipment of one unit.
 }
+
+func (p place) rate() score { return slices.MinFunc(p.rates, score.compare) }
 
 func placesOf(request Request) []place {
 	named := map[string]place{}
 	for _, rate := range request.Rates {
 		rates := append(named[rate.Location].rates, scoreOfShipment(request, rate, 1))
-		named[rate.Location] = place{map[string]int64{}, rates}
+		named[rate.Location] = place{rate.Location, map[string]int64{}, rates}
 	}
 	for _, row := range request.Stock {
 		if p, ok := named[row.Location]; ok {
@@ -106,7 +109,7 @@ func (p place) boxes(pieces []piece) []box {
 	fill = func(at int, units int64) {
 		if at == len(pieces) {
 			if units > 0 {
-				sent := slices.MinFunc(p.rates, score.compare)
+				sent := p.rate()
 				sent.waiting, sent.late, sent.daysLate = -units, sent.late*units, sent.daysLate*units
 				boxes = append(boxes, box{slices.Clone(counts), sent})
 			}

@@ -127,18 +127,49 @@ func TestGoroutinesDoNotDisturbEachOther(t *testing.T) {
 	callers.Wait()
 }
 
-func TestOrdersOfRealSizeGetTheBestPlan(t *testing.T) {
-	for _, s := range []shape{
-		{lines: 50, sets: 6, warehouses: 8, stores: 96},
-		{lines: 50, sets: 6, stores: 96, flatRate: true},
-		{lines: 5, extraUnits: 20, stores: 96},
-	} {
+// eachBestPlan plans twenty orders of each shape, and expects all of the plans to be called Best.
+func eachBestPlan(t *testing.T, shapes []shape, check func(*testing.T, Request, Plan)) {
+	for _, s := range shapes {
 		for seed := range uint64(20) {
-			if plan := checkedPlan(t, s.request(seed)); plan.Outcome != Best {
-				t.Errorf("%+v, seed %d: %s", s, seed, plan.Outcome)
-			}
+			t.Run(fmt.Sprintf("%v seed %d", s, seed), func(t *testing.T) {
+				t.Parallel()
+				request := s.request(seed)
+				plan := checkedPlan(t, request)
+				if plan.Outcome != Best {
+					t.Fatal(plan.Outcome)
+				}
+				check(t, request, plan)
+			})
 		}
 	}
+}
+
+func TestOrdersOfRealSizeGetTheBestPlan(t *testing.T) {
+	eachBestPlan(t, []shape{
+		{lines: 50, sets: 6, warehouses: 8, stores: 96},
+		{lines: 50, sets: 6, stores: 96, flatRate: true},
+		{lines: 50, sets: 6, warehouses: 8, stores: 96, isRushed: true},
+		{lines: 50, sets: 12, stores: 96, isRushed: true},
+		{lines: 30, sets: 6, stores: 60, isRushed: true, flatRate: true},
+		{lines: 200, sets: 40, warehouses: 8, stores: 96, isRushed: true},
+	}, func(t *testing.T, request Request, plan Plan) {
+		got := scoreOfPlan(request, plan)
+		if best := longModelOf(request).bestUpTo(got, nil); got != best {
+			t.Errorf("the plan scores %+v, and the model's %+v", got, best)
+		}
+	})
+}
+
+// These take a dozen shipments or more, which is too many for the model to choose from scratch.
+func TestReplacingAShipmentDoesNotImproveABulkOrder(t *testing.T) {
+	eachBestPlan(t, []shape{{lines: 5, extraUnits: 20, stores: 96}}, func(t *testing.T, request Request, plan Plan) {
+		got, model := scoreOfPlan(request, plan), longModelOf(request)
+		for at, replaced := range plan.Shipments {
+			if best := model.bestUpTo(got, slices.Concat(plan.Shipments[:at], plan.Shipments[at+1:])); got != best {
+				t.Errorf("the plan scores %+v, and %+v with %s replaced", got, best, replaced.Location)
+			}
+		}
+	})
 }
 
 func TestAnOrderTooLargeToSolveStillGetsAPlanOnTime(t *testing.T) {
@@ -146,6 +177,23 @@ func TestAnOrderTooLargeToSolveStillGetsAPlanOnTime(t *testing.T) {
 	isLate := func(shipment Shipment) bool { return shipment.DaysLate > 0 }
 	if plan.Outcome != MaybeCheaper || len(plan.Waiting) > 0 || slices.ContainsFunc(plan.Shipments, isLate) {
 		t.Errorf("%s, with %d items waiting", plan.Outcome, len(plan.Waiting))
+	}
+}
+
+func TestALargeOrderThatIsCutShortStillArrivesAsSoonAsItCan(t *testing.T) {
+	var late int64
+	for seed := range uint64(10) {
+		request := shape{lines: 400, sets: 40, warehouses: 2, stores: 96, isRushed: true}.request(seed)
+		request.SearchSteps = 100_000
+		plan := checkedPlan(t, request)
+		got, soonest := scoreOfPlan(request, plan).dates(), longModelOf(request).soonest()
+		if plan.Outcome != MaybeCheaper || got != soonest {
+			t.Errorf("seed %d: %s with %+v, and the soonest is %+v", seed, plan.Outcome, got, soonest)
+		}
+		late += soonest.late
+	}
+	if late == 0 {
+		t.Error("the orders are too easy: none is late")
 	}
 }
 
