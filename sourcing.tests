@@ -169,26 +169,68 @@ test "sets that don't fit together get another source, though the totals were en
   expect planned(lines, stock, rates).summary() == "leeds: 3 tile, 2 tile; hull: 2 tile"
 }
 
+// Only one of the desk and bed sets can have the lamp in Leeds. York could send the desk set, and
+// Hull the bed set. Every name begins with `room`, so that an order can have several of these.
+fn rival_sets(room: Str, desks: Int = 1) -> (List<Line>, List<Stock>) {
+  lines: List<Line> = [
+    in_set("{room}desk", "{room}lamp", 1),
+    in_set("{room}desk", "{room}desk", desks),
+    in_set("{room}bed", "{room}lamp", 1),
+    in_set("{room}bed", "{room}bed", 1),
+  ]
+
+  stock: List<Stock> = [
+    held("leeds", "{room}lamp", 1),
+    held("leeds", "{room}desk", desks),
+    held("leeds", "{room}bed", 1),
+    held("{room}york", "{room}lamp", 1),
+    held("{room}york", "{room}desk", desks),
+    held("{room}hull", "{room}lamp", 1),
+    held("{room}hull", "{room}bed", 1),
+  ]
+
+  (lines, stock)
+}
+
 test "if only one of two sets can be on time, the cheaper late shipment is chosen" {
-  lines = [
-    in_set("desk", "lamp", 1),
-    in_set("desk", "desk", 1),
-    in_set("bed", "lamp", 1),
-    in_set("bed", "bed", 1),
-  ]
-
-  stock = [
-    held("leeds", "lamp", 1),
-    held("leeds", "desk", 1),
-    held("leeds", "bed", 1),
-    held("york", "lamp", 1),
-    held("york", "desk", 1),
-    held("hull", "lamp", 1),
-    held("hull", "bed", 1),
-  ]
-
+  (lines, stock) = rival_sets("")
   rates = [rate("leeds", 100, 1), rate("york", 200, 5), rate("hull", 900, 5)]
   expect planned(lines, stock, rates).summary() == "leeds: 1 lamp, 1 bed; york: 1 lamp, 1 desk"
+}
+
+test "the cheaper late shipment is chosen for each of several pairs of sets" {
+  var lines = List<Line>(), stock = List<Stock>(), rates: List<Rate> = [rate("leeds", 100, 1)]
+  for room in ["attic ", "study ", "den "] {
+    (wanted, shelves) = rival_sets(room)
+    lines.append(wanted)
+    stock.append(shelves)
+    york_cost = each(200, 900)
+    rates.extend([rate("{room}york", york_cost, 5), rate("{room}hull", 1100 - york_cost, 5)])
+  }
+
+  got = planned(lines, stock, rates)
+  expect got.cost == 100 + 3 * 200 and got.outcome == :best
+}
+
+test "two units that are very late are better than three that are a day late" {
+  (lines, stock) = rival_sets("", desks: 2)
+  rates = [rate("leeds", 100, 1), rate("york", 100, 4), rate("hull", 900, 30)]
+  expect planned(lines, stock, rates).summary() == "leeds: 1 lamp, 2 desk; hull: 1 lamp, 1 bed"
+}
+
+test "sets that are too hard to place don't use up the steps of those that are easy" {
+  var lines = List.filled_by(20, at => in_set("floor {at}", "tile", 20 + 2 * at))
+  var stock = List.filled_by(8, at => held("store {at}", "tile", 81))
+  var rates = List.filled_by(8, at => rate("store {at}", 100, 1))
+
+  // Hull has no rate, so the bed set waits unless a search moves the desk set to York.
+  (wanted, shelves) = rival_sets("", desks: 2)
+  lines.append(wanted)
+  stock.append(shelves)
+  rates.extend([rate("leeds", 100, 1), rate("york", 900, 1)])
+  got = plan(order_of(lines), stock, rates, Options { search_steps: each(1000, 2000, 5000) })
+  expect got.outcome == :maybe_sooner
+  expect got.waiting.all(item => item.sku == "tile")
 }
 
 test "forty copies of a set are planned exactly, though thirty stores can each send only one" {
