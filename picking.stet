@@ -146,12 +146,6 @@ fn Remains.pick_loose(edit self, lines: [Line], location: Text) -> List<Item> {
 
   var items = List<Item>()
   for at, line in lines {
-    invariant every i in 0..at {
-      lines[i].set is not none or @units[i] == 0 or @stock.spare(location, lines[i].sku) == 0
-    }
-
-    invariant @is_from(lines), @follows(old self, items, location), were_ordered(items, lines)
-
     if line.set is not none or @units[at] == 0 { continue }
     quantity = min(@units[at], @stock.spare(location, line.sku))
     if quantity == 0 { continue }

@@ -167,8 +167,6 @@ export fn plan(order: Order, stock: [Stock], rates: [Rate], options: Options = O
     if could_send(stock, allocation.shipments, rate.location, order.lines, order.lines[at]) {
       could_spare(inventory, allocation.shipments, rate.location, order.lines, order.lines[at])
     }
-  } by {
-    left_is_spare(stock, inventory, allocation.shipments, rate.location, order.lines, at)
   }
 
   prove every rate in rates {

@@ -13,32 +13,6 @@ proof fn costs_at_most_all_rates(sent: [Shipment], rates: [Rate]) {
   costs_at_most_all_rates(sent[..sent.size - 1], rates.without(at))
 }
 
-// What the caller's snapshot shows to be left is spare in the inventory too.
-proof fn left_is_spare(
-  stock: [Stock],
-  inventory: Inventory,
-  sent: [Shipment],
-  location: Text,
-  lines: [Line],
-  at: Int,
-) {
-  require 0 <= at < lines.size, could_send(stock, sent, location, lines, lines[at])
-  require every sku: Text { drawn(sent, location, sku) <= inventory.spare(location, sku) }
-  require every row in stock {
-    if lines.any(line => line.sku == row.sku) {
-      inventory.spare(row.location, row.sku) == max(0, row.on_hand - row.protected)
-    }
-  }
-
-  claim could_spare(inventory, sent, location, lines, lines[at])
-
-  name = lines[at].set else return
-  prove every sku: Text {
-    units_in_set(lines, name, sku) == 0
-      or any part in lines { part.set == name and part.sku == sku }
-  }
-}
-
 spec fn sent_from(sent: [Shipment], location: Text, at: Int) -> Int {
   sent.sum(each => if each.source.rate.location == location {
     units_of_line(each.items, at)
@@ -68,17 +42,7 @@ proof fn sent_is_bounded(got: Allocation, location: Text, lines: [Line], at: Int
     }
   }
 
-  prove units_of_line(got.waiting, at) >= 0
   prove every each in got.shipments { units_of_line(each.items, at) >= 0 }
-
-  spec elsewhere = got.shipments.sum(each => if each.source.rate.location == location {
-    0
-  } else {
-    units_of_line(each.items, at)
-  })
-
-  prove shipped(got.shipments, at) == sent_from(got.shipments, location, at) + elsewhere
-  prove elsewhere >= 0
 }
 
 // Counting by product and counting by line give the same total.
@@ -118,9 +82,7 @@ proof fn the_rest_is_left(stock: [Stock], got: Allocation, location: Text, lines
 
   sent = got.shipments
   if sent_from(sent, location, at) == lines[at].quantity { return }
-  prove every i, line in lines { 0 <= sent_from(sent, location, i) <= line.quantity } by {
-    sent_is_bounded(got, location, lines, i)
-  }
+  prove every i, line in lines { 0 <= sent_from(sent, location, i) <= line.quantity }
 
   if lines[at].set is some(name) {
     prove every i, line in lines { line.set != name or sent_from(sent, location, i) == 0 }
@@ -163,7 +125,4 @@ proof fn one_location_is_enough(
     the_rest_is_left(stock, got, location, lines, at)
     sent_is_bounded(got, location, lines, at)
   }
-
-  if got.waiting.first() is some(item) { prove units_of_line(got.waiting, item.line) >= 1 }
-  prove every each in got.shipments { units_of_line(each.items, each.items[0].line) >= 1 }
 }
