@@ -24,9 +24,11 @@ SPEC.md is silent on these. Each says what the planner does today.
 5. Nothing waits that could have shipped.
 6. A shipment's price and arrival date come from a rate that the caller gave, and a late one says so.
 7. Shipping costs no more than the rules above make necessary.
+8. A location sends at most one shipment.
 
 Rules 4, 5 and 7 take a search, whose work is limited. A plan's `Outcome` has to say when the limit
-left one in doubt: `MaybeCheaper` for rule 7, and `MaybeSooner` for all three.
+left one in doubt: `MaybeCheaper` for rule 7, and `MaybeSooner` for all three. Even then, nothing may
+wait or be late while the plan leaves a location with the stock to send it, or to send it less late.
 
 ## Other rules
 - A line that isn't in a set may be split between locations, and may ship in part while the rest waits.

@@ -89,18 +89,42 @@ These are mean times for random orders, from `go test -bench .` on one core:
   and no empty shipment.
 - No location is drawn below its protected stock, or asked for more than it has.
 - A matched set leaves whole in one shipment, or waits whole.
+- Nothing waits while a location with a rate has it left to spare. For a set, that means all of it.
+- Nothing is late while a location has it left to spare and could send it less late, at any price.
+- If one location with a rate can spare the whole order, nothing waits, and nothing is more days late
+  than it would be from there. So if that location can keep the promise, the plan keeps it.
+- No location ships twice, and the least late shipments come first.
 - Each shipment uses one of your rates, with the right arrival date and days late, and the plan's cost
   is the sum of their prices.
-- No other rate from a shipment's location is less late, or as late and cheaper.
+- No other rate from a shipment's location is less late, or as late and cheaper, or the same on both
+  and faster.
 
-It's also proved that a well-formed request is never refused, except as costing more than 64 bits hold.
+It's also proved that a faulty request never gets a plan, and that a well-formed one isn't refused,
+whatever is wrong with the rows for products that weren't ordered. The one exception is that it may be
+refused as too costly if all of its rates together come to more than 64 bits hold.
 
-**Checked on every call:** that each set fits at the location that the search chose for it. The proof
-about stock relies on that check. If it failed, you'd get an error and no plan.
+**Where the proofs stop:**
+- "Left to spare" means above the protected stock, after the plan's own shipments. The proofs don't say
+  whether more could ship, or sooner, if a set and another line or set traded stock.
+- Nothing is proved about the search in search/, and no proof relies on it. It only proposes locations,
+  and [shipments.stet](shipments.stet) overrules a proposal that would break a rule above. The plan then
+  says `MaybeSooner`. No test has seen that happen to a search that finished.
+- Reading a request and building its shipments are proved not to panic. That the search doesn't panic,
+  and that it ends, is only tested. After a panic you'd get an error and no plan.
 
 **Only tested:**
-- The choice of locations: that nothing waits or is late needlessly, that the cost is the lowest, and
-  that `Outcome` is right. Plans for small orders are compared with a model that tries every way to
-  ship them ([model.tests](model.tests)).
-- That a location ships at most once, and that a call finishes without a panic.
-- The Go package, including concurrent calls and large orders. Run `go test ./...` in `go`.
+- That the plan is the best: that no trade of stock would ship more or sooner, that the cost is the
+  lowest, and that `Outcome` is right. Plans are compared with models that share no code with the planner:
+
+  | Orders | Locations | What the model checks | Where |
+  |-|-:|-|-|
+  | A few lines or sets | 4 | Everything, with the search cut short too | [model.tests](model.tests) |
+  | Three loose lines, all on time, with huge numbers | 10 | Everything | [model.tests](model.tests) |
+  | Up to 16 lines, with competing sets and late sources | 40 to 96 | Everything, with the search cut short too | [go/model_test.go](go/model_test.go) |
+  | 30 to 200 lines, with sets and late sources | 60 to 104 | Everything | [go/size_test.go](go/size_test.go) |
+  | Five lines of 20 units or more | 96 | The dates, and that replacing one shipment saves nothing | [go/size_test.go](go/size_test.go) |
+  | 400 lines, with the search cut short | 98 | The dates | [go/size_test.go](go/size_test.go) |
+
+- That the earlier of two loose lines gets the stock first, that the order of the stock and rates makes
+  no difference, and that a refusal names the right fault.
+- The Go package, including its checks of dates and text, and concurrent calls. Run `go test ./...` in `go`.

@@ -68,6 +68,7 @@ spec fn Remains.holds_set(self, lines: [Line], name: Text, location: Text) -> Bo
 
 // Takes from one location all that it can give. The sets that were sent there go first, since a
 // loose line could use up one of their parts. Any other set only gets what nothing else wanted.
+// That doesn't disturb a finished search, which sends each set to the first source that has room.
 pub fn Remains.pick(
   edit self,
   lines: [Line],

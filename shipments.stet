@@ -14,7 +14,7 @@ pub data Shipment { source: Source, items: List<Item> }
 pub data Allocation { shipments: List<Shipment>, waiting: List<Item> }
 
 // The locations to draw on, and the one that each matched set leaves from. A set that isn't in
-// `homes` waits.
+// `homes` is expected to wait.
 pub data Routing { locations: Set<Text>, homes: Map<Text, Text> }
 
 pub spec fn shipped(shipments: [Shipment], line: Int) -> Int {
