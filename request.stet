@@ -74,6 +74,8 @@ pub fn check_lines(lines: [Line]) {
 }
 
 pub fn check_options(options: Options) {
+  claim never panics
+
   if options.split_cost < 0 { fail Problem.negative_split_cost }
   if options.search_steps < 0 { fail Problem.negative_search_steps }
 }
