@@ -244,3 +244,22 @@ test "forty copies of a set are planned exactly, though thirty stores can each s
   expect enough.outcome == :best
   expect enough.cost == 1000 + 0 + 1 + 2 + 6 + 7 + 8 + 12 + 13 + 14 + 18
 }
+
+// Each room is a set, of a pair of lamps and a shade that no other room has. Each of forty stores
+// has every shade, but only three lamps. Store 0 is the cheapest, and they're all on time.
+fn rooms(count: Size) -> (List<Line>, List<Stock>, List<Rate>) {
+  var lines = List<Line>(), stock = List.filled_by(40, at => held("store {at}", "lamp", 3))
+  for room in 0..count {
+    lines.extend([in_set("room {room}", "lamp", 2), in_set("room {room}", "shade {room}", 1)])
+    stock.append(List.filled_by(40, at => held("store {at}", "shade {room}", 1)))
+  }
+
+  (lines, stock, List.filled_by(40, at => rate("store {at}", 500 + at, 1)))
+}
+
+test "sets that any store could send make way for one that only the cheapest store has" {
+  (lines, stock, rates) = rooms(5)
+  bed = [in_set("bed", "lamp", 2), in_set("bed", "bed", 1)]
+  got = planned(lines + bed, stock + [held("store 0", "bed", 1)], rates)
+  expect got.waiting.is_empty() and got.outcome != :maybe_sooner
+}
