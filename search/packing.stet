@@ -63,10 +63,12 @@ pub fn repack(
   is_usable: [Bool],
   edit budget: Budget,
 ) -> Homes? {
-  members = leaving_in(wave, homes)
-  if members.is_empty() { return homes }
+  leaving = leaving_in(wave, homes)
+  if leaving.is_empty() { return homes }
 
   budget.spend(homes.size + group.products.size * is_usable.size)
+  members =
+    scarcest_first(group, leaving, source => wave.has(source) and is_usable[source], edit budget)
   var shelves = Shelves(group), packed = copy homes
   in_a_row = twins_in_a_row(group, members)
 
@@ -91,6 +93,27 @@ pub fn repack(
   }
 
   packed
+}
+
+// Puts the sets with the fewest usable holders first, and keeps twins side by side. A set that has
+// more holders than there are sets before it always fits. So in this order only the scarce ones are
+// ever moved, and a set that any store could send isn't tried at each in turn.
+fn scarcest_first(
+  group: Group,
+  members: [Size],
+  is_usable: fn(Size) -> Bool,
+  edit budget: Budget,
+) -> List<Size> {
+  var ranked = List<(Size, Size)>()
+  for twins in members.chunks_by(at => group.sets[at].parts[..]) {
+    holders = group.sets[twins[0]].holders
+    budget.spend(holders.size)
+    usable = holders.count(is_usable)
+    for at in twins { ranked.push((usable, at)) }
+  }
+
+  ranked.sort()
+  ranked.map(((_, at)) => at)
 }
 
 // For each of these sets, counts it and the twins that come straight after it.
