@@ -263,3 +263,10 @@ test "sets that any store could send make way for one that only the cheapest sto
   got = planned(lines + bed, stock + [held("store 0", "bed", 1)], rates)
   expect got.waiting.is_empty() and got.outcome != :maybe_sooner
 }
+
+test "six sets aren't split between six stores, if the depot would send them all for less" {
+  (lines, stock, rates) = rooms(6)
+  depot = Set.of(lines.map(line => line.sku)).map(sku => held("depot", sku, 99))
+  got = planned(lines, stock + depot, rates + [rate("depot", 2400, 1)])
+  expect got.cost == 2400 and got.shipments.size == 1
+}
