@@ -197,6 +197,20 @@ test "a search that's cut short claims no more than it found" (kind: Kind, seed:
   }
 }
 
+test "no location could do better alone, even if the search is cut short" (
+  kind: Kind,
+  seed: u64,
+  steps: u16,
+  depot_cost: u8,
+) {
+  var request = request_of(kind, seed)
+  for sku in skus { request.stock.push(held("depot", sku, 99)) }
+  depot = rate("depot", depot_cost % 12, each(3, 4))
+  request.rates.push(depot)
+  alone = Score {}.with_shipment(request, depot, request.order.lines.sum(line => line.quantity))
+  expect score_of(request, request.plan(steps % 1000)) <= alone
+}
+
 // `allocate` overrules a routing that doesn't fit, which a plan that's already `maybe_sooner`
 // wouldn't show. So this looks at what the search itself asks for.
 test "the search never sends sets where they don't fit" (kind: Kind, seed: u64, steps: u16) {
