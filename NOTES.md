@@ -29,6 +29,7 @@ SPEC.md is silent on these. Each says what the planner does today.
 Rules 4, 5 and 7 take a search, whose work is limited. A plan's `Outcome` has to say when the limit
 left one in doubt: `MaybeCheaper` for rule 7, and `MaybeSooner` for all three. Even then, nothing may
 wait or be late while the plan leaves a location with the stock to send it, or to send it less late.
+Nor may the plan be worse than sending the whole order from one location that can spare it.
 
 ## Other rules
 - A line that isn't in a set may be split between locations, and may ship in part while the rest waits.

@@ -158,7 +158,7 @@ test "a split has to save more than the split cost, which isn't part of the pric
 
 test "a search for savings that's cut short still keeps the promise" {
   got = mug_and_pot(599, Options { search_steps: 0 })
-  expect got.summary() == "leeds: 1 mug; york: 1 pot"
+  expect got.summary() == "depot: 1 mug, 1 pot"
   expect got.outcome == :maybe_cheaper
 }
 

@@ -109,7 +109,7 @@ func TestASearchForSavingsThatIsCutShortSaysMaybeCheaper(t *testing.T) {
 	request.Rates[2].Cost = 599
 	expectPlan(t, request, "depot [0 1], for 599: best")
 	request.SearchSteps = 1
-	expectPlan(t, request, "leeds [0], york [1], for 600: maybe cheaper")
+	expectPlan(t, request, "depot [0 1], for 599: maybe cheaper")
 }
 
 // The desk set fits at either store, but the bed set needs the only lamp in Leeds.

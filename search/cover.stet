@@ -14,9 +14,20 @@ pub data Cover { is_used: List<Bool>, weight: i128, placements: List<Homes> }
 // What to search. Each set has to stay in the wave that `placements` has it in.
 pub data Task { groups: [Group], placements: [Homes], weights: [i128] }
 
-// Returns a cover without any search, which keeps every set where it is.
+// Returns a cover without any search. It keeps every set where it is, unless one source could send
+// everything for less.
 pub fn first(task: Task) -> Cover {
-  task.trimmed(task.needs(), List.filled(task.weights.size, true), task.placements)
+  all = task.needs()
+  spread = task.trimmed(all, List.filled(task.weights.size, true), task.placements)
+  able = needs.sole_suppliers(all)
+  sole = able.min_by(source => task.weights[source]) else return spread
+  if task.weights[sole] >= spread.weight { return spread }
+
+  Cover {
+    is_used: List.filled_by(task.weights.size, source => source == sole),
+    weight: task.weights[sole],
+    placements: task.placements.map(homes => homes.map(home => home.map(_ => sole))),
+  }
 }
 
 // Replaces `best` with the lightest cover, if that's lighter. If the budget runs out, `best` is the

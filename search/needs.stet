@@ -50,6 +50,19 @@ pub fn one_of(sources: [Size]) -> Need {
   Need { amount: 1, offers: sources.map(source => Offer { source, units: 1 }) }
 }
 
+// Returns the sources that offer all of each need.
+pub fn sole_suppliers(needs: [Need]) -> List<Size> {
+  var met = Map<Size, Int>()
+  for need in needs {
+    for offer in need.offers {
+      if offer.units == need.amount { met.increment(offer.source) }
+    }
+  }
+
+  met.retain((_, count) => count == needs.size)
+  met.keys()
+}
+
 // Returns what's still needed once `chosen` has given all it can, from the sources that are still
 // undecided. Returns none if they don't have enough.
 pub fn after(needs: [Need], chosen: Size, is_undecided: fn(Size) -> Bool) -> List<Need>? {
