@@ -270,3 +270,10 @@ test "six sets aren't split between six stores, if the depot would send them all
   got = planned(lines, stock + depot, rates + [rate("depot", 2400, 1)])
   expect got.cost == 2400 and got.shipments.size == 1
 }
+
+test "a depot that lacks one set still sends the others, if that's cheaper" {
+  (lines, stock, rates) = rooms(7)
+  depot = Set.of(lines[2..].map(line => line.sku)).map(sku => held("depot", sku, 99))
+  got = planned(lines, stock + depot, rates + [rate("depot", 2400, 1)])
+  expect got.cost == 2400 + 500 and got.outcome == :best
+}
