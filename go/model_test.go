@@ -183,6 +183,7 @@ func (a score) isAsGoodAs(outcome Outcome, best score) bool {
 }
 
 func TestShortOrdersOverManyLocationsMatchTheModel(t *testing.T) {
+	t.Parallel()
 	outcomes, late, waiting := map[Outcome]int{}, 0, 0
 	for _, s := range []shape{
 		{lines: 8, sets: 2, warehouses: 5, stores: 60},

@@ -38,11 +38,34 @@ func rivalSets(seed uint64) Request {
 }
 
 func TestRivalSetsOverWellStockedStoresMatchTheModel(t *testing.T) {
+	t.Parallel()
 	for seed := range uint64(200) {
 		request := rivalSets(seed)
 		plan := checkedPlan(t, request)
 		got, best := scoreOfPlan(request, plan), bestScore(piecesOf(request.Order.Lines), placesOf(request))
 		if got.dates() != best.dates() || !got.isAsGoodAs(plan.Outcome, best) {
+			t.Errorf("seed %d: %s with %+v, and the best is %+v", seed, plan.Outcome, got, best)
+		}
+	}
+}
+
+// Every set takes a pair of lamps, so a store's odd lamp is no use. The depot lacks a set or two.
+func TestOddUnitsAtStoresDoNotHideTheCheapestPlan(t *testing.T) {
+	t.Parallel()
+	for seed := range uint64(100) {
+		request := rivalSets(seed)
+		request.Rates = append(request.Rates, Rate{"depot", "ground", 1500 + 20*int64(seed), 1})
+		request.Stock = append(request.Stock, Stock{"depot", "lamp", 99, 0})
+		for at, line := range request.Order.Lines {
+			if line.SKU == "lamp" || line.SKU == "bulb" {
+				request.Order.Lines[at] = Line{"lamp", 2, line.Set}
+			} else if at/2 > int(seed%2) {
+				request.Stock = append(request.Stock, Stock{"depot", line.SKU, 99, 0})
+			}
+		}
+		plan := checkedPlan(t, request)
+		got, best := scoreOfPlan(request, plan), bestScore(piecesOf(request.Order.Lines), placesOf(request))
+		if got != best || plan.Outcome != Best {
 			t.Errorf("seed %d: %s with %+v, and the best is %+v", seed, plan.Outcome, got, best)
 		}
 	}
