@@ -261,7 +261,7 @@ test "sets that any store could send make way for one that only the cheapest sto
   (lines, stock, rates) = rooms(5)
   bed = [in_set("bed", "lamp", 2), in_set("bed", "bed", 1)]
   got = planned(lines + bed, stock + [held("store 0", "bed", 1)], rates)
-  expect got.waiting.is_empty() and got.outcome != :maybe_sooner
+  expect got.waiting.is_empty() and got.outcome == :best
 }
 
 test "six sets aren't split between six stores, if the depot would send them all for less" {

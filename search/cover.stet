@@ -123,10 +123,12 @@ fn Search.finish(self, edit best: Cover, edit budget: Budget) -> Need? {
   var placements = copy @task.placements
   for at, group in @task.groups {
     for wave in group.waves {
-      placements[at] = packing.repack(group, placements[at], wave, is_used, edit budget) else {
-        members = packing.leaving_in(wave, placements[at])
-        holders = Set.of(members.flat_map(set => group.sets[set].holders)).keys()
-        return needs.one_of(holders.filter(it => wave.has(it) and @is_undecided(it)))
+      match packing.repack(group, placements[at], wave, is_used, edit budget) {
+        :packed(homes) => placements[at] = homes
+        :stuck(sets) => {
+          holders = Set.of(sets.flat_map(set => group.sets[set].holders)).keys()
+          return needs.one_of(holders.filter(it => wave.has(it) and @is_undecided(it)))
+        }
       }
     }
   }

@@ -57,8 +57,9 @@ fn Search.extend(edit self, group: Group, homes: Homes, edit budget: Budget) {
 
     if choice is some(source) {
       wave = group.waves[group.wave_of(source)]
-      next = packing.repack(group, next, wave, List.filled(group.source_count(), true), edit budget)
-        else continue
+      anywhere = List.filled(group.source_count(), true)
+      :packed(moved) = packing.repack(group, next, wave, anywhere, edit budget) else continue
+      next = moved
     }
 
     if next.size < group.sets.size {

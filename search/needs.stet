@@ -1,6 +1,6 @@
 // Says what a choice of sources has to supply, for an order to arrive as soon as it can.
 import ./dates
-import ./groups { Group, Homes }
+import ./groups { Group, Homes, Wave }
 import ./packing
 
 // The chosen sources' offers have to add up to `amount`. No offer is 0, or more than `amount`.
@@ -33,7 +33,8 @@ pub fn of_group(group: Group, homes: Homes) -> List<Need> {
   }
 
   for wave in group.waves {
-    for twins in packing.leaving_in(wave, homes).chunks_by(at => group.sets[at].parts[..]) {
+    members = packing.leaving_in(wave, homes)
+    for twins in members.chunks_by(at => group.sets[at].parts[..]) {
       set = group.sets[twins[0]]
       offers = set.holders.filter(source => wave.has(source)).map(source => {
         Offer { source, units: min(group.copies_at(set, source), twins.size) }
@@ -41,9 +42,57 @@ pub fn of_group(group: Group, homes: Homes) -> List<Need> {
 
       needs.push(Need { amount: twins.size, offers })
     }
+
+    if members.size > 1 { needs.append(of_shared_parts(group, wave, members)) }
   }
 
   needs
+}
+
+// How much of a product one set takes.
+data Use { quantity: Int, set: Size }
+
+// Where different sets share a product, the sources need room for that many sets. Counting units
+// misses this: three lamps at a store fill one pair, and not one and a half.
+fn of_shared_parts(group: Group, wave: Wave, members: [Size]) -> List<Need> {
+  var uses = Map<Size, List<Use>>()
+  for set in members {
+    for part in group.sets[set].parts {
+      uses.get_or_insert(part.product, []).push(Use { quantity: part.quantity, set })
+    }
+  }
+
+  var needs = List<Need>()
+  for product, all in uses {
+    if are_alike(group, all) { continue }
+    needs.push(room_for(group, wave, product, all))
+
+    // Room for the others is no help to the sets that few sources hold, so they get a need too.
+    scarce = all.filter(use => group.sets[use.set].holders.count(it => wave.has(it)) < all.size)
+    if scarce.size < all.size and not are_alike(group, scarce) {
+      needs.push(room_for(group, wave, product, scarce))
+    }
+  }
+
+  needs
+}
+
+fn are_alike(group: Group, uses: [Use]) -> Bool {
+  uses.all(use => group.sets[use.set].parts == group.sets[uses[0].set].parts)
+}
+
+// A source offers the most of these sets that it could fit, which it does by taking the smallest.
+fn room_for(group: Group, wave: Wave, product: Size, uses: [Use]) -> Need {
+  var left = copy group.products[product].spare, fitted = Map<Size, Int>()
+  for use in uses.sorted_by(each => each.quantity) {
+    for source in group.sets[use.set].holders {
+      if not wave.has(source) or left[source] < use.quantity { continue }
+      left[source] -= use.quantity
+      fitted.increment(source)
+    }
+  }
+
+  Need { amount: uses.size, offers: fitted.map((source, units) => Offer { source, units }) }
 }
 
 pub fn one_of(sources: [Size]) -> Need {

@@ -54,17 +54,19 @@ pub fn leaving_in(wave: Wave, homes: Homes) -> List<Size> {
   members
 }
 
-// Moves the sets that leave in this wave among its usable sources, so that they all fit. Returns
-// none if there's no way to.
+// Either homes where every set fits, or the positions of some sets that can't all fit.
+pub type Packing = packed(Homes) | stuck(List<Size>)
+
+// Moves the sets that leave in this wave among its usable sources, so that they all fit.
 pub fn repack(
   group: Group,
   homes: Homes,
   wave: Wave,
   is_usable: [Bool],
   edit budget: Budget,
-) -> Homes? {
+) -> Packing {
   leaving = leaving_in(wave, homes)
-  if leaving.is_empty() { return homes }
+  if leaving.is_empty() { return :packed(homes) }
 
   budget.spend(homes.size + group.products.size * is_usable.size)
   members =
@@ -73,7 +75,8 @@ pub fn repack(
   in_a_row = twins_in_a_row(group, members)
 
   // The members before `next` are placed, and it's to be tried at the sources from `first` on.
-  var next = 0, first = wave.first
+  // Those from `stuck_end` on have had no part in any dead end.
+  var next = 0, first = wave.first, stuck_end = 0
   while next < members.size {
     set = group.sets[members[next]]
     budget.spend(set.holders.size * set.parts.size)
@@ -84,7 +87,8 @@ pub fn repack(
       first = if in_a_row[next] > 1 { source } else { wave.first }
       next += 1
     } else {
-      if next == 0 { return none }
+      stuck_end = max(stuck_end, next + in_a_row[next])
+      if next == 0 { return :stuck(members[..stuck_end]) }
       next -= 1
       source = packed[members[next]] else panic("the members before `next` are placed")
       shelves.put_back(group.sets[members[next]], source)
@@ -92,7 +96,7 @@ pub fn repack(
     }
   }
 
-  packed
+  :packed(packed)
 }
 
 // Puts the sets with the fewest usable holders first, and keeps twins side by side. A set that has
