@@ -59,3 +59,32 @@ func endlessTies(otherLines, otherStores, waves int) Request {
 func TestStoresWithNoStockCountTowardTheLimit(t *testing.T) {
 	expectUsualPace(t, endlessTies(1000, 500, 1))
 }
+
+// endlessTrades adds 40 sets that each want a lamp, where no store has more than 20 and only one
+// is on time. That uses up the steps of the search for dates too.
+func endlessTrades(otherLines, otherStores, waves int) Request {
+	request := endlessTies(otherLines, otherStores, waves)
+	request.Order.PromisedBy.Day--
+	for _, rate := range request.Rates {
+		request.Stock = append(request.Stock, Stock{rate.Location, "lamp", 20, 0})
+	}
+	for i := range 40 {
+		shade := fmt.Sprint("shade", i)
+		request.Order.Lines = append(request.Order.Lines, Line{"lamp", 1, shade}, Line{shade, 1, shade})
+		for _, rate := range request.Rates {
+			request.Stock = append(request.Stock, Stock{rate.Location, shade, 1, 0})
+		}
+	}
+	return request
+}
+
+func TestAStepTakesAboutAsLongWhateverTheOrder(t *testing.T) {
+	for _, size := range []struct{ lines, stores, waves int }{
+		{0, 0, 1}, {0, 1000, 1}, {0, 1000, 1000}, {300, 0, 1}, {300, 1000, 1}, {300, 1000, 1000},
+	} {
+		t.Run(fmt.Sprintf("%+v", size), func(t *testing.T) {
+			expectUsualPace(t, endlessTies(size.lines, size.stores, size.waves))
+			expectUsualPace(t, endlessTrades(size.lines, size.stores, size.waves))
+		})
+	}
+}
