@@ -33,8 +33,8 @@ pub fn first(task: Task) -> Cover {
 // Replaces `best` with the lightest cover, if that's lighter. If the budget runs out, `best` is the
 // lightest that was found by then.
 pub fn improve(task: Task, edit best: Cover, edit budget: Budget) {
+  budget.spend(task.groups.sum(group => group.steps_over(task.weights.size)))
   all = task.needs()
-  budget.spend(size_of(all) + task.weights.size)
   var search = Search {
     task,
     all,
@@ -119,6 +119,7 @@ fn Search.branches(self, unmet: [Need]) -> List<Size> {
 // Packs the sets into the sources in use, and makes that the best cover. If some don't fit, it
 // returns the need for another source that could hold one of them.
 fn Search.finish(self, edit best: Cover, edit budget: Budget) -> Need? {
+  budget.spend(@task.groups.sum(group => group.steps_over(group.waves.size)))
   is_used = @decisions.map(decision => decision is :used)
   var placements = copy @task.placements
   for at, group in @task.groups {

@@ -51,6 +51,12 @@ pub type Homes = List<Size?>
 
 pub fn Group.source_count(self) -> Size { @products[0].spare.size }
 
+// How many steps it takes to look at each product and each part of a set in this many places.
+// Making the lists for one is worth about ten more.
+pub fn Group.steps_over(self, places: Size) -> Int {
+  (@products.size + @sets.sum(set => set.parts.size)) * (places + 10)
+}
+
 pub fn Group.wave_of(self, source: Size) -> Size {
   @waves.partition_point(wave => wave.end <= source)
 }
