@@ -40,3 +40,16 @@ func TestAThousandSetsFitOnASmallStack(t *testing.T) {
 		}
 	})
 }
+
+func TestTheStackThatAPlanTakesDoesNotGrowWithTheOrder(t *testing.T) {
+	onSmallStack(t, func() {
+		for _, s := range []shape{
+			{lines: 1000, warehouses: 5, stores: 60},
+			{lines: 1000, sets: 500, warehouses: 5, stores: 60},
+			{lines: 1000, sets: 500, products: 2, stores: 60},
+			{lines: 1, extraUnits: 1500, stores: 4000},
+		} {
+			t.Run(fmt.Sprint(s), func(t *testing.T) { checkedPlan(t, s.request(1)) })
+		}
+	})
+}
