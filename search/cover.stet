@@ -2,7 +2,7 @@
 //
 // It's a branch and bound. The dates are settled before it starts, and it only looks at choices
 // that keep them, which is why a saving can never cost the customer a day.
-import ./bound
+import ./bound { Bound }
 import ./budget { Budget }
 import ./groups { Group, Homes }
 import ./needs { Need, size_of }
@@ -35,14 +35,8 @@ pub fn first(task: Task) -> Cover {
 pub fn improve(task: Task, edit best: Cover, edit budget: Budget) {
   budget.spend(task.groups.sum(group => group.steps_over(task.weights.size)))
   all = task.needs()
-  var search = Search {
-    task,
-    all,
-    decisions: List.filled(task.weights.size, :undecided),
-    float_weights: task.weights.map(weight => F64(weight)),
-  }
-
-  search.visit(all, 0, edit best, edit budget)
+  search = Search { task, all, float_weights: task.weights.map(weight => F64(weight)) }
+  search.run(edit best, edit budget)
 }
 
 fn Task.needs(self) -> List<Need> {
@@ -56,50 +50,64 @@ const first_rounds = 100
 const later_rounds = 8
 
 type Decision = undecided | used | unused
-type Search { task: Task, all: [Need], decisions: List<Decision>, float_weights: List<F64> }
+type Search { task: Task, all: [Need], float_weights: List<F64> }
 
-// Tries each way to meet `unmet`, on top of the sources in use, which weigh `weight`.
-fn Search.visit(
-  edit self,
-  take unmet: List<Need>,
-  weight: i128,
-  edit best: Cover,
-  edit budget: Budget,
-) {
-  if weight >= best.weight { return }
-  if unmet.is_empty() { unmet.push(@finish(edit best, edit budget) else return) }
+// Part of a cover. The sources in use weigh `weight`, and leave these needs unmet.
+type Draft { decisions: List<Decision>, weight: i128, unmet: List<Need> }
 
-  rounds = if weight == 0 { first_rounds } else { later_rounds }
-  floor = bound.raise(edit unmet, @float_weights, room(best, weight), rounds, edit budget)
-  if floor.least > room(best, weight) { return }
+// A draft, and the sources that are still to be added to it, with the most promising last.
+type Branch { draft: Draft, floor: Bound, untried: List<Size> }
 
-  var ruled_out = List<Size>()
+// Tries each way to meet the needs. It keeps its path in a list, since that's as long as there are
+// shipments, and the caller's stack may be small.
+fn Search.run(self, edit best: Cover, edit budget: Budget) {
+  empty = Draft { decisions: List.filled(@task.weights.size, :undecided), weight: 0, unmet: @all }
+  var path: List<Branch> = [@visit(empty, edit best, edit budget) else return]
+  while not path.is_empty() {
+    var branch = path.remove(path.size - 1)
+    source = branch.untried.pop() else continue
+    loss = branch.floor.losses[source]
+    if branch.floor.least + max(loss, 0.0) > room(best, branch.draft.weight) { continue }
+
+    budget.spend(size_of(branch.draft.unmet) + @task.weights.size)
+    next = branch.draft.with_source(source, @task.weights[source])
+
+    // The later choices rule this source out, so none is tried twice.
+    branch.draft.decisions[source] = :unused
+    branch.floor.least -= min(loss, 0.0)
+    path.push(branch)
+
+    draft = next else continue
+    path.push(@visit(draft, edit best, edit budget) else continue)
+  }
+}
+
+// Returns the ways to go on from a draft, or none if it's complete or can't beat `best`.
+fn Search.visit(self, take draft: Draft, edit best: Cover, edit budget: Budget) -> Branch? {
+  if draft.weight >= best.weight { return none }
+  if draft.unmet.is_empty() { draft.unmet.push(try @finish(draft, edit best, edit budget)) }
+
+  goal = room(best, draft.weight)
+  rounds = if draft.weight == 0 { first_rounds } else { later_rounds }
+  floor = bound.raise(edit draft.unmet, @float_weights, goal, rounds, edit budget)
+  if floor.least > goal { return none }
+
   for source, loss in floor.losses {
-    if @is_undecided(source) and floor.least + loss > room(best, weight) {
-      @decisions[source] = :unused
-      ruled_out.push(source)
+    if draft.is_undecided(source) and floor.least + loss > goal {
+      draft.decisions[source] = :unused
     }
   }
 
-  // A source is ruled out once its branch is done, so no choice is tried twice.
-  var least = floor.least
-  for source in @branches(unmet).sorted_by(source => floor.losses[source]) {
-    loss = floor.losses[source]
-    if least + max(loss, 0.0) > room(best, weight) { break }
+  untried = draft.next_sources().sorted_by(source => floor.losses[source]).reversed()
+  Branch { draft, floor, untried }
+}
 
-    budget.spend(size_of(unmet) + @decisions.size)
-    @decisions[source] = :used
-    if needs.after(unmet, source, other => @is_undecided(other)) is some(rest) {
-      // allow(may-not-terminate): Each call uses one more source.
-      @visit(rest, weight + @task.weights[source], edit best, edit budget)
-    }
-
-    @decisions[source] = :unused
-    ruled_out.push(source)
-    least -= min(loss, 0.0)
-  }
-
-  for source in ruled_out { @decisions[source] = :undecided }
+// Returns none if the sources that are still undecided couldn't then meet the needs.
+fn Draft.with_source(self, source: Size, weight: i128) -> Draft? {
+  var decisions = copy @decisions
+  decisions[source] = :used
+  unmet = try needs.after(@unmet, source, other => decisions[other] is :undecided)
+  Draft { decisions, weight: @weight + weight, unmet }
 }
 
 // The most that can be added to `weight`, for a cover that's lighter than `best`. It errs upward.
@@ -107,20 +115,20 @@ fn room(best: Cover, weight: i128) -> F64 {
   F64(best.weight - weight - 1) * (1.0 + bound.rounding_margin)
 }
 
-fn Search.is_undecided(self, source: Size) -> Bool { @decisions[source] is :undecided }
+fn Draft.is_undecided(self, source: Size) -> Bool { @decisions[source] is :undecided }
 
 // Returns the undecided sources for the need that has the fewest. One of them has to be used.
-fn Search.branches(self, unmet: [Need]) -> List<Size> {
-  scarcest = unmet.min_by(need => need.offers.count(offer => @is_undecided(offer.source)))
+fn Draft.next_sources(self) -> List<Size> {
+  scarcest = @unmet.min_by(need => need.offers.count(offer => @is_undecided(offer.source)))
     else panic("there's always a need to branch on")
   scarcest.offers.map(offer => offer.source).filter(source => @is_undecided(source))
 }
 
 // Packs the sets into the sources in use, and makes that the best cover. If some don't fit, it
 // returns the need for another source that could hold one of them.
-fn Search.finish(self, edit best: Cover, edit budget: Budget) -> Need? {
+fn Search.finish(self, draft: Draft, edit best: Cover, edit budget: Budget) -> Need? {
   budget.spend(@task.groups.sum(group => group.steps_over(group.waves.size)))
-  is_used = @decisions.map(decision => decision is :used)
+  is_used = draft.decisions.map(decision => decision is :used)
   var placements = copy @task.placements
   for at, group in @task.groups {
     for wave in group.waves {
@@ -128,7 +136,7 @@ fn Search.finish(self, edit best: Cover, edit budget: Budget) -> Need? {
         :packed(homes) => placements[at] = homes
         :stuck(sets) => {
           holders = Set.of(sets.flat_map(set => group.sets[set].holders)).keys()
-          return needs.one_of(holders.filter(it => wave.has(it) and @is_undecided(it)))
+          return needs.one_of(holders.filter(it => wave.has(it) and draft.is_undecided(it)))
         }
       }
     }

@@ -24,7 +24,7 @@ pub fn soonest(group: Group, edit budget: Budget) -> Homes {
   if delay == delay_of(group, draws_of(group, [])) { return first }
 
   var search = Search { found: [first], delay, wants_ties: false }
-  search.extend(group, [], edit budget) catch OutOfSteps(_) {}
+  search.run(group, edit budget) catch OutOfSteps(_) {}
   search.found[0]
 }
 
@@ -34,7 +34,7 @@ pub fn equally_soon(group: Group, best: Homes, edit budget: Budget) -> List<Home
   if group.sets.is_empty() { return [best] }
 
   var search = Search { found: [], delay: delay_of(group, draws_of(group, best)), wants_ties: true }
-  search.extend(group, [], edit budget)
+  search.run(group, edit budget)
   search.found.retain(homes => waves_of(group, homes) != waves_of(group, best))
   search.found.insert(0, best)
   search.found
@@ -47,11 +47,27 @@ fn waves_of(group: Group, homes: Homes) -> List<Size?> {
 // Everything in `found` has this delay.
 type Search { found: List<Homes>, delay: Delay, wants_ties: Bool }
 
-// Tries each way to place the sets that come after those in `homes`.
-fn Search.extend(edit self, group: Group, homes: Homes, edit budget: Budget) {
-  for choice in choices_for_next(group, homes) {
+// The homes of the first few sets, and the choices for the next, of which some have been tried.
+type Branch { homes: Homes, choices: Homes, tried: Size = 0 }
+
+fn Branch.new(group: Group, take homes: Homes) -> Branch {
+  Branch { choices: choices_for_next(group, homes), homes }
+}
+
+// Tries each way to place the sets. It keeps its path in a list, since that's as long as there are
+// sets, and the caller's stack may be small.
+fn Search.run(edit self, group: Group, edit budget: Budget) {
+  var path: List<Branch> = [Branch(group, [])]
+  while not path.is_empty() {
+    var branch = path.remove(path.size - 1)
+    if branch.tried == branch.choices.size { continue }
+
     budget.spend(steps_to_draw(group))
-    var next = homes + [choice]
+    choice = branch.choices[branch.tried]
+    var next = branch.homes + [choice]
+    branch.tried += 1
+    path.push(branch)
+
     delay = delay_of(group, hopeful_draws(group, next) else continue)
     if delay > @delay or (delay == @delay and not @wants_ties) { continue }
 
@@ -63,8 +79,7 @@ fn Search.extend(edit self, group: Group, homes: Homes, edit budget: Budget) {
     }
 
     if next.size < group.sets.size {
-      // allow(may-not-terminate): Each call places one more set.
-      @extend(group, next, edit budget)
+      path.push(Branch(group, next))
     } else {
       if delay < @delay { @found.clear() }
       @found.push(next)
