@@ -32,6 +32,7 @@ func TestAFaultyRequestPrintsNoPlan(t *testing.T) {
 		{`"Protected"`, `"Protect"`, `unknown field "Protect"`},
 		{"2027-03-04", "2027-02-30", "day out of range"},
 		{`"Quantity": 3`, `"Quantity": 0`, "the quantity on line 2 must be at least 1"},
+		{"],\n  \"Rates\"", "]},\n  \"Rates\"", "more text follows it"},
 	} {
 		var out strings.Builder
 		err := run(strings.NewReader(strings.Replace(sampleOrder, fault.old, fault.new, 1)), &out)
