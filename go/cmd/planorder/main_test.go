@@ -2,6 +2,8 @@ package main
 
 import (
 	_ "embed"
+	"encoding/json"
+	"io"
 	"strings"
 	"testing"
 )
@@ -38,6 +40,17 @@ func TestAFaultyRequestPrintsNoPlan(t *testing.T) {
 		err := run(strings.NewReader(strings.Replace(sampleOrder, fault.old, fault.new, 1)), &out)
 		if err == nil || !strings.Contains(err.Error(), fault.message) || out.Len() > 0 {
 			t.Errorf("with %s, got %v and %q", fault.new, err, out.String())
+		}
+	}
+}
+
+func TestOnlyOneWholeJSONValueGetsAPlan(t *testing.T) {
+	for at := range len(sampleOrder) + 1 {
+		for _, stray := range []string{"{", "}", "]", "}}", ",", `"`, "x", "{}", sampleOrder} {
+			input := sampleOrder[:at] + stray + sampleOrder[at:]
+			if !json.Valid([]byte(input)) && run(strings.NewReader(input), io.Discard) == nil {
+				t.Errorf("got a plan with %.9q at byte %d", stray, at)
+			}
 		}
 	}
 }
