@@ -4,6 +4,7 @@ package main
 
 import (
 	"encoding/json"
+	"errors"
 	"fmt"
 	"io"
 	"os"
@@ -24,6 +25,10 @@ func run(in io.Reader, out io.Writer) error {
 	var request sourcing.Request
 	if err := decoder.Decode(&request); err != nil {
 		return fmt.Errorf("can't read the request: %w", err)
+	}
+	// A stray "}" would otherwise end the request early, and drop the rest of it.
+	if _, err := decoder.Token(); err != io.EOF {
+		return errors.New("can't read the request: more text follows it")
 	}
 
 	plan, err := sourcing.PlanOrder(request)
