@@ -4,8 +4,11 @@ import (
 	_ "embed"
 	"encoding/json"
 	"io"
+	"runtime"
 	"strings"
 	"testing"
+
+	"sourcing"
 )
 
 //go:embed order.json
@@ -52,5 +55,16 @@ func TestOnlyOneWholeJSONValueGetsAPlan(t *testing.T) {
 				t.Errorf("got a plan with %.9q at byte %d", stray, at)
 			}
 		}
+	}
+}
+
+func TestALongPlanIsNotCopiedForEachLine(t *testing.T) {
+	plan := sourcing.Plan{Shipments: make([]sourcing.Shipment, 2000), Waiting: make([]sourcing.Item, 2000)}
+	var before, after runtime.MemStats
+	runtime.ReadMemStats(&before)
+	text := describe(plan)
+	runtime.ReadMemStats(&after)
+	if used := after.TotalAlloc - before.TotalAlloc; used > 50*uint64(len(text)) {
+		t.Errorf("it took %d bytes to write %d", used, len(text))
 	}
 }
