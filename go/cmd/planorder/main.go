@@ -8,6 +8,7 @@ import (
 	"fmt"
 	"io"
 	"os"
+	"strings"
 
 	"sourcing"
 )
@@ -40,25 +41,25 @@ func run(in io.Reader, out io.Writer) error {
 }
 
 func describe(plan sourcing.Plan) string {
-	text := ""
+	var text strings.Builder
 	for _, s := range plan.Shipments {
 		timing := "on time"
 		if s.DaysLate > 0 {
 			timing = fmt.Sprintf("%d day(s) late", s.DaysLate)
 		}
-		text += fmt.Sprintf("%s by %s for %d, arriving %s, %s\n", s.Location, s.Service, s.Cost, s.Arrives, timing)
-		text += list(s.Items)
+		fmt.Fprintf(&text, "%s by %s for %d, arriving %s, %s\n", s.Location, s.Service, s.Cost, s.Arrives, timing)
+		text.WriteString(list(s.Items))
 	}
 	if len(plan.Waiting) > 0 {
-		text += "waiting\n" + list(plan.Waiting)
+		text.WriteString("waiting\n" + list(plan.Waiting))
 	}
-	return text + fmt.Sprintf("shipping costs %d (%s)\n", plan.Cost, plan.Outcome)
+	return text.String() + fmt.Sprintf("shipping costs %d (%s)\n", plan.Cost, plan.Outcome)
 }
 
 func list(items []sourcing.Item) string {
-	text := ""
+	var text strings.Builder
 	for _, item := range items {
-		text += fmt.Sprintf("  line %d: %d x %s\n", item.Line, item.Quantity, item.SKU)
+		fmt.Fprintf(&text, "  line %d: %d x %s\n", item.Line, item.Quantity, item.SKU)
 	}
-	return text
+	return text.String()
 }
