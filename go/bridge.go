@@ -6,7 +6,7 @@ package sourcing
 import "C"
 
 import (
-	_ "embed"
+	"embed"
 	"fmt"
 	"runtime"
 	"time"
@@ -14,10 +14,11 @@ import (
 	"unsafe"
 )
 
-// Go's build cache ignores an archive in LDFLAGS, but notices a change to an embedded file.
+// Go's build cache ignores an archive in LDFLAGS, but notices a change to an embedded file. And
+// `go mod vendor` only copies the files in lib/ that are embedded.
 //
-//go:embed lib/libsourcing.a
-var _ string
+//go:embed lib/*.a lib/*.c lib/*.h
+var _ embed.FS
 
 // DefaultSearchSteps is the limit for a Request that doesn't set SearchSteps.
 const DefaultSearchSteps = C.sourcing_default_search_steps
