@@ -157,6 +157,12 @@ export fn plan(order: Order, stock: [Stock], rates: [Rate], options: Options = O
     result.cost == result.shipments.sum(each => each.source.rate.cost)
   }
 
+  // A plan is only called the soonest, or the best, if the search said so and wasn't overruled.
+  claim if succeeds and result.outcome != :maybe_sooner {
+    shipments.Routing.was_followed returned true
+      and any route.choose returned found { found.outcome == result.outcome }
+  }
+
   request.check_options(options)
   request.check_lines(order.lines)
   inventory = Inventory(stock, order.lines)
