@@ -3,6 +3,11 @@
 ## Open questions
 SPEC.md is silent on these. Each says what the planner does today.
 
+- **May a hard order get a plan that isn't the best?** Yes, and its `Outcome` says so. A dozen sets that
+  share a scarce part can be enough (README.md has figures). The alternative is a call with no bound on
+  its time. A caller that gets `MaybeSooner` can retry with more `SearchSteps` before it tells the customer.
+- **Should text that isn't UTF-8 refuse an order, if it's in a row for another product?** It does, so one
+  such row in a shared snapshot stops every order. The alternative is to ignore it, like that row's other faults.
 - **Is a late delivery better than a wait?** Yes. Stock that can only arrive after the promised date
   still ships, marked as late. Where matched sets compete for stock, the planner ships as many
   units as it can, even if leaving one set to wait would get a larger one there on time.

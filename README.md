@@ -83,6 +83,11 @@ These are mean times for random orders, from `go test -bench .` on one core:
 | 200 | 104 | 13 ms | `Best` |
 | 1,000 | 520 | 250 ms | `MaybeCheaper` |
 
+Short orders can be hard too, if different sets share a product that each store has little of. Of 1,000
+such orders of twelve sets, 113 cost more than they had to, by up to 22%, and 2 could have shipped more
+or sooner. Their `Outcome` said so. Using up the default limit takes from 0.1 s to about 2 s, and with
+thousands of sets up to 200 MB. Both grow with `SearchSteps`, and a call can't be canceled.
+
 ## What's proved, and what's tested
 **Proved** of every plan that the library returns, whatever its outcome ([sourcing.stet](sourcing.stet)):
 - On each line, what ships and what waits add up to what was ordered. The plan has nothing else in it,
@@ -98,10 +103,13 @@ These are mean times for random orders, from `go test -bench .` on one core:
   is the sum of their prices.
 - No other rate from a shipment's location is less late, or as late and cheaper, or the same on both
   and faster.
+- A plan only says `Best` or `MaybeCheaper` if the search said so, and the plan passed a check that it
+  followed the search. That the search and the check are right is only tested.
 
 It's also proved that a faulty request never gets a plan, and that a well-formed one isn't refused,
 whatever is wrong with the rows for products that weren't ordered. The one exception is that it may be
-refused as too costly if all of its rates together come to more than 64 bits hold.
+refused as too costly if all of its rates together come to more than 64 bits hold. Those proofs start
+after the Go package's own checks, which refuse an invalid date, or text that isn't UTF-8 in any row.
 
 **Where the proofs stop:**
 - "Left to spare" means above the protected stock, after the plan's own shipments. The proofs don't say
@@ -121,10 +129,15 @@ refused as too costly if all of its rates together come to more than 64 bits hol
   | A few lines or sets | 4 | Everything, with the search cut short too | [model.tests](model.tests) |
   | Three loose lines, all on time, with huge numbers | 10 | Everything | [model.tests](model.tests) |
   | Up to 16 lines, with competing sets and late sources | 40 to 96 | Everything, with the search cut short too | [go/model_test.go](go/model_test.go) |
+  | Eight sets that share a part, which most stores could send | 12 to 60 | The dates, and the cost if it says `Best` | [go/rivals_test.go](go/rivals_test.go) |
+  | The same with two of that part each, and a depot | 13 to 61 | Everything | [go/rivals_test.go](go/rivals_test.go) |
   | 30 to 200 lines, with sets and late sources | 60 to 104 | Everything | [go/size_test.go](go/size_test.go) |
   | Five lines of 20 units or more | 96 | The dates, and that replacing one shipment saves nothing | [go/size_test.go](go/size_test.go) |
+  | The same, all on time and for different products | 96 | The cost | [go/bulk_model_test.go](go/bulk_model_test.go) |
   | 400 lines, with the search cut short | 98 | The dates | [go/size_test.go](go/size_test.go) |
 
+- That no plan costs more than one shipment of the whole order that's as soon, whatever its outcome.
+- That `SearchSteps` bounds a search's time, and that a thread with 128 KB of stack is enough.
 - That the earlier of two loose lines gets the stock first, that the order of the stock and rates makes
   no difference, and that a refusal names the right fault.
 - The Go package, including its checks of dates and text, and concurrent calls. Run `go test ./...` in `go`.
