@@ -75,6 +75,14 @@ func expectPlan(t *testing.T, request Request, want string) {
 	}
 }
 
+func expectRefusal(t *testing.T, request Request, want string) {
+	t.Helper()
+	_, err := PlanOrder(request)
+	if !errors.Is(err, ErrInvalidRequest) || err.Error() != "sourcing: invalid request: "+want {
+		t.Errorf("got %v, want %s", err, want)
+	}
+}
+
 // Three days in transit keep this order's promise, and four don't.
 func orderOf(lines ...Line) Order {
 	return Order{ShipsOn: Date{2027, time.March, 1}, PromisedBy: Date{2027, time.March, 4}, Lines: lines}
@@ -163,9 +171,6 @@ func TestARefusalSaysWhatIsWrong(t *testing.T) {
 	} {
 		request := teaOrder()
 		spoil(&request)
-		_, err := PlanOrder(request)
-		if !errors.Is(err, ErrInvalidRequest) || err.Error() != "sourcing: invalid request: "+want {
-			t.Errorf("got %v, want %s", err, want)
-		}
+		expectRefusal(t, request, want)
 	}
 }
