@@ -6,8 +6,6 @@ SPEC.md is silent on these. Each says what the planner does today.
 - **May a hard order get a plan that isn't the best?** Yes, and its `Outcome` says so. A dozen sets that
   share a scarce part can be enough (README.md has figures). The alternative is a call with no bound on
   its time. A caller that gets `MaybeSooner` can retry with more `SearchSteps` before it tells the customer.
-- **Should text that isn't UTF-8 refuse an order, if it's in a row for another product?** It does, so one
-  such row in a shared snapshot stops every order. The alternative is to ignore it, like that row's other faults.
 - **Is a late delivery better than a wait?** Yes. Stock that can only arrive after the promised date
   still ships, marked as late. Where matched sets compete for stock, the planner ships as many
   units as it can, even if leaving one set to wait would get a larger one there on time.
@@ -30,6 +28,9 @@ SPEC.md is silent on these. Each says what the planner does today.
 6. A shipment's price and arrival date come from a rate that the caller gave, and a late one says so.
 7. Shipping costs no more than the rules above make necessary.
 8. A location sends at most one shipment.
+9. In a call from Go, adding or removing stock rows for products that weren't ordered never changes the
+   plan or the error.
+10. A call never changes the caller's snapshot.
 
 Rules 4, 5 and 7 take a search, whose work is limited. A plan's `Outcome` has to say when the limit
 left one in doubt: `MaybeCheaper` for rule 7, and `MaybeSooner` for all three. Even then, nothing may
@@ -48,7 +49,8 @@ Nor may the plan be worse than sending the whole order from one location that ca
 - An order with no lines gets an empty plan.
 - Names are compared exactly, so `Leeds` and `leeds` are different locations.
 - A request is refused for a quantity below 1, a negative cost, transit time or limit, an invalid date,
-  an arrival after the year 9999, text that isn't UTF-8, or units or costs whose total overflows 64 bits.
-- It's also refused if an ordered product has negative protected stock, or two rows at one location.
-  Those faults are ignored in products that weren't ordered.
+  an arrival after the year 9999, a line or rate with text that isn't UTF-8, or units or costs whose total
+  overflows 64 bits.
+- It's also refused if an ordered product has negative protected stock, two rows at one location, or a row
+  with text that isn't UTF-8.
 - Lines are numbered from 0, in plans and in errors.

@@ -54,6 +54,10 @@ fmt.Println("waiting", plan.Waiting) // waiting [{0 mug 1}]
 ```
 Give lines the same `Set` to make them a matched set. A location may have several rates, and one with
 none ships nothing. The error for a faulty request wraps `ErrInvalidRequest`.
+
+Orders can share a snapshot, since a call never changes it. A stock row only counts if its SKU matches
+a line's, byte for byte. The others are ignored whatever is wrong with them, even text that isn't UTF-8.
+
 [go/sourcing.go](go/sourcing.go) describes each field, and [NOTES.md](NOTES.md) has the finer rules.
 
 ## How it chooses
@@ -109,7 +113,8 @@ thousands of sets up to 200 MB. Both grow with `SearchSteps`, and a call can't b
 It's also proved that a faulty request never gets a plan, and that a well-formed one isn't refused,
 whatever is wrong with the rows for products that weren't ordered. The one exception is that it may be
 refused as too costly if all of its rates together come to more than 64 bits hold. Those proofs start
-after the Go package's own checks, which refuse an invalid date, or text that isn't UTF-8 in any row.
+after the Go package has left those rows out, and has refused an invalid date, or text that isn't UTF-8
+in the rest of the request.
 
 **Where the proofs stop:**
 - "Left to spare" means above the protected stock, after the plan's own shipments. The proofs don't say
@@ -140,4 +145,6 @@ after the Go package's own checks, which refuse an invalid date, or text that is
 - That `SearchSteps` bounds a search's time, and that a thread with 128 KB of stack is enough.
 - That the earlier of two loose lines gets the stock first, that the order of the stock and rates makes
   no difference, and that a refusal names the right fault.
-- The Go package, including its checks of dates and text, and concurrent calls. Run `go test ./...` in `go`.
+- That rows for other products never change the plan or the error, and that the snapshot isn't changed.
+- The Go package, including its choice of rows, its checks of dates and text, and concurrent calls. Run
+  `go test ./...` in `go`.

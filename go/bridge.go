@@ -32,7 +32,8 @@ var outcomes = map[C.sourcing_Outcome]Outcome{
 func callLibrary(request Request) (Plan, error) {
 	var loan loan
 	defer loan.pinner.Unpin()
-	order, stock, rates := loan.order(request.Order), loan.stock(request.Stock), loan.rates(request.Rates)
+	rows := rowsFor(request.Order.Lines, request.Stock)
+	order, stock, rates := loan.order(request.Order), loan.stock(rows), loan.rates(request.Rates)
 	if loan.err != nil {
 		return Plan{}, loan.err
 	}
@@ -59,6 +60,22 @@ func callLibrary(request Request) (Plan, error) {
 		return Plan{}, refusal(heap, (*C.sourcing_Problem)(payload))
 	}
 	return goPlan((*C.sourcing_Plan)(payload)), nil
+}
+
+// rowsFor finds the rows for the products on these lines. The library ignores the others, but it
+// can't even be passed one that isn't UTF-8. Other calls may be reading stock, so it's left as it is.
+func rowsFor(lines []Line, stock []Stock) []*Stock {
+	ordered := map[string]bool{}
+	for _, line := range lines {
+		ordered[line.SKU] = true
+	}
+	var rows []*Stock
+	for i := range stock {
+		if ordered[stock[i].SKU] {
+			rows = append(rows, &stock[i])
+		}
+	}
+	return rows
 }
 
 func stopped() error {
@@ -126,8 +143,8 @@ func (l *loan) order(order Order) C.sourcing_Order {
 	}
 }
 
-func (l *loan) stock(rows []Stock) C.sourcing_StockSlice {
-	data, size := lend(l, rows, func(row Stock) C.sourcing_Stock {
+func (l *loan) stock(rows []*Stock) C.sourcing_StockSlice {
+	data, size := lend(l, rows, func(row *Stock) C.sourcing_Stock {
 		return C.sourcing_Stock{
 			location:   l.text(row.Location),
 			sku:        l.text(row.SKU),

@@ -11,7 +11,7 @@ var ErrInvalidRequest = errors.New("sourcing: invalid request")
 // Request is all that the planner knows.
 type Request struct {
 	Order Order
-	Stock []Stock
+	Stock []Stock // A row is ignored, whatever its faults, unless its SKU is a line's, byte for byte.
 	Rates []Rate
 
 	// SplitCost is what it's worth to avoid each shipment after the first, on top of its price.
