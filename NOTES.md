@@ -31,6 +31,7 @@ SPEC.md is silent on these. Each says what the planner does today.
 9. In a call from Go, adding or removing stock rows for products that weren't ordered never changes the
    plan or the error.
 10. A call never changes the caller's snapshot.
+11. Two different names are never taken for the same product, location or set.
 
 Rules 4, 5 and 7 take a search, whose work is limited. A plan's `Outcome` has to say when the limit
 left one in doubt: `MaybeCheaper` for rule 7, and `MaybeSooner` for all three. Even then, nothing may

@@ -28,6 +28,10 @@ shipping costs 2500 (best)
 The suit goes by express, because ground would miss the promise. One tie waits, because Perth's other
 two are protected.
 
+planorder is stricter about text than the library. It can't read input that isn't UTF-8, or that has an
+unpaired surrogate escape such as `\udce9`, even in a row for a product that wasn't ordered. It says so on
+standard error, prints no plan and exits with 1.
+
 ## Call it from Go
 Add the `go` folder to your module, with its real path in place of `../planner/go`:
 
@@ -146,5 +150,6 @@ in the rest of the request.
 - That the earlier of two loose lines gets the stock first, that the order of the stock and rates makes
   no difference, and that a refusal names the right fault.
 - That rows for other products never change the plan or the error, and that the snapshot isn't changed.
+- That planorder refuses badly encoded input, and never takes two different names for one.
 - The Go package, including its choice of rows, its checks of dates and text, and concurrent calls. Run
   `go test ./...` in `go`.

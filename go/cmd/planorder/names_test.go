@@ -85,3 +85,12 @@ func TestValidTextIsPlanned(t *testing.T) {
 		}
 	}
 }
+
+func TestInputThatEndsInsideACharacterCannotBeRead(t *testing.T) {
+	input := fourOf(`\\\u00e9\ud83d\ude00`, "é😀")
+	for size := range len(input) {
+		if !isUnreadable(input[:size]) {
+			t.Errorf("%q was read", input[:size])
+		}
+	}
+}

@@ -2,10 +2,12 @@ package main
 
 import (
 	"fmt"
+	"io"
 	"math/rand/v2"
 	"slices"
 	"strings"
 	"testing"
+	"testing/iotest"
 	"unicode/utf16"
 )
 
@@ -46,10 +48,20 @@ func nameOf(parts []spelling) name {
 	return n
 }
 
+// readersOf gives the input in each way that it might arrive.
+func readersOf(input string) []io.Reader {
+	whole := func() io.Reader { return strings.NewReader(input) }
+	return []io.Reader{whole(), iotest.OneByteReader(whole()), iotest.HalfReader(whole()), iotest.DataErrReader(whole())}
+}
+
 func isUnreadable(input string) bool {
-	var out strings.Builder
-	err := run(strings.NewReader(input), &out)
-	return err != nil && strings.HasPrefix(err.Error(), "can't read the request: ") && out.Len() == 0
+	for _, in := range readersOf(input) {
+		var out strings.Builder
+		if err := run(in, &out); err == nil || !strings.HasPrefix(err.Error(), "can't read the request: ") || out.Len() > 0 {
+			return false
+		}
+	}
+	return true
 }
 
 // A trial is a request whose plan shows whether two names were taken for the same.
@@ -98,9 +110,11 @@ func TestTwoNamesAreTakenForOneOnlyIfTheyAreTheSameText(t *testing.T) {
 				different++
 				want = trial.ifDifferent
 			}
-			var out strings.Builder
-			if err := run(strings.NewReader(trial.input), &out); err != nil || out.String() != want {
-				t.Errorf("the %s %+q and %+q got %v and %+q, want %+q", role, a.json, b.json, err, out.String(), want)
+			for _, in := range readersOf(trial.input) {
+				var out strings.Builder
+				if err := run(in, &out); err != nil || out.String() != want {
+					t.Errorf("the %s %+q and %+q got %v and %+q, want %+q", role, a.json, b.json, err, out.String(), want)
+				}
 			}
 		}
 	}
