@@ -1,23 +1,7 @@
 # Notes
 
 ## Open questions
-SPEC.md is silent on these. Each says what the planner does today.
-
-- **May a hard order get a plan that isn't the best?** Yes, and its `Outcome` says so. A dozen sets that
-  share a scarce part can be enough (README.md has figures). The alternative is a call with no bound on
-  its time. A caller that gets `MaybeSooner` can retry with more `SearchSteps` before it tells the customer.
-- **Is a late delivery better than a wait?** Yes. Stock that can only arrive after the promised date
-  still ships, marked as late. Where matched sets compete for stock, the planner ships as many
-  units as it can, even if leaving one set to wait would get a larger one there on time.
-- **If the promise can't be met, does speed or cost come first?** Speed. Late units arrive as soon
-  as they can, whatever that costs.
-- **What is a split worth?** Only its shipping, unless the caller sets a `split_cost`.
-- **Does a shipment's price depend on what's in it?** No. A rate is a flat price for one shipment.
-- **Can lines have different promises?** No. An order has one promised date.
-- **Do weekends and cut-off times count?** The planner adds calendar days to the shipping date. The
-  caller has to include anything else in a rate's transit days.
-- **Is a warehouse preferred to a store?** No. They differ only in their stock and rates, and either
-  may have protected stock.
+None.
 
 ## Rules that must always hold
 1. On every line, what ships and what waits add up to what was ordered.
@@ -39,6 +23,14 @@ wait or be late while the plan leaves a location with the stock to send it, or t
 Nor may the plan be worse than sending the whole order from one location that can spare it.
 
 ## Other rules
+- A late delivery beats a wait, also where matched sets compete for stock. As many units ship as can, even
+  if leaving one set to wait would get a larger one there on time.
+- A split costs only its shipping, unless the caller sets a split cost.
+- A rate is a flat price for one shipment, whatever is in it.
+- An order has one promised date, for all of its lines.
+- Transit is in calendar days. The caller has to include weekends and cut-off times in a rate's transit days.
+- A warehouse isn't preferred to a store. They differ only in their stock and rates, and either may have
+  protected stock.
 - A line that isn't in a set may be split between locations, and may ship in part while the rest waits.
 - A matched set is the whole quantity of each of its lines. Two suits that may travel apart are two sets.
 - If several loose lines want the same product, the earlier line gets the stock first.
