@@ -5,30 +5,36 @@ None.
 
 ## Rules that must always hold
 1. On every line, what ships and what waits add up to what was ordered.
-2. No location is drawn below its protected stock, or asked for something that it doesn't have.
-3. A matched set leaves whole from one place, or waits whole.
+2. Nothing leaves before it's there. By the end of any day, a location has sent no more of a product than it
+   can spare by then: its count, plus the receipts that are ready, less its protected stock, or else nothing.
+3. A matched set leaves whole in one shipment, or waits whole.
 4. A promise is never missed to save on shipping.
 5. Nothing waits that could have shipped.
 6. A shipment's price and arrival date come from a rate that the caller gave, and a late one says so.
 7. Shipping costs no more than the rules above make necessary.
-8. A location sends at most one shipment.
-9. In a call from Go, adding or removing stock rows for products that weren't ordered never changes the
-   plan or the error.
-10. A call never changes the caller's snapshot.
+8. A location sends at most one shipment on any day. Each leaves on the first day, from the shipping date on,
+   that the location can spare its items on top of its earlier shipments.
+9. In a call from Go, adding or removing stock rows or receipts for products that weren't ordered never
+   changes the plan or the error.
+10. A call never changes the caller's snapshot or receipts.
 11. Two different names are never taken for the same product, location or set.
+12. Adding a receipt never makes the best plan worse, by the five priorities.
 
 Rules 4, 5 and 7 take a search, whose work is limited. A plan's `Outcome` has to say when the limit
 left one in doubt: `MaybeCheaper` for rule 7, and `MaybeSooner` for all three. Even then, nothing may
-wait or be late while the plan leaves a location with the stock to send it, or to send it less late.
-Nor may the plan be worse than sending the whole order from one location that can spare it.
+wait or be late while the plan leaves stock or a receipt that could send it, or send it less late.
+Nor may the plan be worse than sending the whole order from one location, on any day that it can spare it.
 
 ## Other rules
 - A late delivery beats a wait, also where matched sets compete for stock. As many units ship as can, even
   if leaving one set to wait would get a larger one there on time.
+- A late receipt beats a wait, however far off it is, and stock on hand isn't preferred to a receipt.
+- Units may be held back to travel with later ones, if that makes a better plan.
 - A split costs only its shipping, unless the caller sets a split cost.
-- A rate is a flat price for one shipment, whatever is in it.
+- A rate is a flat price for one shipment, whatever is in it and whichever day it leaves.
 - An order has one promised date, for all of its lines.
-- Transit is in calendar days. The caller has to include weekends and cut-off times in a rate's transit days.
+- Transit is in calendar days, from the day that a shipment leaves. The caller has to include weekends and
+  cut-off times in a rate's transit days.
 - A warehouse isn't preferred to a store. They differ only in their stock and rates, and either may have
   protected stock.
 - A line that isn't in a set may be split between locations, and may ship in part while the rest waits.
@@ -36,8 +42,9 @@ Nor may the plan be worse than sending the whole order from one location that ca
 - If several loose lines want the same product, the earlier line gets the stock first.
 - Every unit counts the same, whatever its product, and whether or not it's in a set.
 - Among a location's services that are equally late and equally priced, the fastest is used.
-- The same request always gets the same plan, in whatever order its stock and rates are listed.
-- A product with no stock row at a location, or with a negative count, has nothing to ship there.
+- The same request always gets the same plan, in whatever order its stock, receipts and rates are listed.
+- A product with no stock row at a location has nothing on hand or protected there.
+- Receipts for one product and location add up, even past 64 bits.
 - A promised date that's before the shipping date is accepted, and makes every shipment late.
 - An order with no lines gets an empty plan.
 - Names are compared exactly, so `Leeds` and `leeds` are different locations.
@@ -46,4 +53,6 @@ Nor may the plan be worse than sending the whole order from one location that ca
   overflows 64 bits.
 - It's also refused if an ordered product has negative protected stock, two rows at one location, or a row
   with text that isn't UTF-8.
+- And it's refused if a receipt for an ordered product has a quantity below 1, an invalid date, text that isn't
+  UTF-8, or a date from which one of its location's rates would arrive after the year 9999.
 - Lines are numbered from 0, in plans and in errors.
