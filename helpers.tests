@@ -1,6 +1,7 @@
 // Short ways to write the requests that the tests use.
 import time { Date }
-import ./request { Line, Order, Rate, Stock }
+import ./inventory { Departure }
+import ./request { Line, Order, Rate, Receipt, Stock }
 
 pub fn march(day: Int) -> Date { Date.of(2027, 3, day) else panic("March has no day {day}") }
 
@@ -18,4 +19,13 @@ pub fn in_set(set: Str, sku: Str, quantity: Int) -> Line { Line { sku, quantity,
 
 pub fn held(location: Str, sku: Str, on_hand: Int, protected: Int = 0) -> Stock {
   Stock { location, sku, on_hand, protected }
+}
+
+// A receipt that's ready on this day of March.
+pub fn due(location: Str, sku: Str, quantity: Int, day: Int) -> Receipt {
+  Receipt { location, sku, quantity, ready_on: march(day) }
+}
+
+pub fn leaving(location: Str, day: Int = 1) -> Departure {
+  Departure { location, day: march(day).day_number() }
 }

@@ -1,5 +1,5 @@
 // Gathers the lines of each matched set, so that it can be tried at a location as a whole.
-import ./inventory { Inventory }
+import ./inventory { Departure, Inventory }
 import ./picking { Item, units_of_line, units_of_sku, were_ordered }
 import ./request { Line }
 
@@ -62,8 +62,8 @@ pub fn gather(lines: [Line]) -> List<Kit> {
   kits.values()
 }
 
-pub fn Kit.fits(self, stock: Inventory, location: Text) -> Bool {
-  claim result == every sku: Text { (@units.get(sku) else 0) <= stock.spare(location, sku) }
+pub fn Kit.fits(self, stock: Inventory, from: Departure) -> Bool {
+  claim result == every sku: Text { stock.can_spare(from, sku, @units.get(sku) else 0) }
 
-  @units.all((sku, units) => units <= stock.spare(location, sku))
+  @units.all((sku, units) => units <= stock.spare(from, sku))
 }

@@ -221,8 +221,8 @@ test "the search never sends sets where they don't fit" (kind: Kind, seed: u64, 
   routing = route.choose(lines, Inventory(request.stock, lines), ranked, options).routing
   for _, home in routing.homes {
     sent = lines.filter(line => line.set is some(name) and routing.homes.get(name) == home)
-    expect routing.locations.has(home)
-      and can_send(request, home, pieces_of(sent).flat_map(it => it))
+    expect routing.departures.has(home)
+      and can_send(request, home.location, pieces_of(sent).flat_map(it => it))
   }
 }
 

@@ -1,5 +1,5 @@
-// Fills the box that leaves one location.
-import ./inventory { Inventory }
+// Fills the box that leaves one location on one day.
+import ./inventory { Departure, Inventory }
 import ./kits { Kit, are_kits_of, units_in_set }
 import ./request { Line }
 
@@ -44,26 +44,24 @@ pub spec fn Remains.is_from(self, lines: [Line]) -> Bool {
     }
 }
 
-// Whether these items, taken from this location, are all that has gone since `before`.
-pub spec fn Remains.follows(self, before: Remains, items: [Item], location: Text) -> Bool {
+// Whether these items, taken for this departure, are all that has gone since `before`.
+pub spec fn Remains.follows(self, before: Remains, items: [Item], from: Departure) -> Bool {
   @units.size == before.units.size
     and (every at in 0..@units.size { @units[at] + units_of_line(items, at) == before.units[at] })
-    and every place: Text, sku: Text {
-      taken = if place == location { units_of_sku(items, sku) } else { 0 }
-      @stock.spare(place, sku) + taken == before.stock.spare(place, sku)
+    and every place: Text, sku: Text, day: Int {
+      taken = if place == from.location and day >= from.day { units_of_sku(items, sku) } else { 0 }
+      @stock.left(place, sku, day) + taken == before.stock.left(place, sku, day)
     }
 }
 
 // Whether a location has a unit of this line to spare, or all of the set that it's in.
-pub spec fn Remains.could_send(self, lines: [Line], line: Line, location: Text) -> Bool {
-  name = line.set else return @stock.spare(location, line.sku) > 0
-  @holds_set(lines, name, location)
+pub spec fn Remains.could_send(self, lines: [Line], line: Line, from: Departure) -> Bool {
+  name = line.set else return @stock.can_spare(from, line.sku, 1)
+  @holds_set(lines, name, from)
 }
 
-spec fn Remains.holds_set(self, lines: [Line], name: Text, location: Text) -> Bool {
-  every sku: Text {
-    units_in_set(lines, name, sku) <= @stock.spare(location, sku)
-  }
+spec fn Remains.holds_set(self, lines: [Line], name: Text, from: Departure) -> Bool {
+  every sku: Text { @stock.can_spare(from, sku, units_in_set(lines, name, sku)) }
 }
 
 // Takes from one location all that it can give. The sets that were sent there go first, since a
@@ -73,17 +71,17 @@ pub fn Remains.pick(
   edit self,
   lines: [Line],
   kits: [Kit],
-  homes: Map<Text, Text>,
-  location: Text,
+  homes: Map<Text, Departure>,
+  from: Departure,
 ) -> List<Item> {
   proved require @is_from(lines), are_kits_of(kits, lines)
-  claim @is_from(lines), @follows(old self, result, location), were_ordered(result, lines)
+  claim @is_from(lines), @follows(old self, result, from), were_ordered(result, lines)
   claim keeps_sets_whole(result, lines)
-  claim every at, line in lines { @units[at] == 0 or not @could_send(lines, line, location) }
+  claim every at, line in lines { @units[at] == 0 or not @could_send(lines, line, from) }
 
-  var items = @pick_sets(lines, kits, location, name => homes.get(name) == location)
-  items.append(@pick_loose(lines, location))
-  items.append(@pick_sets(lines, kits, location, _ => true))
+  var items = @pick_sets(lines, kits, from, name => homes.get(name) == from)
+  items.append(@pick_loose(lines, from))
+  items.append(@pick_sets(lines, kits, from, _ => true))
   items.sort_by(item => item.line)
   items
 }
@@ -92,25 +90,25 @@ fn Remains.pick_sets(
   edit self,
   lines: [Line],
   kits: [Kit],
-  location: Text,
+  from: Departure,
   may_take: pure fn(Text) -> Bool,
 ) -> List<Item> {
   proved require @is_from(lines), every kit in kits { kit.is_from(lines) }
-  claim @is_from(lines), @follows(old self, result, location), were_ordered(result, lines)
+  claim @is_from(lines), @follows(old self, result, from), were_ordered(result, lines)
   claim keeps_sets_whole(result, lines)
   claim every kit in kits {
-    not (@has(kit) and may_take(kit.name) and @holds_set(lines, kit.name, location))
+    not (@has(kit) and may_take(kit.name) and @holds_set(lines, kit.name, from))
   }
 
   var items = List<Item>()
   for at, kit in kits {
-    invariant @is_from(lines), @follows(old self, items, location), were_ordered(items, lines)
+    invariant @is_from(lines), @follows(old self, items, from), were_ordered(items, lines)
     invariant every seen in kits[..at] {
-      not (@has(seen) and may_take(seen.name) and @holds_set(lines, seen.name, location))
+      not (@has(seen) and may_take(seen.name) and @holds_set(lines, seen.name, from))
     }
 
-    if @has(kit) and may_take(kit.name) and kit.fits(@stock, location) {
-      @take_kit(lines, kit, location)
+    if @has(kit) and may_take(kit.name) and kit.fits(@stock, from) {
+      @take_kit(lines, kit, from)
       items.extend(kit.items)
     }
   }
@@ -120,26 +118,26 @@ fn Remains.pick_sets(
 
 fn Remains.has(self, kit: Kit) -> Bool { @units[kit.items[0].line] > 0 }
 
-fn Remains.take_kit(edit self, lines: [Line], kit: Kit, location: Text) {
-  proved require @is_from(lines), kit.is_from(lines), @has(kit), kit.fits(@stock, location)
-  claim @is_from(lines), @follows(old self, kit.items, location)
+fn Remains.take_kit(edit self, lines: [Line], kit: Kit, from: Departure) {
+  proved require @is_from(lines), kit.is_from(lines), @has(kit), kit.fits(@stock, from)
+  claim @is_from(lines), @follows(old self, kit.items, from)
 
   for at, item in kit.items {
-    invariant @follows(old self, kit.items[..at], location)
+    invariant @follows(old self, kit.items[..at], from)
 
     prove units_of_sku(kit.items[..at], item.sku) + item.quantity
       <= units_of_sku(kit.items, item.sku)
-    @stock.draw(location, item.sku, item.quantity)
+    @stock.draw(from, item.sku, item.quantity)
     @units[item.line] -= item.quantity
   }
 }
 
-fn Remains.pick_loose(edit self, lines: [Line], location: Text) -> List<Item> {
+fn Remains.pick_loose(edit self, lines: [Line], from: Departure) -> List<Item> {
   proved require @is_from(lines)
-  claim @is_from(lines), @follows(old self, result, location), were_ordered(result, lines)
+  claim @is_from(lines), @follows(old self, result, from), were_ordered(result, lines)
   claim every at, line in lines {
     if line.set is none {
-      @units[at] == 0 or @stock.spare(location, line.sku) == 0
+      @units[at] == 0 or not @stock.can_spare(from, line.sku, 1)
     } else {
       units_of_line(result, at) == 0
     }
@@ -148,9 +146,9 @@ fn Remains.pick_loose(edit self, lines: [Line], location: Text) -> List<Item> {
   var items = List<Item>()
   for at, line in lines {
     if line.set is not none or @units[at] == 0 { continue }
-    quantity = min(@units[at], @stock.spare(location, line.sku))
+    quantity = Int(min(@units[at], @stock.spare(from, line.sku)))
     if quantity == 0 { continue }
-    @stock.draw(location, line.sku, quantity)
+    @stock.draw(from, line.sku, quantity)
     items.push(Item { line: at, sku: line.sku, quantity })
     @units[at] -= quantity
   }

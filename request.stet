@@ -4,7 +4,7 @@
 import time { Date }
 
 pub data Order {
-  // The day that transit days count from.
+  // The first day on which anything can leave.
   ships_on: Date,
   // The last day on which an arrival is on time.
   promised_by: Date,
@@ -16,6 +16,9 @@ pub data Line { sku: Text, quantity: Int, set: Text? = none }
 
 // One product at one warehouse or store. `on_hand` may be negative, as a store's count can be.
 pub data Stock { location: Text, sku: Text, on_hand: Int, protected: Int = 0 }
+
+// Stock that's on its way. `ready_on` is the first day on which these units can leave the location.
+pub data Receipt { location: Text, sku: Text, quantity: Int, ready_on: Date }
 
 // One way to send a shipment from a location to this order's customer. `cost` is for the whole
 // shipment, in the currency's smallest unit.
@@ -41,6 +44,7 @@ pub type Problem =
   | too_costly
   | negative_split_cost
   | negative_search_steps
+  | receipt_not_positive(location: Text, sku: Text)
 
 pub Problem is Shown {
   fn text(self) -> Text {
@@ -55,6 +59,8 @@ pub Problem is Shown {
       :too_costly => "the shipments' costs add up to more than 64 bits can hold"
       :negative_split_cost => "the cost of a split is negative"
       :negative_search_steps => "the limit on search steps is negative"
+      :receipt_not_positive(location, sku) =>
+        "the quantity of a receipt of {sku} at {location} must be at least 1"
     }
   }
 }

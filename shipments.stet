@@ -1,8 +1,8 @@
-// Turns a choice of locations into shipments.
+// Turns a choice of departures into shipments.
 //
 // Every unit that's shipped goes through here, so the rules about quantities, protected stock,
-// matched sets and the promise hold whichever locations were chosen.
-import ./inventory { Inventory }
+// matched sets and the promise hold whichever departures were chosen.
+import ./inventory { Departure, Inventory }
 import ./kits { units_in_set }
 import ./picking {
   Item, Remains, items_left, keeps_sets_whole, units_of_line, units_of_sku, were_ordered,
@@ -13,17 +13,23 @@ import ./sources { Source, are_distinct, are_least_late_first }
 pub data Shipment { source: Source, items: List<Item> }
 pub data Allocation { shipments: List<Shipment>, waiting: List<Item> }
 
-// The locations to draw on, and the one that each matched set leaves from. A set that isn't in
+// The departures to use, and the one that each matched set leaves on. A set that isn't in
 // `homes` is expected to wait.
-pub data Routing { locations: Set<Text>, homes: Map<Text, Text> }
+pub data Routing { departures: Set<Departure>, homes: Map<Text, Departure> }
 
 pub spec fn shipped(shipments: [Shipment], line: Int) -> Int {
   shipments.sum(shipment => units_of_line(shipment.items, line))
 }
 
-pub spec fn drawn(shipments: [Shipment], location: Text, sku: Text) -> Int {
+// What a location has sent of a product by the end of a day.
+pub spec fn drawn(shipments: [Shipment], location: Text, sku: Text, day: Int) -> Int {
   shipments.sum(shipment => {
-    if shipment.source.rate.location == location { units_of_sku(shipment.items, sku) } else { 0 }
+    from = shipment.source.departure()
+    if from.location == location and from.day <= day {
+      units_of_sku(shipment.items, sku)
+    } else {
+      0
+    }
   })
 }
 
@@ -42,17 +48,31 @@ pub spec fn are_in_order(shipments: [Shipment]) -> Bool {
   }
 }
 
-// Whether a location could spare a unit of this line, or all of its set, on top of these shipments.
+// Whether these units could leave on top of what's sent, and leave no later shipment short.
+pub spec fn has_room(
+  inventory: Inventory,
+  sent: [Shipment],
+  from: Departure,
+  sku: Text,
+  units: Int,
+) -> Bool {
+  every day: Int {
+    day < from.day
+      or drawn(sent, from.location, sku, day) + units <= inventory.left(from.location, sku, day)
+  }
+}
+
+// Whether a departure could take a unit of this line, or all of its set, on top of these shipments.
 pub spec fn could_spare(
   inventory: Inventory,
   sent: [Shipment],
-  location: Text,
+  from: Departure,
   lines: [Line],
   line: Line,
 ) -> Bool {
-  name = line.set else return drawn(sent, location, line.sku) < inventory.spare(location, line.sku)
+  name = line.set else return has_room(inventory, sent, from, line.sku, 1)
   every sku: Text {
-    drawn(sent, location, sku) + units_in_set(lines, name, sku) <= inventory.spare(location, sku)
+    has_room(inventory, sent, from, sku, units_in_set(lines, name, sku))
   }
 }
 
@@ -73,8 +93,8 @@ pub fn allocate(
     shipped(result.shipments, at) + units_of_line(result.waiting, at) == line.quantity
   }
 
-  claim every location: Text, sku: Text {
-    drawn(result.shipments, location, sku) <= inventory.spare(location, sku)
+  claim every location: Text, sku: Text, day: Int {
+    drawn(result.shipments, location, sku, day) <= inventory.left(location, sku, day)
   }
 
   claim were_ordered(result.waiting, lines), keeps_sets_whole(result.waiting, lines)
@@ -86,7 +106,7 @@ pub fn allocate(
   }
 
   claim every source in sources, at in 0..lines.size {
-    if could_spare(inventory, result.shipments, source.rate.location, lines, lines[at]) {
+    if could_spare(inventory, result.shipments, source.departure(), lines, lines[at]) {
       units_of_line(result.waiting, at) == 0
         and is_at_most_late(result.shipments, at, source.days_late)
     }
@@ -100,18 +120,18 @@ pub fn allocate(
     invariant are_in_order(shipments), left.is_from(lines)
     invariant every shipment in shipments { visits[..turn].has(shipment.source) }
     invariant every at, line in lines { shipped(shipments, at) + left.units[at] == line.quantity }
-    invariant every location: Text, sku: Text {
-      drawn(shipments, location, sku) + left.stock.spare(location, sku)
-        == inventory.spare(location, sku)
+    invariant every location: Text, sku: Text, day: Int {
+      drawn(shipments, location, sku, day) + left.stock.left(location, sku, day)
+        == inventory.left(location, sku, day)
     }
 
     invariant every seen in visits[..turn], at in 0..lines.size {
-      if left.could_send(lines, lines[at], seen.rate.location) {
+      if left.could_send(lines, lines[at], seen.departure()) {
         left.units[at] == 0 and is_at_most_late(shipments, at, seen.days_late)
       }
     }
 
-    items = left.pick(lines, sets, routing.homes, source.rate.location)
+    items = left.pick(lines, sets, routing.homes, source.departure())
     if not items.is_empty() { shipments.push(Shipment { source, items }) }
   }
 
@@ -126,19 +146,19 @@ fn in_turn(sources: [Source], routing: Routing) -> List<Source> {
   claim every source in sources { result.has(source) },
     every source in result { sources.has(source) }
 
-  sources.sorted_by(source => (source.days_late, not routing.locations.has(source.rate.location)))
+  sources.sorted_by(source => (source.days_late, not routing.departures.has(source.departure())))
 }
 
 // Whether everything went where this routing said that it would.
 pub fn Routing.was_followed(self, lines: [Line], allocation: Allocation) -> Bool {
   allocation.waiting.all(item => @agrees(lines[item.line], none))
     and allocation.shipments.all(shipment => {
-      location = shipment.source.rate.location
-      @locations.has(location) and shipment.items.all(item => @agrees(lines[item.line], location))
+      from = shipment.source.departure()
+      @departures.has(from) and shipment.items.all(item => @agrees(lines[item.line], from))
     })
 }
 
-fn Routing.agrees(self, line: Line, home: Str?) -> Bool {
+fn Routing.agrees(self, line: Line, home: Departure?) -> Bool {
   name = line.set else return true
   @homes.get(name) == home
 }

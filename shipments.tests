@@ -1,10 +1,13 @@
-import ./helpers { held, in_set, loose, order_of, rate }
+import ./helpers { held, in_set, leaving, loose, order_of, rate }
 import ./request { Stock, check_lines }
 import ./search/route { Choice }
 import ./sources
 
 fn routing_of(homes: [(Text, Text)], locations: [Text] = ["leeds", "york"]) -> Routing {
-  Routing { locations: Set.of(locations), homes: Map.of_pairs(homes) }
+  Routing {
+    departures: Set.of(locations.map(location => leaving(location))),
+    homes: Map.of(homes, ((set, location)) => (set, leaving(location))),
+  }
 }
 
 // Leeds is ranked before York, and both are on time. Hull is the cheapest, and late.

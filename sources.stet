@@ -2,10 +2,15 @@
 //
 // A rate's price doesn't depend on what's sent, so that choice can be made before any search.
 import time { Date }
+import ./inventory { Departure }
 import ./request { Order, Problem, Rate }
 
-// A location, with its chosen rate. `days_late` is 0 if it keeps the promise.
-pub data Source { rate: Rate, arrives: Date, days_late: Int }
+// A location and a day, with the rate chosen for them. `days_late` is 0 if it keeps the promise.
+pub data Source { rate: Rate, leaves: Date, arrives: Date, days_late: Int }
+
+pub fn Source.departure(self) -> Departure {
+  Departure { location: @rate.location, day: @leaves.day_number() }
+}
 
 // How many days after the promised date a shipment at this rate arrives, or 0 if it's on time.
 pub spec fn lateness(order: Order, rate: Rate) -> Int {
@@ -86,7 +91,12 @@ fn quote(order: Order, rate: Rate) -> Source {
 
   arrives = order.ships_on.plus_days(rate.transit_days)
     else fail Problem.bad_transit_days(rate.location, rate.service)
-  Source { rate, arrives, days_late: max(0, arrives.day_number() - order.promised_by.day_number()) }
+  Source {
+    rate,
+    leaves: order.ships_on,
+    arrives,
+    days_late: max(0, arrives.day_number() - order.promised_by.day_number()),
+  }
 }
 
 fn Source.is_before(self, other: Source) -> Bool {

@@ -4,12 +4,14 @@ fn chosen(rates: [Rate]) -> List<Rate> { rank(order_of([]), rates).map(source =>
 
 test "a location uses its cheapest service that keeps the promise" {
   rates = [rate("leeds", 400, 4), rate("leeds", 900, 3), rate("leeds", 2000, 1)]
-  expect rank(order_of([]), rates) == [Source { rate: rates[1], arrives: march(4), days_late: 0 }]
+  expect rank(order_of([]), rates)
+    == [Source { rate: rates[1], leaves: march(1), arrives: march(4), days_late: 0 }]
 }
 
 test "a location that can't keep the promise uses its fastest service" {
   rates = [rate("leeds", 400, 9), rate("leeds", 900, 5)]
-  expect rank(order_of([]), rates) == [Source { rate: rates[1], arrives: march(6), days_late: 2 }]
+  expect rank(order_of([]), rates)
+    == [Source { rate: rates[1], leaves: march(1), arrives: march(6), days_late: 2 }]
 }
 
 test "of two services that keep the promise at one price, the faster is used" {

@@ -1,5 +1,5 @@
 // Decides which warehouses and stores should fill each line of an order.
-import ./inventory { Inventory, is_sound }
+import ./inventory { Departure, Inventory, is_sound }
 import ./kits { units_in_set }
 import ./picking { Item, keeps_sets_whole, units_of_line, units_of_sku, were_ordered }
 import ./request { Line, Options, Order, Problem, Rate, Stock }
@@ -35,7 +35,7 @@ spec fn has_left(stock: [Stock], sent: [Shipment], location: Text, sku: Text, un
   any row in stock {
     row.location == location
       and row.sku == sku
-      and row.on_hand - drawn(sent, location, sku) - units >= row.protected
+      and row.on_hand - drawn(sent, location, sku, Int.max_value()) - units >= row.protected
   }
 }
 
@@ -96,7 +96,7 @@ export fn plan(order: Order, stock: [Stock], rates: [Rate], options: Options = O
   // A shelf that's drawn on keeps its protected stock.
   claim if succeeds {
     every row in stock {
-      taken = drawn(result.shipments, row.location, row.sku)
+      taken = drawn(result.shipments, row.location, row.sku, Int.max_value())
       taken <= 0 or row.on_hand - taken >= row.protected
     }
   }
@@ -104,7 +104,7 @@ export fn plan(order: Order, stock: [Stock], rates: [Rate], options: Options = O
   // Nobody is sent to pick something that isn't there.
   claim if succeeds {
     every location: Text, sku: Text {
-      taken = drawn(result.shipments, location, sku)
+      taken = drawn(result.shipments, location, sku, Int.max_value())
       taken <= 0 or any row in stock {
         row.location == location and row.sku == sku and taken <= row.on_hand
       }
@@ -171,7 +171,8 @@ export fn plan(order: Order, stock: [Stock], rates: [Rate], options: Options = O
   allocation = shipments.allocate(order.lines, inventory, ranked, choice.routing)
   prove every rate in rates, at in 0..order.lines.size {
     if could_send(stock, allocation.shipments, rate.location, order.lines, order.lines[at]) {
-      could_spare(inventory, allocation.shipments, rate.location, order.lines, order.lines[at])
+      from = Departure { location: rate.location, day: order.ships_on.day_number() }
+      could_spare(inventory, allocation.shipments, from, order.lines, order.lines[at])
     }
   }
 

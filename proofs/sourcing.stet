@@ -65,8 +65,9 @@ proof fn items_by_line(items: [Item], lines: [Line], sku: Text) {
 
 proof fn drawn_by_line(sent: [Shipment], location: Text, lines: [Line], sku: Text) {
   require every each in sent { were_ordered(each.items, lines) }
-  claim drawn(sent, location, sku) == range_list(0, lines.size)
-    .sum(at => if lines[at].sku == sku { sent_from(sent, location, at) } else { 0 })
+  claim drawn(sent, location, sku, Int.max_value())
+    == range_list(0, lines.size)
+      .sum(at => if lines[at].sku == sku { sent_from(sent, location, at) } else { 0 })
   decreases sent.size
 
   last = sent.last() else return
@@ -87,14 +88,15 @@ proof fn the_rest_is_left(stock: [Stock], got: Allocation, location: Text, lines
   if lines[at].set is some(name) {
     prove every i, line in lines { line.set != name or sent_from(sent, location, i) == 0 }
     prove every part in lines {
-      drawn(sent, location, part.sku) + units_in_set(lines, name, part.sku)
+      drawn(sent, location, part.sku, Int.max_value()) + units_in_set(lines, name, part.sku)
         <= units_ordered(lines, part.sku)
     } by {
       drawn_by_line(sent, location, lines, part.sku)
     }
   } else {
     drawn_by_line(sent, location, lines, lines[at].sku)
-    prove drawn(sent, location, lines[at].sku) < units_ordered(lines, lines[at].sku)
+    prove drawn(sent, location, lines[at].sku, Int.max_value())
+      < units_ordered(lines, lines[at].sku)
   }
 }
 

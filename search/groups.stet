@@ -3,7 +3,7 @@
 // Two products are in the same group if a chain of matched sets links them, so most groups are one
 // product with no sets. From here on, a source is its position in the ranked list.
 import graph { UnionFind }
-import ../inventory { Inventory }
+import ../inventory { Departure, Inventory }
 import ../request { Line }
 import ../sources { Source }
 
@@ -82,7 +82,8 @@ pub fn split(lines: [Line], inventory: Inventory, sources: [Source]) -> List<Gro
   var linked = Map<Size, List<Line>>()
   for at, line in lines { linked.get_or_insert(links.find(at), []).push(line) }
   waves = waves_of(sources)
-  linked.map((_, members) => group_of(members, inventory, sources, waves))
+  departures = sources.map(source => source.departure())
+  linked.map((_, members) => group_of(members, inventory, departures, waves))
 }
 
 fn waves_of(sources: [Source]) -> List<Wave> {
@@ -95,7 +96,7 @@ fn waves_of(sources: [Source]) -> List<Wave> {
   waves
 }
 
-fn group_of(lines: [Line], inventory: Inventory, sources: [Source], waves: [Wave]) -> Group {
+fn group_of(lines: [Line], inventory: Inventory, departures: [Departure], waves: [Wave]) -> Group {
   var products = List<Product>(), parts_by_set = Map<Text, Map<Size, Int>>()
   for sku, wanted in lines.group_by(line => line.sku) {
     for line in wanted {
@@ -103,7 +104,11 @@ fn group_of(lines: [Line], inventory: Inventory, sources: [Source], waves: [Wave
       parts_by_set.get_or_insert(name, Map()).get_or_insert(products.size, 0) += line.quantity
     }
 
-    spare = sources.map(source => inventory.spare(source.rate.location, sku))
+    // No order has more units than an Int holds, so any more are of no use.
+    spare = departures.map(from => {
+      Int(min(inventory.left(from.location, sku, from.day), i128(Int.max_value())))
+    })
+
     products.push(product_of(wanted, spare, waves))
   }
 

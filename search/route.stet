@@ -1,5 +1,5 @@
 // Chooses the sources that an order draws on, and the one that each matched set leaves from.
-import ../inventory { Inventory }
+import ../inventory { Departure, Inventory }
 import ../request { Line, Options }
 import ../shipments { Allocation, Routing }
 import ../sources { Source }
@@ -96,16 +96,16 @@ fn gcd(a: i128, b: i128) -> i128 {
 }
 
 fn routing_of(chosen: Cover, all: [Group], sources: [Source]) -> Routing {
-  var locations = Set<Text>(), homes = Map<Text, Text>()
+  var departures = Set<Departure>(), homes = Map<Text, Departure>()
   for at, source in sources {
-    if chosen.is_used[at] { locations.add(source.rate.location) }
+    if chosen.is_used[at] { departures.add(source.departure()) }
   }
 
   for at, group in all {
     for set, home in chosen.placements[at] {
-      if home is some(source) { homes[group.sets[set].name] = sources[source].rate.location }
+      if home is some(source) { homes[group.sets[set].name] = sources[source].departure() }
     }
   }
 
-  Routing { locations, homes }
+  Routing { departures, homes }
 }
