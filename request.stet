@@ -45,6 +45,7 @@ pub type Problem =
   | negative_split_cost
   | negative_search_steps
   | receipt_not_positive(location: Text, sku: Text)
+  | receipt_too_late(location: Text, sku: Text)
 
 pub Problem is Shown {
   fn text(self) -> Text {
@@ -61,6 +62,8 @@ pub Problem is Shown {
       :negative_search_steps => "the limit on search steps is negative"
       :receipt_not_positive(location, sku) =>
         "the quantity of a receipt of {sku} at {location} must be at least 1"
+      :receipt_too_late(location, sku) =>
+        "a receipt of {sku} at {location} could arrive after the year 9999"
     }
   }
 }

@@ -1,9 +1,10 @@
-// Chooses the service that each location would use, if it shipped anything.
+// Lists the days on which each location might ship, and chooses the service for each.
 //
-// A rate's price doesn't depend on what's sent, so that choice can be made before any search.
+// A shipment leaves as soon as its items are there, so that's on the shipping date or on the day of
+// a receipt. A rate's price doesn't depend on what's sent, so it can be chosen before any search.
 import time { Date }
-import ./inventory { Departure }
-import ./request { Order, Problem, Rate }
+import ./inventory { Departure, is_ordered }
+import ./request { Order, Problem, Rate, Receipt }
 
 // A location and a day, with the rate chosen for them. `days_late` is 0 if it keeps the promise.
 pub data Source { rate: Rate, leaves: Date, arrives: Date, days_late: Int }
@@ -13,71 +14,106 @@ pub fn Source.departure(self) -> Departure {
 }
 
 // How many days after the promised date a shipment at this rate arrives, or 0 if it's on time.
-pub spec fn lateness(order: Order, rate: Rate) -> Int {
-  max(0, order.ships_on.day_number() + rate.transit_days - order.promised_by.day_number())
+pub spec fn lateness(order: Order, rate: Rate, day: Int) -> Int {
+  max(0, day + rate.transit_days - order.promised_by.day_number())
 }
 
-pub spec fn is_usable(order: Order, rate: Rate) -> Bool {
+pub spec fn is_usable(rate: Rate, leaves: Date) -> Bool {
   // Day 2,932,896 is the last of the year 9999.
-  rate.cost >= 0 and 0 <= rate.transit_days <= 2_932_896 - order.ships_on.day_number()
+  rate.cost >= 0 and 0 <= rate.transit_days <= 2_932_896 - leaves.day_number()
+}
+
+// Whether each rate can be used on the shipping date, and for each receipt at its location.
+pub spec fn are_usable(order: Order, rates: [Rate], receipts: [Receipt]) -> Bool {
+  every rate in rates {
+    is_usable(rate, order.ships_on) and every each in receipts {
+      if each.location == rate.location and is_ordered(order.lines, each.sku) {
+        is_usable(rate, each.ready_on)
+      }
+    }
+  }
 }
 
 pub spec fn is_quoted(order: Order, rates: [Rate], source: Source) -> Bool {
   rates.has(source.rate)
-    and source.arrives.day_number() == order.ships_on.day_number() + source.rate.transit_days
-    and source.days_late == lateness(order, source.rate)
+    and source.leaves.day_number() >= order.ships_on.day_number()
+    and source.arrives.day_number() == source.leaves.day_number() + source.rate.transit_days
+    and source.days_late == lateness(order, source.rate, source.leaves.day_number())
 }
 
-// Whether no other rate from the same location is less late, or as late and cheaper, or ties on
-// both and is faster.
-pub spec fn is_best_rate(order: Order, rates: [Rate], chosen: Rate) -> Bool {
+// Whether no other rate from the same location is less late on that day, or as late and cheaper, or
+// ties on both and is faster.
+pub spec fn has_best_rate(order: Order, rates: [Rate], source: Source) -> Bool {
+  chosen = source.rate
+  day = source.leaves.day_number()
   every other in rates {
     if other.location == chosen.location {
-      (lateness(order, chosen), chosen.cost, chosen.transit_days)
-        <= (lateness(order, other), other.cost, other.transit_days)
+      (lateness(order, chosen, day), chosen.cost, chosen.transit_days)
+        <= (lateness(order, other, day), other.cost, other.transit_days)
     }
   }
 }
 
 pub spec fn are_distinct(sources: [Source]) -> Bool {
-  every j in 0..sources.size, i in 0..j { sources[i].rate.location != sources[j].rate.location }
+  every j in 0..sources.size, i in 0..j { sources[i].departure() != sources[j].departure() }
 }
 
 pub spec fn are_least_late_first(sources: [Source]) -> Bool {
   every j in 0..sources.size, i in 0..j { sources[i].days_late <= sources[j].days_late }
 }
 
-// Returns one source for each location that has a rate. The least late come first, and among those
-// the cheapest. The order of `rates` makes no difference.
-pub fn rank(order: Order, rates: [Rate]) -> List<Source> {
+// Whether this is the shipping date, or a later day on which some of the order comes in there.
+pub spec fn is_shipping_day(order: Order, receipts: [Receipt], from: Departure) -> Bool {
+  from.day == order.ships_on.day_number() or any each in receipts {
+    each.location == from.location
+      and each.ready_on.day_number() == from.day
+      and from.day > order.ships_on.day_number()
+      and is_ordered(order.lines, each.sku)
+  }
+}
+
+// Returns a source for each shipping day at each location that has a rate. The least late come
+// first, and among those the cheapest, which leaves each location's own in order of day. The order
+// of `rates` and `receipts` makes no difference.
+pub fn rank(order: Order, rates: [Rate], receipts: [Receipt] = []) -> List<Source> {
   claim never panics
-  claim succeeds == every rate in rates { is_usable(order, rate) }
+  claim succeeds == are_usable(order, rates, receipts)
   claim if succeeds { are_distinct(result) and are_least_late_first(result) }
   claim if succeeds {
-    every rate in rates {
-      any source in result { source.rate.location == rate.location }
+    every rate in rates, from: Departure {
+      if from.location == rate.location and is_shipping_day(order, receipts, from) {
+        any source in result { source.departure() == from }
+      }
     }
   }
 
   claim if succeeds {
     every source in result {
-      is_quoted(order, rates, source) and is_best_rate(order, rates, source.rate)
+      is_quoted(order, rates, source)
+        and has_best_rate(order, rates, source)
+        and is_shipping_day(order, receipts, source.departure())
     }
   }
 
-  var best = Map<Text, Source>()
-  for at, rate in rates {
-    invariant every location, source in best {
-      source.rate.location == location
-        and is_quoted(order, rates, source)
-        and is_best_rate(order, rates[..at], source.rate)
+  for rate in rates { check_rate(order, rate) }
+
+  by_location = rates.group_by(rate => rate.location)
+  var best = Map<Departure, Source>()
+  for _, own in by_location {
+    source = best_source(order, own, order.ships_on) else panic("the rates were checked")
+    best[source.departure()] = source
+  }
+
+  ordered = Set.of(order.lines.map(line => line.sku))
+  for each in receipts {
+    from = Departure { location: each.location, day: each.ready_on.day_number() }
+    if not ordered.has(each.sku) or from.day < order.ships_on.day_number() or best.has(from) {
+      continue
     }
 
-    invariant every seen in rates[..at] { best.has(seen.location) and is_usable(order, seen) }
-
-    source = quote(order, rate)
-    if best.get(rate.location) is some(rival) and not source.is_before(rival) { continue }
-    best[rate.location] = source
+    own = by_location.get(each.location) else continue
+    best[from] = best_source(order, own, each.ready_on)
+      else fail Problem.receipt_too_late(each.location, each.sku)
   }
 
   var ranked = best.values()
@@ -85,18 +121,25 @@ pub fn rank(order: Order, rates: [Rate]) -> List<Source> {
   ranked
 }
 
-fn quote(order: Order, rate: Rate) -> Source {
+fn check_rate(order: Order, rate: Rate) {
   if rate.cost < 0 { fail Problem.negative_cost(rate.location, rate.service) }
-  if rate.transit_days < 0 { fail Problem.bad_transit_days(rate.location, rate.service) }
-
-  arrives = order.ships_on.plus_days(rate.transit_days)
-    else fail Problem.bad_transit_days(rate.location, rate.service)
-  Source {
-    rate,
-    leaves: order.ships_on,
-    arrives,
-    days_late: max(0, arrives.day_number() - order.promised_by.day_number()),
+  if rate.transit_days < 0 or order.ships_on.plus_days(rate.transit_days) is none {
+    fail Problem.bad_transit_days(rate.location, rate.service)
   }
+}
+
+// Chooses among one location's rates. Returns none if any would arrive after the year 9999.
+fn best_source(order: Order, rates: [Rate], leaves: Date) -> Source? {
+  var best: Source? = none
+  for rate in rates {
+    arrives = try leaves.plus_days(rate.transit_days)
+    days_late = max(0, arrives.day_number() - order.promised_by.day_number())
+    source = Source { rate, leaves, arrives, days_late }
+    if best is some(rival) and not source.is_before(rival) { continue }
+    best = source
+  }
+
+  best
 }
 
 fn Source.is_before(self, other: Source) -> Bool {

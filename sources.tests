@@ -1,4 +1,4 @@
-import ./helpers { march, order_of, rate }
+import ./helpers { due, loose, march, order_of, rate }
 
 fn chosen(rates: [Rate]) -> List<Rate> { rank(order_of([]), rates).map(source => source.rate) }
 
@@ -44,4 +44,29 @@ test "a faulty rate is refused" {
   expect chosen([rate("leeds", -1, 2)]) fails :negative_cost("leeds", "2-day")
   days = each(-1, 3_000_000, Int.max_value())
   expect chosen([rate("leeds", 0, days)]) fails :bad_transit_days("leeds", _)
+}
+
+fn for_mugs(receipts: [Receipt]) -> List<Source> {
+  rank(order_of([loose("mug", 1)]), [rate("leeds", 600, 3), rate("leeds", 1200, 1)], receipts)
+}
+
+test "a location may also ship on the day of each receipt, by the service that suits that day" {
+  got = for_mugs([9, 2, 1, 2].map(day => due("leeds", "mug", 1, day)))
+  expect got.map(source => (source.leaves, source.rate.cost, source.arrives, source.days_late))
+    == [(march(1), 600, march(4), 0), (march(2), 1200, march(3), 0), (march(9), 1200, march(10), 6)]
+}
+
+test "a receipt adds no day if it's early, for another product, or where there's no rate" {
+  early = Receipt { ..due("leeds", "mug", 1, 1), ready_on: Date { year: 2027, month: 2, day: 20 } }
+  expect for_mugs([early, due("leeds", "pot", 1, 2), due("york", "mug", 1, 2)]) == for_mugs([])
+}
+
+fn due_in_9999(location: Str, sku: Str, day: Int) -> Receipt {
+  Receipt { location, sku, quantity: 1, ready_on: Date { year: 9999, month: 12, day } }
+}
+
+test "a receipt is refused if any of its location's rates would arrive after the year 9999" {
+  expect for_mugs([due_in_9999("leeds", "mug", 29)]) fails :receipt_too_late("leeds", "mug")
+  expect for_mugs([due_in_9999("leeds", "mug", 28)]).size == 2
+  expect for_mugs([due_in_9999("leeds", "pot", 31), due_in_9999("york", "mug", 31)]).size == 1
 }

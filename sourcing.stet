@@ -7,7 +7,7 @@ import ./search/route { Outcome }
 import ./shipments {
   Allocation, Shipment, are_in_order, could_spare, drawn, is_at_most_late, shipped,
 }
-import ./sources { is_best_rate, is_quoted, is_usable, lateness }
+import ./sources { has_best_rate, is_quoted, is_usable, lateness }
 
 part proofs/sourcing
 
@@ -24,7 +24,7 @@ spec fn is_well_formed(order: Order, stock: [Stock], rates: [Rate], options: Opt
   order.lines.all(line => line.quantity >= 1)
     and order.lines.sum(line => line.quantity) <= Int.max_value()
     and is_sound(stock, order.lines)
-    and rates.all(rate => is_usable(order, rate))
+    and rates.all(rate => is_usable(rate, order.ships_on))
     and options.split_cost >= 0
     and options.search_steps >= 0
 }
@@ -130,7 +130,7 @@ export fn plan(order: Order, stock: [Stock], rates: [Rate], options: Options = O
   claim if succeeds {
     every rate in rates, at in 0..order.lines.size {
       if could_send(stock, result.shipments, rate.location, order.lines, order.lines[at]) {
-        is_at_most_late(result.shipments, at, lateness(order, rate))
+        is_at_most_late(result.shipments, at, lateness(order, rate, order.ships_on.day_number()))
       }
     }
   }
@@ -140,7 +140,7 @@ export fn plan(order: Order, stock: [Stock], rates: [Rate], options: Options = O
     every rate in rates {
       if holds_all(stock, rate.location, order.lines) {
         result.waiting.is_empty() and every shipment in result.shipments {
-          shipment.source.days_late <= lateness(order, rate)
+          shipment.source.days_late <= lateness(order, rate, order.ships_on.day_number())
         }
       }
     }
@@ -149,7 +149,7 @@ export fn plan(order: Order, stock: [Stock], rates: [Rate], options: Options = O
   // Dates and prices come from the caller's rates, and no location ships late to save money.
   claim if succeeds {
     every shipment in result.shipments {
-      is_quoted(order, rates, shipment.source) and is_best_rate(order, rates, shipment.source.rate)
+      is_quoted(order, rates, shipment.source) and has_best_rate(order, rates, shipment.source)
     }
   }
 
@@ -179,11 +179,17 @@ export fn plan(order: Order, stock: [Stock], rates: [Rate], options: Options = O
   prove every rate in rates {
     if holds_all(stock, rate.location, order.lines) {
       allocation.waiting.is_empty() and every shipment in allocation.shipments {
-        shipment.source.days_late <= lateness(order, rate)
+        shipment.source.days_late <= lateness(order, rate, order.ships_on.day_number())
       }
     }
   } by {
-    one_location_is_enough(stock, allocation, rate.location, lateness(order, rate), order.lines)
+    one_location_is_enough(
+      stock,
+      allocation,
+      rate.location,
+      lateness(order, rate, order.ships_on.day_number()),
+      order.lines,
+    )
   }
 
   proof costs_at_most_all_rates(allocation.shipments, rates)
