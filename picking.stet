@@ -79,11 +79,25 @@ pub fn Remains.pick(
   claim keeps_sets_whole(result, lines)
   claim every at, line in lines { @units[at] == 0 or not @could_send(lines, line, from) }
 
-  var items = @pick_sets(lines, kits, from, name => homes.get(name) == from)
+  var items = @pick_sent(lines, kits, homes, from)
   items.append(@pick_loose(lines, from))
   items.append(@pick_sets(lines, kits, from, _ => true))
-  items.sort_by(item => item.line)
   items
+}
+
+// Takes just the sets that were sent there.
+pub fn Remains.pick_sent(
+  edit self,
+  lines: [Line],
+  kits: [Kit],
+  homes: Map<Text, Departure>,
+  from: Departure,
+) -> List<Item> {
+  proved require @is_from(lines), are_kits_of(kits, lines)
+  claim @is_from(lines), @follows(old self, result, from), were_ordered(result, lines)
+  claim keeps_sets_whole(result, lines), every item in result { lines[item.line].set is not none }
+
+  @pick_sets(lines, kits, from, name => homes.get(name) == from)
 }
 
 fn Remains.pick_sets(

@@ -3,7 +3,7 @@
 // Every unit that's shipped goes through here, so the rules about quantities, protected stock,
 // matched sets and the promise hold whichever departures were chosen.
 import ./inventory { Departure, Inventory }
-import ./kits { units_in_set }
+import ./kits { Kit, are_kits_of, units_in_set }
 import ./picking {
   Item, Remains, items_left, keeps_sets_whole, units_of_line, units_of_sku, were_ordered,
 }
@@ -40,10 +40,10 @@ pub spec fn is_at_most_late(shipments: [Shipment], line: Int, days: Int) -> Bool
   }
 }
 
-// Whether no location ships twice, and the least late come first.
+// Whether no location ships twice on one day, and the least late come first.
 pub spec fn are_in_order(shipments: [Shipment]) -> Bool {
   every j in 0..shipments.size, i in 0..j {
-    shipments[i].source.rate.location != shipments[j].source.rate.location
+    shipments[i].source.departure() != shipments[j].source.departure()
       and shipments[i].source.days_late <= shipments[j].source.days_late
   }
 }
@@ -82,6 +82,7 @@ pub fn allocate(
   inventory: Inventory,
   sources: [Source],
   routing: Routing,
+  first_day: Int,
 ) -> Allocation {
   proved require every line in lines { line.quantity >= 1 }
   proved require lines.sum(line => line.quantity) <= Int.max_value()
@@ -112,41 +113,125 @@ pub fn allocate(
     }
   }
 
-  visits = in_turn(sources, routing)
   sets = kits.gather(lines)
-  var shipments = List<Shipment>()
+  holding_back(lines, sets, inventory, sources, routing, first_day)
+    else holding_nothing_back(lines, sets, inventory, sources, routing, first_day)
+}
+
+// Packs each set before anything else is picked, so that its parts are kept for it until it leaves.
+// Returns none if the routing turns out to keep anything longer than it has to.
+fn holding_back(
+  lines: [Line],
+  sets: [Kit],
+  inventory: Inventory,
+  sources: [Source],
+  routing: Routing,
+  first_day: Int,
+) -> Allocation? {
   var left = Remains { units: lines.map(line => line.quantity), stock: inventory }
-  for turn, source in visits {
-    invariant are_in_order(shipments), left.is_from(lines)
-    invariant every shipment in shipments { visits[..turn].has(shipment.source) }
-    invariant every at, line in lines { shipped(shipments, at) + left.units[at] == line.quantity }
-    invariant every location: Text, sku: Text, day: Int {
-      drawn(shipments, location, sku, day) + left.stock.left(location, sku, day)
-        == inventory.left(location, sku, day)
-    }
+  var boxes = List<Shipment>()
+  for source in in_turn(sources, from => routing.departures.has(from)) {
+    items = left.pick_sent(lines, sets, routing.homes, source.departure())
+    boxes.push(Shipment { source, items })
+  }
 
-    invariant every seen in visits[..turn], at in 0..lines.size {
-      if left.could_send(lines, lines[at], seen.departure()) {
-        left.units[at] == 0 and is_at_most_late(shipments, at, seen.days_late)
-      }
-    }
-
-    items = left.pick(lines, sets, routing.homes, source.departure())
-    if not items.is_empty() { shipments.push(Shipment { source, items }) }
+  shipments = fill(lines, sets, routing.homes, boxes, edit left)
+  if boxes.any(box => box.delays_a_set(sets, sources, left.stock, first_day)) { return none }
+  if shipments.any(each => each.could_leave_sooner(inventory, left.stock, first_day)) {
+    return none
   }
 
   Allocation { shipments, waiting: items_left(lines, left.units) }
 }
 
-// A location that wasn't chosen comes after the chosen ones that are as soon, but before any that's
-// later. So it only ships what the routing would have made late, or left to wait.
-fn in_turn(sources: [Source], routing: Routing) -> List<Source> {
+// Takes each location's days in order, so that everything leaves as soon as it can.
+fn holding_nothing_back(
+  lines: [Line],
+  sets: [Kit],
+  inventory: Inventory,
+  sources: [Source],
+  routing: Routing,
+  first_day: Int,
+) -> Allocation {
+  var left = Remains { units: lines.map(line => line.quantity), stock: inventory }
+  visits = in_turn(sources, from => from.day == first_day and routing.departures.has(from))
+  boxes = visits.map(source => Shipment { source, items: [] })
+  shipments = fill(lines, sets, routing.homes, boxes, edit left)
+  Allocation { shipments, waiting: items_left(lines, left.units) }
+}
+
+// Adds all that it can to each box in turn, and returns those that aren't empty.
+fn fill(
+  lines: [Line],
+  sets: [Kit],
+  homes: Map<Text, Departure>,
+  boxes: [Shipment],
+  edit left: Remains,
+) -> List<Shipment> {
+  var shipments = List<Shipment>()
+  for box in boxes {
+    var items = left.pick(lines, sets, homes, box.source.departure())
+    items.extend(box.items)
+    items.sort_by(item => item.line)
+    if not items.is_empty() { shipments.push(Shipment { source: box.source, items }) }
+  }
+
+  shipments
+}
+
+// Whether this stock could send one of these sets less late. The set's own parts would come free if
+// it left the same place sooner, so then only the day before has to have room.
+fn Shipment.delays_a_set(
+  self,
+  sets: [Kit],
+  sources: [Source],
+  stock: Inventory,
+  first_day: Int,
+) -> Bool {
+  if @items.is_empty() { return false }
+
+  from = @source.departure()
+  packed = Set.of(@items.map(item => item.line))
+  for kit in sets {
+    if not packed.has(kit.items[0].line) { continue }
+    if sources.any(
+      other => other.days_late < @source.days_late and kit.fits(stock, other.departure())
+    ) {
+      return true
+    }
+
+    if @source.days_late == 0 or from.day == first_day { continue }
+    if kit.units.all((sku, units) => units <= stock.left(from.location, sku, from.day - 1)) {
+      return true
+    }
+  }
+
+  false
+}
+
+// Whether its location could spare these items the day before, on top of its earlier shipments.
+fn Shipment.could_leave_sooner(
+  self,
+  at_first: Inventory,
+  at_last: Inventory,
+  first_day: Int,
+) -> Bool {
+  Departure { location, day } = @source.departure()
+  day > first_day and @items.all(item => {
+    sent = at_first.left(location, item.sku, day) - at_last.left(location, item.sku, day)
+    sent <= at_first.left(location, item.sku, day - 1)
+  })
+}
+
+// A departure that wasn't chosen comes after the chosen ones that are as soon, but before any
+// that's later. So it only ships what the routing would have made late, or left to wait.
+fn in_turn(sources: [Source], is_chosen: pure fn(Departure) -> Bool) -> List<Source> {
   proved require are_distinct(sources)
   claim are_distinct(result), are_least_late_first(result)
   claim every source in sources { result.has(source) },
     every source in result { sources.has(source) }
 
-  sources.sorted_by(source => (source.days_late, not routing.departures.has(source.departure())))
+  sources.sorted_by(source => (source.days_late, not is_chosen(source.departure())))
 }
 
 // Whether everything went where this routing said that it would.

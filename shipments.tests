@@ -1,5 +1,5 @@
-import ./helpers { held, in_set, leaving, loose, order_of, rate }
-import ./request { Stock, check_lines }
+import ./helpers { due, held, in_set, leaving, loose, march, order_of, rate }
+import ./request { Receipt, Stock, check_lines }
 import ./search/route { Choice }
 import ./sources
 
@@ -11,11 +11,16 @@ fn routing_of(homes: [(Text, Text)], locations: [Text] = ["leeds", "york"]) -> R
 }
 
 // Leeds is ranked before York, and both are on time. Hull is the cheapest, and late.
-fn allocated(lines: [Line], stock: [Stock], routing: Routing = routing_of([])) -> Allocation {
+fn allocated(
+  lines: [Line],
+  stock: [Stock],
+  routing: Routing = routing_of([]),
+  receipts: [Receipt] = [],
+) -> Allocation {
   check_lines(lines)
   rates = [rate("leeds", 500, 1), rate("york", 600, 1), rate("hull", 1, 4)]
-  ranked = sources.rank(order_of(lines), rates)
-  allocate(lines, Inventory(stock, lines), ranked, routing)
+  ranked = sources.rank(order_of(lines), rates, receipts)
+  allocate(lines, Inventory(stock, lines, receipts), ranked, routing, march(1).day_number())
 }
 
 fn item(line: Size, sku: Str, quantity: Int) -> Item { Item { line, sku, quantity } }
@@ -97,4 +102,44 @@ test "a set that wasn't sent to a location doesn't take what a loose line needs 
   lines = [in_set("pair", "cup", 2), loose("cup", 1)]
   got = allocated(lines, [held("york", "cup", 2)])
   expect got.waiting == [item(0, "cup", 2)]
+}
+
+// The day of March that each shipment leaves, and the lines that are in it.
+fn Allocation.days(self) -> List<(Int, List<Size>)> {
+  @shipments.map(each => (Int(each.source.leaves.day), each.items.map(item => item.line)))
+}
+
+fn from_leeds(days: [Int], tea_day: Int) -> Routing {
+  Routing {
+    departures: Set.of(days.map(day => leaving("leeds", day))),
+    homes: Map.of_pairs([("tea", leaving("leeds", tea_day))]),
+  }
+}
+
+test "stock on hand travels with a receipt, but doesn't wait for one that it has no use for" {
+  stock = [held("leeds", "mug", 3)]
+  receipts = [due("leeds", "mug", 9, 2)]
+  expect allocated([loose("mug", 4)], stock, from_leeds([2], 2), receipts).days() == [(2, [0])]
+  expect allocated([loose("mug", 3)], stock, from_leeds([2], 2), receipts).days() == [(1, [0])]
+}
+
+test "a part is kept for a set that leaves later" {
+  lines = [loose("cup", 1), in_set("tea", "cup", 1), in_set("tea", "pot", 1)]
+  got = allocated(lines, [held("leeds", "cup", 1)], from_leeds([8], 8), [due("leeds", "pot", 1, 8)])
+  expect got.days() == [(8, [1, 2])] and got.waiting == [item(0, "cup", 1)]
+}
+
+test "a routing that keeps a whole set on the shelf while it gets later is overruled" {
+  lines = [loose("mug", 1), in_set("tea", "cup", 1), in_set("tea", "pot", 1)]
+  receipts = [due("leeds", "pot", 1, 8), due("leeds", "mug", 1, 9)]
+  routing = from_leeds([9], 9)
+  got = allocated(lines, [held("leeds", "cup", 1)], routing, receipts)
+  expect got.days() == [(8, [1, 2]), (9, [0])] and not routing.was_followed(lines, got)
+}
+
+test "a part isn't kept for a set that's overruled, and leaves from somewhere else" {
+  lines = [loose("cup", 1), in_set("tea", "cup", 1), in_set("tea", "pot", 1)]
+  stock = [held("leeds", "cup", 1), held("hull", "cup", 2), held("hull", "pot", 1)]
+  got = allocated(lines, stock, from_leeds([8], 8), [due("leeds", "pot", 1, 8)])
+  expect got.locations() == ["leeds", "hull"] and got.days() == [(1, [0]), (1, [1, 2])]
 }

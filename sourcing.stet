@@ -168,7 +168,8 @@ export fn plan(order: Order, stock: [Stock], rates: [Rate], options: Options = O
   inventory = Inventory(stock, order.lines)
   ranked = sources.rank(order, rates)
   choice = route.choose(order.lines, inventory, ranked, options)
-  allocation = shipments.allocate(order.lines, inventory, ranked, choice.routing)
+  first_day = order.ships_on.day_number()
+  allocation = shipments.allocate(order.lines, inventory, ranked, choice.routing, first_day)
   prove every rate in rates, at in 0..order.lines.size {
     if could_send(stock, allocation.shipments, rate.location, order.lines, order.lines[at]) {
       from = Departure { location: rate.location, day: order.ships_on.day_number() }
