@@ -11,7 +11,7 @@ import ./sourcing { Plan }
 data Request { order: Order, stock: List<Stock>, rates: List<Rate>, split_cost: Int }
 
 // Less is better, and an earlier field outranks a later one.
-data Score {
+pub data Score {
   waiting: Int = 0,
   late: Int = 0,
   days_late: Int = 0,
@@ -19,7 +19,7 @@ data Score {
   shipments: Int = 0,
 }
 
-Score is Ordered
+pub Score is Ordered
 
 const locations: List<Text> = ["leeds", "york", "hull", "bath"]
 const skus: List<Text> = ["cup", "pot", "mug"]
@@ -46,7 +46,7 @@ fn score_of(request: Request, plan: Plan) -> Score {
 }
 
 // A piece can't be divided. It's a matched set or one loose unit, and lists a SKU for each unit.
-fn pieces_of(lines: [Line]) -> List<List<Text>> {
+pub fn pieces_of(lines: [Line]) -> List<List<Text>> {
   var pieces = List<List<Text>>(), sets = Map<Text, List<Text>>()
   for line in lines {
     for _ in 0..line.quantity {
@@ -226,7 +226,7 @@ test "the search never sends sets where they don't fit" (kind: Kind, seed: u64, 
   }
 }
 
-fn has_rival_sets(lines: [Line]) -> Bool {
+pub fn has_rival_sets(lines: [Line]) -> Bool {
   in_sets = lines.filter(line => line.set is not none)
   in_sets.any(a => in_sets.any(b => a.sku == b.sku and a.set != b.set))
 }

@@ -1,13 +1,13 @@
 // Decides which warehouses and stores should fill each line of an order.
-import ./inventory { Departure, Inventory, is_sound }
+import ./inventory { Departure, Inventory, is_ordered, is_sound, received, unprotected }
 import ./kits { units_in_set }
 import ./picking { Item, keeps_sets_whole, units_of_line, units_of_sku, were_ordered }
-import ./request { Line, Options, Order, Problem, Rate, Stock }
+import ./request { Line, Options, Order, Problem, Rate, Receipt, Stock }
 import ./search/route { Outcome }
 import ./shipments {
   Allocation, Shipment, are_in_order, could_spare, drawn, is_at_most_late, shipped,
 }
-import ./sources { has_best_rate, is_quoted, is_usable, lateness }
+import ./sources { are_usable, has_best_rate, is_quoted, lateness }
 
 part proofs/sourcing
 
@@ -20,45 +20,79 @@ pub data Plan {
   outcome: Outcome,
 }
 
-spec fn is_well_formed(order: Order, stock: [Stock], rates: [Rate], options: Options) -> Bool {
+spec fn is_well_formed(
+  order: Order,
+  stock: [Stock],
+  rates: [Rate],
+  options: Options,
+  receipts: [Receipt],
+) -> Bool {
   order.lines.all(line => line.quantity >= 1)
     and order.lines.sum(line => line.quantity) <= Int.max_value()
     and is_sound(stock, order.lines)
-    and rates.all(rate => is_usable(rate, order.ships_on))
+    and (every each in receipts { each.quantity >= 1 or not is_ordered(order.lines, each.sku) })
+    and are_usable(order, rates, receipts)
     and options.split_cost >= 0
     and options.search_steps >= 0
 }
 
-// Whether a location could send this many units on top of what's sent, and keep its protected
-// stock.
-spec fn has_left(stock: [Stock], sent: [Shipment], location: Text, sku: Text, units: Int) -> Bool {
-  any row in stock {
-    row.location == location
-      and row.sku == sku
-      and row.on_hand - drawn(sent, location, sku, Int.max_value()) - units >= row.protected
+// The price of using each rate once, and once more for each receipt at its location.
+spec fn cost_of_all(rates: [Rate], receipts: [Receipt]) -> Int {
+  rates.sum(rate => rate.cost) + receipts.sum(each => cost_at(rates, each.location))
+}
+
+spec fn cost_at(rates: [Rate], location: Text) -> Int {
+  rates.sum(rate => if rate.location == location { rate.cost } else { 0 })
+}
+
+// What a location can spare by a day, if it sends nothing before.
+spec fn spare_by(stock: [Stock], receipts: [Receipt], location: Text, sku: Text, day: Int) -> Int {
+  max(0, unprotected(stock, location, sku) + received(receipts, location, sku, day))
+}
+
+// Whether a location could send this many units on that day, on top of what's sent, and leave no
+// later shipment short.
+spec fn has_left(
+  stock: [Stock],
+  receipts: [Receipt],
+  sent: [Shipment],
+  from: Departure,
+  sku: Text,
+  units: Int,
+) -> Bool {
+  every day: Int {
+    day < from.day
+      or drawn(sent, from.location, sku, day) + units
+        <= spare_by(stock, receipts, from.location, sku, day)
   }
 }
 
 // Whether a location is left with a unit of this line, or with all of the set that it's in.
 spec fn could_send(
   stock: [Stock],
+  receipts: [Receipt],
   sent: [Shipment],
-  location: Text,
+  from: Departure,
   lines: [Line],
   line: Line,
 ) -> Bool {
-  name = line.set else return has_left(stock, sent, location, line.sku, 1)
+  name = line.set else return has_left(stock, receipts, sent, from, line.sku, 1)
   every part in lines {
     part.set != name
-      or has_left(stock, sent, location, part.sku, units_in_set(lines, name, part.sku))
+      or has_left(stock, receipts, sent, from, part.sku, units_in_set(lines, name, part.sku))
   }
 }
 
-// Whether a location could fill all of these lines by itself, and keep its protected stock.
-spec fn holds_all(stock: [Stock], location: Text, lines: [Line]) -> Bool {
+// Whether a location could fill all of these lines by itself on that day.
+spec fn holds_all(stock: [Stock], receipts: [Receipt], from: Departure, lines: [Line]) -> Bool {
   every line in lines {
-    has_left(stock, [], location, line.sku, units_ordered(lines, line.sku))
+    units_ordered(lines, line.sku) <= spare_by(stock, receipts, from.location, line.sku, from.day)
   }
+}
+
+// Whether a shipment at this rate may leave from that place, on that day.
+spec fn can_leave(order: Order, rate: Rate, from: Departure) -> Bool {
+  from.location == rate.location and from.day >= order.ships_on.day_number()
 }
 
 spec fn units_ordered(lines: [Line], sku: Text) -> Int {
@@ -66,16 +100,21 @@ spec fn units_ordered(lines: [Line], sku: Text) -> Int {
 }
 
 // Proposes shipments for an order. It reserves nothing, and keeps nothing between calls.
-export fn plan(order: Order, stock: [Stock], rates: [Rate], options: Options = Options {}) -> Plan
-    fails Problem {
+export fn plan(
+  order: Order,
+  stock: [Stock],
+  rates: [Rate],
+  options: Options = Options {},
+  receipts: [Receipt] = [],
+) -> Plan fails Problem {
   // A well-formed request gets a plan, however little stock there is. It can only be too costly if
-  // all of its rates together overflow.
-  claim if is_well_formed(order, stock, rates, options) {
-    succeeds or (fails :too_costly and rates.sum(rate => rate.cost) > Int.max_value())
+  // all the shipments that it allows overflow together.
+  claim if is_well_formed(order, stock, rates, options, receipts) {
+    succeeds or (fails :too_costly and cost_of_all(rates, receipts) > Int.max_value())
   }
 
   // A faulty request never gets a plan.
-  claim if succeeds { is_well_formed(order, stock, rates, options) }
+  claim if succeeds { is_well_formed(order, stock, rates, options, receipts) }
 
   // What ships and what waits add up to what was ordered, and there's nothing else in the plan.
   claim if succeeds {
@@ -90,23 +129,43 @@ export fn plan(order: Order, stock: [Stock], rates: [Rate], options: Options = O
     }
   }
 
-  // No location ships twice, and the least late come first.
+  // No location ships twice on one day, and the least late come first.
   claim if succeeds { are_in_order(result.shipments) }
 
-  // A shelf that's drawn on keeps its protected stock.
+  // Nothing leaves before it's there.
   claim if succeeds {
-    every row in stock {
-      taken = drawn(result.shipments, row.location, row.sku, Int.max_value())
-      taken <= 0 or row.on_hand - taken >= row.protected
+    every location: Text, sku: Text, day: Int {
+      drawn(result.shipments, location, sku, day) <= spare_by(stock, receipts, location, sku, day)
+    }
+  }
+
+  // A shelf that's drawn on keeps its protected stock, on every day.
+  claim if succeeds {
+    every row in stock, day: Int {
+      taken = drawn(result.shipments, row.location, row.sku, day)
+      taken <= 0
+        or row.on_hand + received(receipts, row.location, row.sku, day) - taken >= row.protected
     }
   }
 
   // Nobody is sent to pick something that isn't there.
   claim if succeeds {
-    every location: Text, sku: Text {
-      taken = drawn(result.shipments, location, sku, Int.max_value())
-      taken <= 0 or any row in stock {
-        row.location == location and row.sku == sku and taken <= row.on_hand
+    every location: Text, sku: Text, day: Int {
+      taken = drawn(result.shipments, location, sku, day)
+      came_in = received(receipts, location, sku, day)
+      taken <= max(0, came_in) or any row in stock {
+        row.location == location and row.sku == sku and taken <= row.on_hand + came_in
+      }
+    }
+  }
+
+  // A shipment only leaves after the shipping date if some of it couldn't be spared the day before.
+  claim if succeeds {
+    every shipment in result.shipments {
+      from = shipment.source.departure()
+      from.day == order.ships_on.day_number() or any item in shipment.items {
+        drawn(result.shipments, from.location, item.sku, from.day)
+          > spare_by(stock, receipts, from.location, item.sku, from.day - 1)
       }
     }
   }
@@ -117,10 +176,11 @@ export fn plan(order: Order, stock: [Stock], rates: [Rate], options: Options = O
     every shipment in result.shipments { keeps_sets_whole(shipment.items, order.lines) }
   }
 
-  // Nothing waits while a location that has a rate could send it.
+  // Nothing waits while a location that has a rate could send it, on any day.
   claim if succeeds {
-    every rate in rates, at in 0..order.lines.size {
-      if could_send(stock, result.shipments, rate.location, order.lines, order.lines[at]) {
+    every rate in rates, at in 0..order.lines.size, from: Departure {
+      if can_leave(order, rate, from)
+          and could_send(stock, receipts, result.shipments, from, order.lines, order.lines[at]) {
         units_of_line(result.waiting, at) == 0
       }
     }
@@ -128,19 +188,21 @@ export fn plan(order: Order, stock: [Stock], rates: [Rate], options: Options = O
 
   // Nothing is late while a location could send it less late, at any price.
   claim if succeeds {
-    every rate in rates, at in 0..order.lines.size {
-      if could_send(stock, result.shipments, rate.location, order.lines, order.lines[at]) {
-        is_at_most_late(result.shipments, at, lateness(order, rate, order.ships_on.day_number()))
+    every rate in rates, at in 0..order.lines.size, from: Departure {
+      if can_leave(order, rate, from)
+          and could_send(stock, receipts, result.shipments, from, order.lines, order.lines[at]) {
+        is_at_most_late(result.shipments, at, lateness(order, rate, from.day))
       }
     }
   }
 
-  // If one location has the whole order, the customer gets all of it, and no later than from there.
+  // If one location has the whole order by some day, the customer gets all of it, and no later than
+  // from there.
   claim if succeeds {
-    every rate in rates {
-      if holds_all(stock, rate.location, order.lines) {
+    every rate in rates, from: Departure {
+      if can_leave(order, rate, from) and holds_all(stock, receipts, from, order.lines) {
         result.waiting.is_empty() and every shipment in result.shipments {
-          shipment.source.days_late <= lateness(order, rate, order.ships_on.day_number())
+          shipment.source.days_late <= lateness(order, rate, from.day)
         }
       }
     }
@@ -165,30 +227,24 @@ export fn plan(order: Order, stock: [Stock], rates: [Rate], options: Options = O
 
   request.check_options(options)
   request.check_lines(order.lines)
-  inventory = Inventory(stock, order.lines)
-  ranked = sources.rank(order, rates)
+  inventory = Inventory(stock, order.lines, receipts)
+  ranked = sources.rank(order, rates, receipts)
   choice = route.choose(order.lines, inventory, ranked, options)
   first_day = order.ships_on.day_number()
   allocation = shipments.allocate(order.lines, inventory, ranked, choice.routing, first_day)
-  prove every rate in rates, at in 0..order.lines.size {
-    if could_send(stock, allocation.shipments, rate.location, order.lines, order.lines[at]) {
-      from = Departure { location: rate.location, day: order.ships_on.day_number() }
-      could_spare(inventory, allocation.shipments, from, order.lines, order.lines[at])
-    }
-  }
-
-  prove every rate in rates {
-    if holds_all(stock, rate.location, order.lines) {
+  prove every rate in rates, from: Departure {
+    if can_leave(order, rate, from) and holds_all(stock, receipts, from, order.lines) {
       allocation.waiting.is_empty() and every shipment in allocation.shipments {
-        shipment.source.days_late <= lateness(order, rate, order.ships_on.day_number())
+        shipment.source.days_late <= lateness(order, rate, from.day)
       }
     }
   } by {
     one_location_is_enough(
       stock,
+      receipts,
       allocation,
-      rate.location,
-      lateness(order, rate, order.ships_on.day_number()),
+      from,
+      lateness(order, rate, from.day),
       order.lines,
     )
   }

@@ -76,12 +76,20 @@ proof fn drawn_by_line(sent: [Shipment], location: Text, lines: [Line], sku: Tex
 }
 
 // A location that held the whole order still has whatever it didn't send.
-proof fn the_rest_is_left(stock: [Stock], got: Allocation, location: Text, lines: [Line], at: Int) {
-  require is_complete(got, lines), 0 <= at < lines.size, holds_all(stock, location, lines)
-  claim sent_from(got.shipments, location, at) == lines[at].quantity
-    or could_send(stock, got.shipments, location, lines, lines[at])
+proof fn the_rest_is_left(
+  stock: [Stock],
+  receipts: [Receipt],
+  got: Allocation,
+  from: Departure,
+  lines: [Line],
+  at: Int,
+) {
+  require is_complete(got, lines), 0 <= at < lines.size, holds_all(stock, receipts, from, lines)
+  claim sent_from(got.shipments, from.location, at) == lines[at].quantity
+    or could_send(stock, receipts, got.shipments, from, lines, lines[at])
 
   sent = got.shipments
+  location = from.location
   if sent_from(sent, location, at) == lines[at].quantity { return }
   prove every i, line in lines { 0 <= sent_from(sent, location, i) <= line.quantity }
 
@@ -102,19 +110,20 @@ proof fn the_rest_is_left(stock: [Stock], got: Allocation, location: Text, lines
 
 proof fn one_location_is_enough(
   stock: [Stock],
+  receipts: [Receipt],
   got: Allocation,
-  location: Text,
+  from: Departure,
   days: Int,
   lines: [Line],
 ) {
-  require is_complete(got, lines), holds_all(stock, location, lines)
+  require is_complete(got, lines), holds_all(stock, receipts, from, lines)
   require every each in got.shipments {
     each.items.size >= 1
-      and (each.source.rate.location != location or each.source.days_late <= days)
+      and (each.source.rate.location != from.location or each.source.days_late <= days)
   }
 
   require every at in 0..lines.size {
-    if could_send(stock, got.shipments, location, lines, lines[at]) {
+    if could_send(stock, receipts, got.shipments, from, lines, lines[at]) {
       units_of_line(got.waiting, at) == 0 and is_at_most_late(got.shipments, at, days)
     }
   }
@@ -124,7 +133,7 @@ proof fn one_location_is_enough(
   prove every at in 0..lines.size {
     units_of_line(got.waiting, at) == 0 and is_at_most_late(got.shipments, at, days)
   } by {
-    the_rest_is_left(stock, got, location, lines, at)
-    sent_is_bounded(got, location, lines, at)
+    the_rest_is_left(stock, receipts, got, from, lines, at)
+    sent_is_bounded(got, from.location, lines, at)
   }
 }

@@ -22,11 +22,12 @@ pub const rounding_margin = 1e-9
 pub fn raise(
   edit unmet: [Need],
   weights: [F64],
+  alternatives: [List<Size>],
   goal: F64,
   rounds: Int,
   edit budget: Budget,
 ) -> Bound {
-  var best = at_prices(unmet, weights), latest = copy best, stride = 1.0
+  var best = at_prices(unmet, weights, alternatives), latest = copy best, stride = 1.0
   for _ in 0..rounds {
     if best.least > goal { break }
     budget.spend(2 * needs.size_of(unmet) + weights.size)
@@ -42,14 +43,14 @@ pub fn raise(
       need.price = max(0.0, need.price + step * shortfalls[at] / F64(need.amount))
     }
 
-    latest = at_prices(unmet, weights)
+    latest = at_prices(unmet, weights, alternatives)
     if latest.least > best.least { best = latest } else { stride *= 0.8 }
   }
 
   best
 }
 
-fn at_prices(unmet: [Need], weights: [F64]) -> Bound {
+fn at_prices(unmet: [Need], weights: [F64], alternatives: [List<Size>]) -> Bound {
   var losses = copy weights, value = 0.0, paid = 0.0
   for need in unmet {
     if need.price == 0.0 { continue }
@@ -61,8 +62,27 @@ fn at_prices(unmet: [Need], weights: [F64]) -> Bound {
     }
   }
 
-  least = value + losses.sum(loss => min(loss, 0.0)) - rounding_margin * (value + paid)
+  // A cover uses only one of a location's alternatives. So each may be charged a fee that's
+  // refunded once, and this is the least fee that leaves only one of them with a profit.
+  var refunds = 0.0
+  for sources in alternatives {
+    fee = second_best_profit(sources, losses)
+    for source in sources { losses[source] += fee }
+    refunds += fee
+  }
+
+  least = value - refunds + losses.sum(loss => min(loss, 0.0)) - rounding_margin * (value + paid)
   Bound { least, losses }
+}
+
+fn second_best_profit(sources: [Size], losses: [F64]) -> F64 {
+  var best = 0.0, second = 0.0
+  for source in sources {
+    second = max(second, min(best, -losses[source]))
+    best = max(best, -losses[source])
+  }
+
+  second
 }
 
 // The share of a need that the profitable sources leave unmet. It's negative if they offer too

@@ -7,18 +7,19 @@ import ./budget { Budget }
 import ./groups { Group, Homes }
 import ./needs { Need, size_of }
 import ./packing
+import ./timetable { Timetable }
 
 // A complete answer: the sources to use, their total weight, and each group's homes among them.
 pub data Cover { is_used: List<Bool>, weight: i128, placements: List<Homes> }
 
 // What to search. Each set has to stay in the wave that `placements` has it in.
-pub data Task { groups: [Group], placements: [Homes], weights: [i128] }
+pub data Task { groups: [Group], placements: [Homes], weights: [i128], days: read Timetable }
 
 // Returns a cover without any search. It keeps every set where it is, unless one source could send
 // everything for less.
 pub fn first(task: Task) -> Cover {
   all = task.needs()
-  spread = task.trimmed(all, List.filled(task.weights.size, true), task.placements)
+  spread = task.trimmed(all, task.days.fullest(_ => true), task.placements)
   able = needs.sole_suppliers(all)
   sole = able.min_by(source => task.weights[source]) else return spread
   if task.weights[sole] >= spread.weight { return spread }
@@ -61,8 +62,7 @@ type Branch { draft: Draft, floor: Bound, untried: List<Size> }
 // Tries each way to meet the needs. It keeps its path in a list, since that's as long as there are
 // shipments, and the caller's stack may be small.
 fn Search.run(self, edit best: Cover, edit budget: Budget) {
-  empty = Draft { decisions: List.filled(@task.weights.size, :undecided), weight: 0, unmet: @all }
-  var path: List<Branch> = [@visit(empty, edit best, edit budget) else return]
+  var path: List<Branch> = [@visit(@empty_draft(), edit best, edit budget) else return]
   while not path.is_empty() {
     var branch = path.remove(path.size - 1)
     source = branch.untried.pop() else continue
@@ -70,7 +70,7 @@ fn Search.run(self, edit best: Cover, edit budget: Budget) {
     if branch.floor.least + max(loss, 0.0) > room(best, branch.draft.weight) { continue }
 
     budget.spend(size_of(branch.draft.unmet) + @task.weights.size)
-    next = branch.draft.with_source(source, @task.weights[source])
+    next = branch.draft.with_source(source, @task)
 
     // The later choices rule this source out, so none is tried twice.
     branch.draft.decisions[source] = :unused
@@ -82,6 +82,22 @@ fn Search.run(self, edit best: Cover, edit budget: Budget) {
   }
 }
 
+// It rules out each source that has a later alternative at the same price, and so with more stock.
+fn Search.empty_draft(self) -> Draft {
+  var decisions = List.filled(@task.weights.size, Decision.undecided), unmet = copy @all
+  for sources in @task.days.alternatives {
+    for run in sources.chunks_by(source => @task.weights[source]) {
+      for source in run[..run.size - 1] { decisions[source] = :unused }
+    }
+  }
+
+  for edit need in unmet {
+    need.offers.retain(offer => decisions[offer.source] is :undecided)
+  }
+
+  Draft { decisions, weight: 0, unmet }
+}
+
 // Returns the ways to go on from a draft, or none if it's complete or can't beat `best`.
 fn Search.visit(self, take draft: Draft, edit best: Cover, edit budget: Budget) -> Branch? {
   if draft.weight >= best.weight { return none }
@@ -89,7 +105,14 @@ fn Search.visit(self, take draft: Draft, edit best: Cover, edit budget: Budget) 
 
   goal = room(best, draft.weight)
   rounds = if draft.weight == 0 { first_rounds } else { later_rounds }
-  floor = bound.raise(edit draft.unmet, @float_weights, goal, rounds, edit budget)
+  floor = bound.raise(
+    edit draft.unmet,
+    @float_weights,
+    @task.days.alternatives,
+    goal,
+    rounds,
+    edit budget,
+  )
   if floor.least > goal { return none }
 
   for source, loss in floor.losses {
@@ -103,11 +126,16 @@ fn Search.visit(self, take draft: Draft, edit best: Cover, edit budget: Budget) 
 }
 
 // Returns none if the sources that are still undecided couldn't then meet the needs.
-fn Draft.with_source(self, source: Size, weight: i128) -> Draft? {
+fn Draft.with_source(self, source: Size, task: Task) -> Draft? {
   var decisions = copy @decisions
+  if task.days.alternatives.first_where(sources => sources.has(source)) is some(others) {
+    for other in others { decisions[other] = :unused }
+  }
+
   decisions[source] = :used
-  unmet = try needs.after(@unmet, source, other => decisions[other] is :undecided)
-  Draft { decisions, weight: @weight + weight, unmet }
+  is_fullest = task.days.fullest(other => decisions[other] is :undecided)
+  unmet = try needs.after(@unmet, source, is_fullest, other => decisions[other] is :undecided)
+  Draft { decisions, weight: @weight + task.weights[source], unmet }
 }
 
 // The most that can be added to `weight`, for a cover that's lighter than `best`. It errs upward.

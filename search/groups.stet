@@ -6,12 +6,14 @@ import graph { UnionFind }
 import ../inventory { Departure, Inventory }
 import ../request { Line }
 import ../sources { Source }
+import ./timetable { Timetable }
 
 pub data Group {
   products: List<Product>,
   // The largest come first, since they're the hardest to fit, and twins are side by side.
   sets: List<MatchedSet>,
   waves: List<Wave>,
+  days: Frozen<Timetable>,
 }
 
 // The sources from `first` up to `end`, which are all equally late.
@@ -23,9 +25,9 @@ pub data Product {
   // The units on all of its lines, and on those that aren't in a set.
   ordered: Int,
   loose: Int,
-  // What each source can give.
+  // What each source can give, if its location sends none on another day.
   spare: List<Int>,
-  // What each wave can give, up to `ordered`.
+  // What each wave can give that no earlier one can, up to `ordered`.
   spare_by_wave: List<Int>,
 }
 
@@ -72,7 +74,12 @@ pub fn MatchedSet.copies(self, units_of: fn(Size) -> Int) -> Int {
   copies
 }
 
-pub fn split(lines: [Line], inventory: Inventory, sources: [Source]) -> List<Group> {
+pub fn split(
+  lines: [Line],
+  inventory: Inventory,
+  sources: [Source],
+  days: Frozen<Timetable>,
+) -> List<Group> {
   var links = UnionFind(), first_with_sku = Map<Text, Size>(), first_in_set = Map<Text, Size>()
   for at, line in lines {
     _ = links.union(at, first_with_sku.get_or_insert(line.sku, at))
@@ -83,7 +90,7 @@ pub fn split(lines: [Line], inventory: Inventory, sources: [Source]) -> List<Gro
   for at, line in lines { linked.get_or_insert(links.find(at), []).push(line) }
   waves = waves_of(sources)
   departures = sources.map(source => source.departure())
-  linked.map((_, members) => group_of(members, inventory, departures, waves))
+  linked.map((_, members) => group_of(members, inventory, departures, waves, days))
 }
 
 fn waves_of(sources: [Source]) -> List<Wave> {
@@ -96,7 +103,13 @@ fn waves_of(sources: [Source]) -> List<Wave> {
   waves
 }
 
-fn group_of(lines: [Line], inventory: Inventory, departures: [Departure], waves: [Wave]) -> Group {
+fn group_of(
+  lines: [Line],
+  inventory: Inventory,
+  departures: [Departure],
+  waves: [Wave],
+  days: Frozen<Timetable>,
+) -> Group {
   var products = List<Product>(), parts_by_set = Map<Text, Map<Size, Int>>()
   for sku, wanted in lines.group_by(line => line.sku) {
     for line in wanted {
@@ -109,12 +122,12 @@ fn group_of(lines: [Line], inventory: Inventory, departures: [Departure], waves:
       Int(min(inventory.left(from.location, sku, from.day), i128(Int.max_value())))
     })
 
-    products.push(product_of(wanted, spare, waves))
+    products.push(product_of(wanted, spare, waves, days.value))
   }
 
   var sets = parts_by_set.map((name, quantities) => set_of(name, quantities, products))
   sets.sort_by(set => (-set.parts.sum(part => part.quantity), set.parts[..]))
-  var group = Group { products, sets, waves }
+  var group = Group { products, sets, waves, days }
   group.mark_twins()
   group
 }
@@ -135,11 +148,17 @@ fn Group.mark_twins(edit self) {
   }
 }
 
-fn product_of(lines: [Line], take spare: List<Int>, waves: [Wave]) -> Product {
+fn product_of(lines: [Line], take spare: List<Int>, waves: [Wave], days: Timetable) -> Product {
   ordered = lines.sum(line => line.quantity)
   loose = lines.sum(line => if line.set is none { line.quantity } else { 0 })
+  is_fullest = days.fullest(_ => true)
   spare_by_wave = waves.map(wave => {
-    Int(min(spare[wave.first..wave.end].sum(units => i128(units)), i128(ordered)))
+    var units: i128 = 0
+    for source in wave.first..wave.end {
+      if is_fullest[source] { units += days.fresh(spare, source) }
+    }
+
+    Int(min(units, i128(ordered)))
   })
 
   Product { ordered, loose, spare, spare_by_wave }

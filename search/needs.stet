@@ -23,9 +23,8 @@ pub fn of_group(group: Group, homes: Homes) -> List<Need> {
       if amount == 0 { continue }
       var offers = List<Offer>()
       for source in group.waves[at].first..group.waves[at].end {
-        if spare[source] > 0 {
-          offers.push(Offer { source, units: min(spare[source], amount) })
-        }
+        units = group.days.value.fresh(spare, source)
+        if units > 0 { offers.push(Offer { source, units: min(units, amount) }) }
       }
 
       needs.push(Need { amount, offers })
@@ -113,8 +112,13 @@ pub fn sole_suppliers(needs: [Need]) -> List<Size> {
 }
 
 // Returns what's still needed once `chosen` has given all it can, from the sources that are still
-// undecided. Returns none if they don't have enough.
-pub fn after(needs: [Need], chosen: Size, is_undecided: fn(Size) -> Bool) -> List<Need>? {
+// undecided. Returns none if the fullest of them don't have enough.
+pub fn after(
+  needs: [Need],
+  chosen: Size,
+  is_fullest: [Bool],
+  is_undecided: fn(Size) -> Bool,
+) -> List<Need>? {
   var rest = List<Need>()
   for need in needs {
     given = need.offers.first_where(offer => offer.source == chosen)?.units else 0
@@ -125,7 +129,7 @@ pub fn after(needs: [Need], chosen: Size, is_undecided: fn(Size) -> Bool) -> Lis
     for offer in need.offers {
       if not is_undecided(offer.source) { continue }
       offers.push(Offer { source: offer.source, units: min(offer.units, amount) })
-      missing -= min(offer.units, missing)
+      if is_fullest[offer.source] { missing -= min(offer.units, missing) }
     }
 
     if missing > 0 { return none }

@@ -7,6 +7,8 @@ import ./budget { Budget, OutOfSteps }
 import ./cover { Cover, Task }
 import ./dates
 import ./groups { Group, Homes }
+import ./hasten
+import ./timetable { Timetable }
 
 // How far the search got within its limit.
 pub type Outcome =
@@ -26,8 +28,10 @@ pub fn Choice.outcome_for(self, lines: [Line], allocation: Allocation) -> Outcom
 
 // `sources` has to be ranked, with the least late first.
 pub fn choose(lines: [Line], inventory: Inventory, sources: [Source], options: Options) -> Choice {
+  days = Frozen.of(Timetable(sources))
+
   // The easy groups go first, so that a hard one can't use up their steps.
-  var all = groups.split(lines, inventory, sources)
+  var all = groups.split(lines, inventory, sources, days)
   all.sort_by(group => group.sets.size)
 
   // Each search has a budget of its own, so that looking for savings takes nothing from the dates.
@@ -35,13 +39,14 @@ pub fn choose(lines: [Line], inventory: Inventory, sources: [Source], options: O
   placements = all.map(group => dates.soonest(group, edit for_dates))
 
   weights = weights_of(sources, options.split_cost)
-  task = Task { groups: all, placements, weights }
+  task = Task { groups: all, placements, weights, days: days.value }
   var best = cover.first(task)
   {
     cover.improve(task, edit best, edit for_cost)
     if not for_dates.has_run_out { try_ties(task, edit best, edit for_cost) }
   } catch OutOfSteps(_) {}
 
+  hasten.to_first_days(edit best, all, days.value)
   outcome: Outcome = if for_dates.has_run_out {
     :maybe_sooner
   } else if for_cost.has_run_out {
