@@ -123,8 +123,11 @@ fn any_receipt(edit rng: Rng) -> Receipt {
 fn request_of(seed: u64) -> Request {
   var rng = random.new(seed)
   var lines = List<Line>(), stock = List<Stock>(), rates = List<Rate>(), receipts = List<Receipt>()
-  for _ in 0..1 + rng.below(4) {
-    lines.push(Line { sku: skus[rng.below(2)], quantity: 1 + rng.below(4) / 3 })
+  for piece in 0..1 + rng.below(4) {
+    set: Text? = if rng.below(2) == 0 { "set {piece}" } else { none }
+    for _ in 0..if set is none { 1 } else { 2 } {
+      lines.push(Line { sku: skus[rng.below(2)], quantity: 1 + rng.below(4) / 3, set })
+    }
   }
 
   for location in locations {
@@ -140,7 +143,7 @@ fn request_of(seed: u64) -> Request {
     }
   }
 
-  for _ in 0..rng.below(9) { receipts.push(any_receipt(edit rng)) }
+  for _ in 0..rng.below(12) { receipts.push(any_receipt(edit rng)) }
   order = Order { ships_on: march(first_day), promised_by: march(1 + rng.below(9)), lines }
   Request { order, stock, receipts, rates, split_cost: rng.below(2) * rng.below(4) }
 }

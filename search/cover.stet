@@ -4,7 +4,9 @@
 // that keep them, which is why a saving can never cost the customer a day.
 import ./bound { Bound }
 import ./budget { Budget }
+import ./dates
 import ./groups { Group, Homes }
+import ./holds { Placement }
 import ./needs { Need, size_of }
 import ./packing
 import ./timetable { Timetable }
@@ -13,21 +15,21 @@ import ./timetable { Timetable }
 pub data Cover { is_used: List<Bool>, weight: i128, placements: List<Homes> }
 
 // What to search. Each set has to stay in the wave that `placements` has it in.
-pub data Task { groups: [Group], placements: [Homes], weights: [i128], days: read Timetable }
+pub data Task { groups: [Group], placements: [Placement], weights: [i128], days: read Timetable }
 
 // Returns a cover without any search. It keeps every set where it is, unless one source could send
 // everything for less.
 pub fn first(task: Task) -> Cover {
-  all = task.needs()
-  spread = task.trimmed(all, task.days.fullest(_ => true), task.placements)
-  able = needs.sole_suppliers(all)
+  placements = task.placements.map(placed => placed.homes)
+  spread = task.trimmed(task.needs(), task.days.fullest(_ => true), placements)
+  able = task.sole_suppliers()
   sole = able.min_by(source => task.weights[source]) else return spread
   if task.weights[sole] >= spread.weight { return spread }
 
   Cover {
     is_used: List.filled_by(task.weights.size, source => source == sole),
     weight: task.weights[sole],
-    placements: task.placements.map(homes => homes.map(home => home.map(_ => sole))),
+    placements: placements.map(homes => homes.map(home => home.map(_ => sole))),
   }
 }
 
@@ -44,6 +46,23 @@ fn Task.needs(self) -> List<Need> {
   var all = List<Need>()
   for at, group in @groups { all.append(needs.of_group(group, @placements[at])) }
   all
+}
+
+// Returns the sources that could send all that ships, just as soon.
+fn Task.sole_suppliers(self) -> List<Size> {
+  var able = List.filled_by(@weights.size, source => Size(source))
+  for at, group in @groups {
+    for product, by_wave in dates.draws_of(group, @placements[at]) {
+      spare = group.products[product].spare
+      for wave, units in by_wave {
+        if units > 0 {
+          able.retain(it => group.waves[wave].has(it) and spare[it] >= units)
+        }
+      }
+    }
+  }
+
+  able
 }
 
 // The rounds spent on a bound. A branch needs fewer, since it starts from its parent's prices.
@@ -157,10 +176,17 @@ fn Draft.next_sources(self) -> List<Size> {
 fn Search.finish(self, draft: Draft, edit best: Cover, edit budget: Budget) -> Need? {
   budget.spend(@task.groups.sum(group => group.steps_over(group.waves.size)))
   is_used = draft.decisions.map(decision => decision is :used)
-  var placements = copy @task.placements
+  var placements = @task.placements.map(placed => placed.homes)
   for at, group in @task.groups {
     for wave in group.waves {
-      match packing.repack(group, placements[at], wave, is_used, edit budget) {
+      match packing.repack(
+        group,
+        placements[at],
+        @task.placements[at].holds,
+        wave,
+        is_used,
+        edit budget,
+      ) {
         :packed(homes) => placements[at] = homes
         :stuck(sets) => {
           holders = Set.of(sets.flat_map(set => group.sets[set].holders)).keys()

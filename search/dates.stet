@@ -1,9 +1,11 @@
 // Finds how soon a group can arrive, without looking at any price.
 //
 // Loose units simply take the soonest stock that the sets leave. So all that has to be searched for
-// is the wave that each set leaves in.
+// is the wave that each set leaves in, and its very source if it holds back stock from earlier
+// waves.
 import ./budget { Budget, OutOfSteps }
 import ./groups { Group, Homes }
+import ./holds { Counts, Placement }
 import ./packing
 
 // What the customer puts up with. Less is better, and an earlier field outranks a later one.
@@ -14,28 +16,35 @@ Delay is Ordered
 // The units of each product that leave in each wave.
 pub type Draws = List<List<Int>>
 
-// Returns the homes that give the least delay, or the best that were found before the budget ran
-// out.
-pub fn soonest(group: Group, edit budget: Budget) -> Homes {
+// Returns the placement that gives the least delay, or the best that was found before the budget
+// ran out.
+pub fn soonest(group: Group, edit budget: Budget) -> Placement {
   first = packing.first_fit(group)
   delay = delay_of(group, draws_of(group, first))
 
   // This is the usual case, and it spends nothing.
-  if delay == delay_of(group, draws_of(group, [])) { return first }
+  if delay == delay_of(group, draws_of(group, Placement {})) { return first }
 
   var search = Search { found: [first], delay, wants_ties: false }
-  search.run(group, edit budget) catch OutOfSteps(_) {}
+
+  // A lone set is tried only once at each source, so its dates need never be left in doubt.
+  var unlimited = Budget(Int.max_value())
+  edit allowed = if group.sets.size == 1 { unlimited } else { budget }
+  search.run(group, edit allowed) catch OutOfSteps(_) {}
   search.found[0]
 }
 
-// Returns `best`, and then each other way to put the sets in waves that has the same delay. One of
-// those may be cheaper. `best` has to have the least delay.
-pub fn equally_soon(group: Group, best: Homes, edit budget: Budget) -> List<Homes> {
+// Returns `best`, and then each other way to put the sets in waves and hold their parts that has
+// the same delay. One of those may be cheaper. `best` has to have the least delay.
+pub fn equally_soon(group: Group, best: Placement, edit budget: Budget) -> List<Placement> {
   if group.sets.is_empty() { return [best] }
 
   var search = Search { found: [], delay: delay_of(group, draws_of(group, best)), wants_ties: true }
   search.run(group, edit budget)
-  search.found.retain(homes => waves_of(group, homes) != waves_of(group, best))
+  search.found.retain(
+    other => other.holds != best.holds
+      or waves_of(group, other.homes) != waves_of(group, best.homes)
+  )
   search.found.insert(0, best)
   search.found
 }
@@ -45,41 +54,37 @@ fn waves_of(group: Group, homes: Homes) -> List<Size?> {
 }
 
 // Everything in `found` has this delay.
-type Search { found: List<Homes>, delay: Delay, wants_ties: Bool }
+type Search { found: List<Placement>, delay: Delay, wants_ties: Bool }
 
-// The homes of the first few sets, and the choices for the next, of which some have been tried.
-type Branch { homes: Homes, choices: Homes, tried: Size = 0 }
+// A placement of the first few sets, and the choices for the next, of which some have been tried.
+type Branch { placed: Placement, choices: Homes, tried: Size = 0 }
 
-fn Branch.new(group: Group, take homes: Homes) -> Branch {
-  Branch { choices: choices_for_next(group, homes), homes }
+fn Branch.new(group: Group, take placed: Placement, last_choice: Size?) -> Branch {
+  var choices = choices_for_next(group, placed.homes)
+  if group.sets[placed.homes.size].is_twin and choices.find(last_choice) is some(at) {
+    choices.remove_range(0, at)
+  }
+
+  Branch { placed, choices }
 }
 
 // Tries each way to place the sets. It keeps its path in a list, since that's as long as there are
 // sets, and the caller's stack may be small.
 fn Search.run(edit self, group: Group, edit budget: Budget) {
-  var path: List<Branch> = [Branch(group, [])]
+  var path: List<Branch> = [Branch(group, Placement {}, none)]
   while not path.is_empty() {
     var branch = path.remove(path.size - 1)
     if branch.tried == branch.choices.size { continue }
 
     budget.spend(steps_to_draw(group))
     choice = branch.choices[branch.tried]
-    var next = branch.homes + [choice]
+    extended = @with_next(group, branch.placed, choice, edit budget)
     branch.tried += 1
     path.push(branch)
 
-    delay = delay_of(group, hopeful_draws(group, next) else continue)
-    if delay > @delay or (delay == @delay and not @wants_ties) { continue }
-
-    if choice is some(source) {
-      wave = group.waves[group.wave_of(source)]
-      anywhere = List.filled(group.source_count(), true)
-      :packed(moved) = packing.repack(group, next, wave, anywhere, edit budget) else continue
-      next = moved
-    }
-
-    if next.size < group.sets.size {
-      path.push(Branch(group, next))
+    (next, delay) = extended else continue
+    if next.homes.size < group.sets.size {
+      path.push(Branch(group, next, choice))
     } else {
       if delay < @delay { @found.clear() }
       @found.push(next)
@@ -88,12 +93,52 @@ fn Search.run(edit self, group: Group, edit budget: Budget) {
   }
 }
 
-// Returns a holder from each wave that the next set could leave in, and then none, for waiting.
+// Places one more set, and returns that with the least delay that it could lead to. Returns none if
+// the set doesn't fit, or the delay is of no interest.
+fn Search.with_next(
+  self,
+  group: Group,
+  placed: Placement,
+  choice: Size?,
+  edit budget: Budget,
+) -> (Placement, Delay)? {
+  set = group.sets[placed.homes.size]
+  var next = Placement { homes: placed.homes + [choice], holds: placed.holds }
+  var givers = List<Size>()
+  if choice is some(source) {
+    givers = if group.may_hold_back(set, source) {
+      try next.holds.add(group, set, source)
+    } else {
+      [source]
+    }
+  }
+
+  delay = delay_of(group, try hopeful_draws(group, next))
+  if delay > @delay or (delay == @delay and not @wants_ties) { return none }
+
+  for source in givers {
+    wave = group.waves[group.wave_of(source)]
+    anywhere = group.days.value.fullest(_ => true)
+    :packed(moved) =
+      packing.repack(group, next.homes, next.holds, wave, anywhere, edit budget) else return none
+    next.homes = moved
+  }
+
+  (next, delay)
+}
+
+// Returns the holders that the next set is to be tried at, and then none, for waiting. In each
+// wave, the first at which it holds nothing back stands for all of those.
 fn choices_for_next(group: Group, homes: Homes) -> Homes {
   soonest = hopeful_waves(group, homes)[homes.size] else return [none]
+  set = group.sets[homes.size]
   var choices: Homes = []
-  for run in group.sets[homes.size].holders.chunks_by(source => group.wave_of(source)) {
-    if group.wave_of(run[0]) >= soonest { choices.push(run[0]) }
+  for run in set.holders.chunks_by(source => group.wave_of(source)) {
+    if group.wave_of(run[0]) < soonest { continue }
+    plain = run.find_where(source => not group.may_hold_back(set, source))
+    for at, source in run {
+      if at == plain or group.may_hold_back(set, source) { choices.push(source) }
+    }
   }
 
   choices + [none]
@@ -114,35 +159,46 @@ fn hopeful_waves(group: Group, homes: Homes) -> List<Size?> {
   waves
 }
 
-// Every set in `homes` has to fit where it is.
-pub fn draws_of(group: Group, homes: Homes) -> Draws {
-  hopeful_draws(group, homes) else panic("the sets were already packed")
+// Every set that's placed has to fit where it is.
+pub fn draws_of(group: Group, placed: Placement) -> Draws {
+  hopeful_draws(group, placed) else panic("the sets were already packed")
 }
 
-// Returns none if the sets in `homes` take more from a wave than it has. The sets that come after
-// those are treated as loose units that can't leave before their soonest wave. So no way of
+// Returns none if the sets that are placed take more from a wave than it has. The sets that come
+// after those are treated as loose units that can't leave before their soonest wave. So no way of
 // placing them has less delay than this, and the answer is exact once they're all placed.
-fn hopeful_draws(group: Group, homes: Homes) -> Draws? {
+fn hopeful_draws(group: Group, placed: Placement) -> Draws? {
   var draws = List.filled(group.products.size, List.filled(group.waves.size, 0))
   var released = copy draws
-  for at, hope in hopeful_waves(group, homes) {
+  for at, hope in hopeful_waves(group, placed.homes) {
     wave = hope else continue
-    edit units = if at < homes.size { draws } else { released }
+    edit units = if at < placed.homes.size { draws } else { released }
     for part in group.sets[at].parts { units[part.product][wave] += part.quantity }
   }
 
+  // While the rest is shared out, held units count against the waves that they came from.
+  shift(edit draws, group, from: placed.holds.kept, to: placed.holds.taken)
   for at, product in group.products {
-    var wanted = product.loose
+    var wanted = product.loose, unused: i128 = 0
     for wave, spare in product.spare_by_wave {
-      if draws[at][wave] > spare { return none }
+      room = spare - draws[at][wave]
+      if room < 0 { return none }
       wanted += released[at][wave]
-      taken = min(wanted, spare - draws[at][wave])
+      unused += room
+      taken = if group.uses_older[wave] { Int(min(wanted, unused)) } else { min(wanted, room) }
       draws[at][wave] += taken
       wanted -= taken
+      unused -= taken
     }
   }
 
+  shift(edit draws, group, from: placed.holds.taken, to: placed.holds.kept)
   draws
+}
+
+fn shift(edit draws: Draws, group: Group, from: Counts, to: Counts) {
+  for (product, source), units in from { draws[product][group.wave_of(source)] -= units }
+  for (product, source), units in to { draws[product][group.wave_of(source)] += units }
 }
 
 fn steps_to_draw(group: Group) -> Int {

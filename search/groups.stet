@@ -14,6 +14,8 @@ pub data Group {
   sets: List<MatchedSet>,
   waves: List<Wave>,
   days: Frozen<Timetable>,
+  // For each wave, whether a set that leaves in it might use the stock of an earlier one.
+  uses_older: List<Bool>,
 }
 
 // The sources from `first` up to `end`, which are all equally late.
@@ -35,7 +37,8 @@ pub data MatchedSet {
   name: Text,
   // Each product appears once, by its position in the group.
   parts: List<Part>,
-  // The sources that have all of it, if nothing else is taken.
+  // The sources that have all of it, if nothing else is taken, and that it might be worth waiting
+  // for.
   holders: List<Size>,
   // Whether the set before it has the same parts. Swapping twins changes nothing, so the searches
   // never send one from an earlier source than the twin before it.
@@ -63,9 +66,24 @@ pub fn Group.wave_of(self, source: Size) -> Size {
   @waves.partition_point(wave => wave.end <= source)
 }
 
-// How many of this set a source could send, if it sent nothing else.
-pub fn Group.copies_at(self, set: MatchedSet, source: Size) -> Int {
-  set.copies(product => @products[product].spare[source])
+pub fn Group.fresh(self, product: Size, source: Size) -> Int {
+  @days.value.fresh(@products[product].spare, source)
+}
+
+// Whether this set might need stock from an earlier wave, to leave from this source.
+pub fn Group.may_hold_back(self, set: MatchedSet, source: Size) -> Bool {
+  sooner = @days.value.sooner(source) else return false
+  set.parts.any(part => {
+    product = @products[part.product]
+    product.spare[sooner] > 0 and @fresh(part.product, source) < product.ordered - product.loose
+  })
+}
+
+// How many of this set a source could send that its location couldn't before.
+fn Group.new_copies(self, set: MatchedSet, source: Size) -> Int {
+  copies = set.copies(product => @products[product].spare[source])
+  previous = @days.previous[source] else return copies
+  copies - set.copies(product => @products[product].spare[previous])
 }
 
 pub fn MatchedSet.copies(self, units_of: fn(Size) -> Int) -> Int {
@@ -125,10 +143,11 @@ fn group_of(
     products.push(product_of(wanted, spare, waves, days.value))
   }
 
-  var sets = parts_by_set.map((name, quantities) => set_of(name, quantities, products))
+  var sets = parts_by_set.map((name, quantities) => set_of(name, quantities, products, days.value))
   sets.sort_by(set => (-set.parts.sum(part => part.quantity), set.parts[..]))
-  var group = Group { products, sets, waves, days }
+  var group = Group { products, sets, waves, days, uses_older: List.filled(waves.size, false) }
   group.mark_twins()
+  group.mark_waves_that_use_older()
   group
 }
 
@@ -141,10 +160,22 @@ fn Group.mark_twins(edit self) {
     @sets[at].is_twin = is_twin
     if not is_twin { (next, taken) = (0, 0) }
 
+    while @sets[at].holders.get(next) is some(holder) and taken == @new_copies(@sets[at], holder) {
+      (next, taken) = (next + 1, 0)
+    }
+
     source = @sets[at].holders.get(next) else continue
     @sets[at].soonest_wave = @wave_of(source)
     taken += 1
-    if taken == @copies_at(@sets[at], source) { (next, taken) = (next + 1, 0) }
+  }
+}
+
+fn Group.mark_waves_that_use_older(edit self) {
+  for set in @sets {
+    if set.is_twin { continue }
+    for source in set.holders {
+      if @may_hold_back(set, source) { @uses_older[@wave_of(source)] = true }
+    }
   }
 }
 
@@ -164,14 +195,28 @@ fn product_of(lines: [Line], take spare: List<Int>, waves: [Wave], days: Timetab
   Product { ordered, loose, spare, spare_by_wave }
 }
 
-fn set_of(name: Text, quantities: Map<Size, Int>, products: [Product]) -> MatchedSet {
+fn set_of(
+  name: Text,
+  quantities: Map<Size, Int>,
+  products: [Product],
+  days: Timetable,
+) -> MatchedSet {
   parts = quantities.map((product, quantity) => Part { product, quantity })
   var holders = List<Size>()
   for source in 0..products[parts[0].product].spare.size {
-    if parts.all(part => products[part.product].spare[source] >= part.quantity) {
-      holders.push(source)
+    if parts.any(part => products[part.product].spare[source] < part.quantity) { continue }
+    if days.sooner(source) is some(sooner)
+        and not parts.any(part => products[part.product].gains(sooner, source)) {
+      continue
     }
+
+    holders.push(source)
   }
 
   MatchedSet { name, parts, holders }
+}
+
+// Whether a location gets more of this between two of its sources, while it's short of the order.
+fn Product.gains(self, sooner: Size, later: Size) -> Bool {
+  @spare[sooner] < min(@spare[later], @ordered)
 }

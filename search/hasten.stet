@@ -3,25 +3,20 @@
 // The search for savings takes the last day at each price, since that has the most stock. An
 // earlier day is never dearer, and a shipment mustn't wait for a receipt that it has no use for.
 import ./cover { Cover }
-import ./groups { Group }
+import ./groups { Group, Homes }
+import ./packing { Shelves }
 import ./timetable { Timetable }
 
-// What each source can give of one product, and how much of that the on-time ones can do without.
-type Supply { spare: [Int], surplus: i128 }
+// The units of one product that each on-time source has for loose lines, and how many of them the
+// sources in use can do without. `spare` is negative where it's too soon for the location's sets.
+type Supply { spare: List<Int>, surplus: i128 }
 
 pub fn to_first_days(edit chosen: Cover, all: [Group], days: Timetable) {
   if days.alternatives.is_empty() { return }
 
-  var supplies = List<Supply>()
-  for group in all {
-    for product in group.products {
-      var surplus = -i128(product.loose)
-      for source in 0..days.on_time_end {
-        if chosen.is_used[source] { surplus += product.spare[source] }
-      }
-
-      supplies.push(Supply { spare: product.spare, surplus: max(surplus, 0) })
-    }
+  var supplies = List<Supply>(), moves = Map<Size, Size>()
+  for at, group in all {
+    supplies.append(supplies_of(group, chosen.placements[at], chosen.is_used))
   }
 
   for alternatives in days.alternatives {
@@ -31,9 +26,38 @@ pub fn to_first_days(edit chosen: Cover, all: [Group], days: Timetable) {
     for edit supply in supplies { supply.surplus -= supply.spare[used] - supply.spare[first] }
     chosen.is_used[used] = false
     chosen.is_used[first] = true
+    moves[used] = first
+  }
+
+  for edit homes in chosen.placements {
+    for edit home in homes {
+      if home is some(used) and moves.get(used) is some(first) { home = first }
+    }
   }
 }
 
+fn supplies_of(group: Group, homes: Homes, is_used: [Bool]) -> List<Supply> {
+  days = group.days.value
+  var shelves = Shelves.by_day(group)
+  for at, home in homes {
+    var source = home else continue
+
+    // An on-time set moves with its shipment, so it's taken from every day that it might move to.
+    while source < days.on_time_end and days.previous[source] is some(earlier) { source = earlier }
+    shelves.send(days, group.sets[at], source)
+  }
+
+  List.filled_by(group.products.size, product => {
+    spare = shelves.units[product][..days.on_time_end]
+    var surplus = -i128(group.products[product].loose)
+    for source, units in spare {
+      if is_used[source] { surplus += units }
+    }
+
+    Supply { spare, surplus: max(surplus, 0) }
+  })
+}
+
 fn Supply.allows(self, used: Size, earlier: Size) -> Bool {
-  @spare[used] - @spare[earlier] <= @surplus
+  @spare[earlier] >= 0 and @spare[used] - @spare[earlier] <= @surplus
 }

@@ -1,7 +1,8 @@
 // Says what a choice of sources has to supply, for an order to arrive as soon as it can.
 import ./dates
-import ./groups { Group, Homes, Wave }
-import ./packing
+import ./groups { Group, Wave }
+import ./holds { Placement }
+import ./packing { Shelves }
 
 // The chosen sources' offers have to add up to `amount`. No offer is 0, or more than `amount`.
 pub data Need {
@@ -13,17 +14,17 @@ pub data Need {
 
 pub data Offer { source: Size, units: Int }
 
-// Sources that meet these needs can send as much in each wave as `homes` does, unless different
+// Sources that meet these needs can send as much in each wave as `placed` does, unless different
 // sets turn out to want the same stock.
-pub fn of_group(group: Group, homes: Homes) -> List<Need> {
+pub fn of_group(group: Group, placed: Placement) -> List<Need> {
+  shelves = Shelves.by_wave(group, placed.holds)
   var needs = List<Need>()
-  for product, by_wave in dates.draws_of(group, homes) {
-    spare = group.products[product].spare
+  for product, by_wave in dates.draws_of(group, placed) {
     for at, amount in by_wave {
       if amount == 0 { continue }
       var offers = List<Offer>()
       for source in group.waves[at].first..group.waves[at].end {
-        units = group.days.value.fresh(spare, source)
+        units = shelves.units[product][source]
         if units > 0 { offers.push(Offer { source, units: min(units, amount) }) }
       }
 
@@ -32,17 +33,19 @@ pub fn of_group(group: Group, homes: Homes) -> List<Need> {
   }
 
   for wave in group.waves {
-    members = packing.leaving_in(wave, homes)
+    members = packing.leaving_in(wave, placed.homes)
     for twins in members.chunks_by(at => group.sets[at].parts[..]) {
       set = group.sets[twins[0]]
-      offers = set.holders.filter(source => wave.has(source)).map(source => {
-        Offer { source, units: min(group.copies_at(set, source), twins.size) }
+      var offers = set.holders.filter(source => wave.has(source)).map(source => {
+        copies = set.copies(product => shelves.units[product][source])
+        Offer { source, units: min(copies, twins.size) }
       })
 
+      offers.retain(offer => offer.units > 0)
       needs.push(Need { amount: twins.size, offers })
     }
 
-    if members.size > 1 { needs.append(of_shared_parts(group, wave, members)) }
+    if members.size > 1 { needs.append(of_shared_parts(group, shelves, wave, members)) }
   }
 
   needs
@@ -53,7 +56,7 @@ data Use { quantity: Int, set: Size }
 
 // Where different sets share a product, the sources need room for that many sets. Counting units
 // misses this: three lamps at a store fill one pair, and not one and a half.
-fn of_shared_parts(group: Group, wave: Wave, members: [Size]) -> List<Need> {
+fn of_shared_parts(group: Group, shelves: Shelves, wave: Wave, members: [Size]) -> List<Need> {
   var uses = Map<Size, List<Use>>()
   for set in members {
     for part in group.sets[set].parts {
@@ -64,12 +67,12 @@ fn of_shared_parts(group: Group, wave: Wave, members: [Size]) -> List<Need> {
   var needs = List<Need>()
   for product, all in uses {
     if are_alike(group, all) { continue }
-    needs.push(room_for(group, wave, product, all))
+    needs.push(room_for(group, shelves, wave, product, all))
 
     // Room for the others is no help to the sets that few sources hold, so they get a need too.
     scarce = all.filter(use => group.sets[use.set].holders.count(it => wave.has(it)) < all.size)
     if scarce.size < all.size and not are_alike(group, scarce) {
-      needs.push(room_for(group, wave, product, scarce))
+      needs.push(room_for(group, shelves, wave, product, scarce))
     }
   }
 
@@ -81,8 +84,8 @@ fn are_alike(group: Group, uses: [Use]) -> Bool {
 }
 
 // A source offers the most of these sets that it could fit, which it does by taking the smallest.
-fn room_for(group: Group, wave: Wave, product: Size, uses: [Use]) -> Need {
-  var left = copy group.products[product].spare, fitted = Map<Size, Int>()
+fn room_for(group: Group, shelves: Shelves, wave: Wave, product: Size, uses: [Use]) -> Need {
+  var left = copy shelves.units[product], fitted = Map<Size, Int>()
   for use in uses.sorted_by(each => each.quantity) {
     for source in group.sets[use.set].holders {
       if not wave.has(source) or left[source] < use.quantity { continue }
@@ -96,19 +99,6 @@ fn room_for(group: Group, wave: Wave, product: Size, uses: [Use]) -> Need {
 
 pub fn one_of(sources: [Size]) -> Need {
   Need { amount: 1, offers: sources.map(source => Offer { source, units: 1 }) }
-}
-
-// Returns the sources that offer all of each need.
-pub fn sole_suppliers(needs: [Need]) -> List<Size> {
-  var met = Map<Size, Int>()
-  for need in needs {
-    for offer in need.offers {
-      if offer.units == need.amount { met.increment(offer.source) }
-    }
-  }
-
-  met.retain((_, count) => count == needs.size)
-  met.keys()
 }
 
 // Returns what's still needed once `chosen` has given all it can, from the sources that are still

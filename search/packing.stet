@@ -1,12 +1,52 @@
 // Fits matched sets into the stock of single sources.
 import ./budget { Budget }
 import ./groups { Group, Homes, MatchedSet, Wave }
+import ./holds { Holds, Placement }
+import ./timetable { Timetable }
 
 // The units of each of a group's products that are left at each source.
-type Shelves { units: List<List<Int>> }
+pub type Shelves { pub readonly units: List<List<Int>> }
 
-fn Shelves.new(group: Group) -> Shelves {
+// Puts each unit in just one wave: the first that it can leave in, unless it's held for a later
+// one.
+pub fn Shelves.by_wave(group: Group, holds: Holds) -> Shelves {
+  days = group.days.value
+  var units = group.products.map(product => {
+    List.filled_by(product.spare.size, source => days.fresh(product.spare, source))
+  })
+
+  for (product, source), taken in holds.taken {
+    units[product][source] -= taken
+    if source < days.on_time_end { limit_earlier_days(edit units[product], days, source) }
+  }
+
+  for (product, source), kept in holds.kept { units[product][source] += kept }
+  Shelves { units }
+}
+
+// Has a unit at each source that could send it. Use `send` to take from these.
+pub fn Shelves.by_day(group: Group) -> Shelves {
   Shelves { units: group.products.map(product => product.spare) }
+}
+
+// Takes a set from a source, and from its location's other days too.
+pub fn Shelves.send(edit self, days: Timetable, set: MatchedSet, home: Size) {
+  var next: Size? = home
+  while next is some(source) {
+    @remove(set, source)
+    next = days.next[source]
+  }
+
+  for part in set.parts { limit_earlier_days(edit @units[part.product], days, home) }
+}
+
+// A location can't give more on an earlier day than it's left with on this one.
+fn limit_earlier_days(edit units: [Int], days: Timetable, source: Size) {
+  var previous = days.previous[source]
+  while previous is some(earlier) and units[earlier] > units[source] {
+    units[earlier] = units[source]
+    previous = days.previous[earlier]
+  }
 }
 
 fn Shelves.holds(self, set: MatchedSet, source: Size) -> Bool {
@@ -33,15 +73,16 @@ fn Shelves.first_with_room(self, set: MatchedSet, wanted: Int, sources: [Size]) 
 }
 
 // Sends each set in turn to the first source that still has all of it.
-pub fn first_fit(group: Group) -> Homes {
-  var shelves = Shelves(group), homes: Homes = []
+pub fn first_fit(group: Group) -> Placement {
+  is_fullest = group.days.value.fullest(_ => true)
+  var shelves = Shelves.by_day(group), homes: Homes = []
   for set in group.sets {
-    home = copy set.holders.first_where(source => shelves.holds(set, source))
-    if home is some(source) { shelves.remove(set, source) }
+    home = copy set.holders.first_where(source => is_fullest[source] and shelves.holds(set, source))
+    if home is some(source) { shelves.send(group.days.value, set, source) }
     homes.push(home)
   }
 
-  homes
+  Placement(group, homes)
 }
 
 // Returns the positions of the sets that leave in this wave.
@@ -61,6 +102,7 @@ pub type Packing = packed(Homes) | stuck(List<Size>)
 pub fn repack(
   group: Group,
   homes: Homes,
+  holds: Holds,
   wave: Wave,
   is_usable: [Bool],
   edit budget: Budget,
@@ -71,7 +113,7 @@ pub fn repack(
   budget.spend(homes.size + group.products.size * is_usable.size)
   members =
     scarcest_first(group, leaving, source => wave.has(source) and is_usable[source], edit budget)
-  var shelves = Shelves(group), packed = copy homes
+  var shelves = Shelves.by_wave(group, holds), packed = copy homes
   in_a_row = twins_in_a_row(group, members)
 
   // The members before `next` are placed, and it's to be tried at the sources from `first` on.

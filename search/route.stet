@@ -6,8 +6,9 @@ import ../sources { Source }
 import ./budget { Budget, OutOfSteps }
 import ./cover { Cover, Task }
 import ./dates
-import ./groups { Group, Homes }
+import ./groups { Group }
 import ./hasten
+import ./holds { Placement }
 import ./timetable { Timetable }
 
 // How far the search got within its limit.
@@ -61,7 +62,7 @@ pub fn choose(lines: [Line], inventory: Inventory, sources: [Source], options: O
 // Sets can sometimes trade waves without changing the delay, as when either of two could have the
 // last part. This tries every combination of such trades.
 fn try_ties(task: Task, edit best: Cover, edit budget: Budget) {
-  var ties = List<List<Homes>>()
+  var ties = List<List<Placement>>()
   for at, group in task.groups {
     ties.push(dates.equally_soon(group, task.placements[at], edit budget))
   }
@@ -74,7 +75,7 @@ fn try_ties(task: Task, edit best: Cover, edit budget: Budget) {
   }
 }
 
-fn advance(edit picked: [Int], ties: [List<Homes>]) -> Bool {
+fn advance(edit picked: [Int], ties: [List<Placement>]) -> Bool {
   for at, choices in ties {
     picked[at] = (picked[at] + 1) % choices.size
     if picked[at] > 0 { return true }
