@@ -32,8 +32,10 @@ var outcomes = map[C.sourcing_Outcome]Outcome{
 func callLibrary(request Request) (Plan, error) {
 	var loan loan
 	defer loan.pinner.Unpin()
-	rows := rowsFor(request.Order.Lines, request.Stock)
+	rows := rowsFor(request.Order.Lines, request.Stock, func(row *Stock) string { return row.SKU })
+	due := rowsFor(request.Order.Lines, request.Receipts, func(row *Receipt) string { return row.SKU })
 	order, stock, rates := loan.order(request.Order), loan.stock(rows), loan.rates(request.Rates)
+	receipts := loan.receipts(due)
 	if loan.err != nil {
 		return Plan{}, loan.err
 	}
@@ -52,7 +54,7 @@ func callLibrary(request Request) (Plan, error) {
 		search_steps: C.int64_t(request.SearchSteps),
 	}
 	var result C.sourcing_PlanOrProblem
-	if C.sourcing_try_plan(heap, &order, stock, rates, &options, &result) != C.sourcing_RETURNED {
+	if C.sourcing_try_plan(heap, &order, stock, rates, &options, receipts, &result) != C.sourcing_RETURNED {
 		return Plan{}, stopped()
 	}
 	payload := unsafe.Pointer(&result.anon0)
@@ -63,16 +65,16 @@ func callLibrary(request Request) (Plan, error) {
 }
 
 // rowsFor finds the rows for the products on these lines. The library ignores the others, but it
-// can't even be passed one that isn't UTF-8. Other calls may be reading stock, so it's left as it is.
-func rowsFor(lines []Line, stock []Stock) []*Stock {
+// can't even be passed one that isn't UTF-8. Other calls may be reading all, so it's left as it is.
+func rowsFor[Row any](lines []Line, all []Row, skuOf func(*Row) string) []*Row {
 	ordered := map[string]bool{}
 	for _, line := range lines {
 		ordered[line.SKU] = true
 	}
-	var rows []*Stock
-	for i := range stock {
-		if ordered[stock[i].SKU] {
-			rows = append(rows, &stock[i])
+	var rows []*Row
+	for i := range all {
+		if ordered[skuOf(&all[i])] {
+			rows = append(rows, &all[i])
 		}
 	}
 	return rows
@@ -155,6 +157,20 @@ func (l *loan) stock(rows []*Stock) C.sourcing_StockSlice {
 	return C.sourcing_StockSlice{data: data, size: size}
 }
 
+func (l *loan) receipts(receipts []*Receipt) C.sourcing_ReceiptSlice {
+	data, size := lend(l, receipts, func(receipt *Receipt) C.sourcing_Receipt {
+		// The last fault is the one that's reported, so an error never has a bad name in it unquoted.
+		readyOn := l.date("ReadyOn for "+receipt.SKU+" at "+receipt.Location, receipt.ReadyOn)
+		return C.sourcing_Receipt{
+			location: l.text(receipt.Location),
+			sku:      l.text(receipt.SKU),
+			quantity: C.int64_t(receipt.Quantity),
+			ready_on: readyOn,
+		}
+	})
+	return C.sourcing_ReceiptSlice{data: data, size: size}
+}
+
 func (l *loan) rates(rates []Rate) C.sourcing_RateSlice {
 	data, size := lend(l, rates, func(rate Rate) C.sourcing_Rate {
 		return C.sourcing_Rate{
@@ -171,10 +187,12 @@ func goText(text C.sourcing_Text) string {
 	return string(unsafe.Slice((*byte)(unsafe.Pointer(text.data)), text.size))
 }
 
+func goDate(d C.sourcing_Date) Date { return Date{int(d.year), time.Month(d.month), int(d.day)} }
+
 func goPlan(plan *C.sourcing_Plan) Plan {
 	var shipments []Shipment
 	for _, shipment := range unsafe.Slice(plan.shipments.data, plan.shipments.size) {
-		rate, arrives := shipment.source.rate, shipment.source.arrives
+		rate := shipment.source.rate
 		shipments = append(shipments, Shipment{
 			Rate: Rate{
 				Location:    goText(rate.location),
@@ -182,7 +200,8 @@ func goPlan(plan *C.sourcing_Plan) Plan {
 				Cost:        int64(rate.cost),
 				TransitDays: int64(rate.transit_days),
 			},
-			Arrives:  Date{int(arrives.year), time.Month(arrives.month), int(arrives.day)},
+			Leaves:   goDate(shipment.source.leaves),
+			Arrives:  goDate(shipment.source.arrives),
 			DaysLate: int64(shipment.source.days_late),
 			Items:    goItems(shipment.items),
 		})

@@ -4,7 +4,6 @@ import (
 	"reflect"
 	"slices"
 	"testing"
-	"time"
 )
 
 // Leeds can spare three of the four mugs.
@@ -19,7 +18,7 @@ func fourMugs() Request {
 func expectThreeMugs(t *testing.T, request Request) {
 	t.Helper()
 	want := Plan{
-		Shipments: []Shipment{{Rate{"leeds", "ground", 600, 3}, Date{2027, time.March, 4}, 0, []Item{{0, "mug", 3}}}},
+		Shipments: []Shipment{{Rate{"leeds", "ground", 600, 3}, march(1), march(4), 0, []Item{{0, "mug", 3}}}},
 		Waiting:   []Item{{0, "mug", 1}},
 		Cost:      600,
 		Outcome:   Best,

@@ -70,11 +70,7 @@ func checkedPlan(t *testing.T, request Request) Plan {
 	}
 
 	lines := request.Order.Lines
-	spare := map[[2]string]int64{}
-	for _, row := range request.Stock {
-		spare[[2]string{row.Location, row.SKU}] = row.OnHand - row.Protected
-	}
-	totals, homes, seen := make([]int64, len(lines)), map[string]string{}, map[string]bool{}
+	totals, homes := make([]int64, len(lines)), map[string]string{}
 	count := func(item Item, location string) {
 		totals[item.Line] += item.Quantity
 		set := lines[item.Line].Set
@@ -87,22 +83,67 @@ func checkedPlan(t *testing.T, request Request) Plan {
 		count(item, "")
 	}
 	for _, shipment := range plan.Shipments {
-		if seen[shipment.Location] {
-			t.Errorf("%s ships twice", shipment.Location)
-		}
-		seen[shipment.Location] = true
 		for _, item := range shipment.Items {
-			count(item, shipment.Location)
-			shelf := [2]string{shipment.Location, item.SKU}
-			if spare[shelf] -= item.Quantity; spare[shelf] < 0 {
-				t.Errorf("%v is overdrawn", shelf)
-			}
+			count(item, fmt.Sprint(shipment.Location, " on ", shipment.Leaves))
 		}
 	}
+	checkDays(t, request, plan)
 	if !slices.EqualFunc(totals, lines, func(total int64, line Line) bool { return total == line.Quantity }) {
 		t.Errorf("the totals are %v, for %v", totals, lines)
 	}
 	return plan
+}
+
+func dayOf(d Date) int64 {
+	return time.Date(d.Year, d.Month, d.Day, 0, 0, 0, 0, time.UTC).Unix() / 86400
+}
+
+// A supply says what a location can spare of a product by a day, if it sends none before.
+type supply func(location, sku string, day int64) int64
+
+func supplyOf(request Request) supply {
+	counts, receipts := map[[2]string]int64{}, map[[2]string][]Receipt{}
+	for _, row := range request.Stock {
+		counts[[2]string{row.Location, row.SKU}] = row.OnHand - row.Protected
+	}
+	for _, receipt := range request.Receipts {
+		shelf := [2]string{receipt.Location, receipt.SKU}
+		receipts[shelf] = append(receipts[shelf], receipt)
+	}
+	return func(location, sku string, day int64) int64 {
+		count := counts[[2]string{location, sku}]
+		for _, receipt := range receipts[[2]string{location, sku}] {
+			if dayOf(receipt.ReadyOn) <= day {
+				count += receipt.Quantity
+			}
+		}
+		return max(count, 0)
+	}
+}
+
+// checkDays checks that each shipment leaves on the first day that its items are there, and no sooner.
+func checkDays(t *testing.T, request Request, plan Plan) {
+	t.Helper()
+	spare, sent, lastDay := supplyOf(request), map[[2]string]int64{}, map[string]int64{}
+	for _, shipment := range plan.Shipments {
+		day, firstDay := dayOf(shipment.Leaves), dayOf(request.Order.ShipsOn)
+		if last, ok := lastDay[shipment.Location]; day < firstDay || (ok && day <= last) {
+			t.Errorf("%s ships twice or out of turn on %s", shipment.Location, shipment.Leaves)
+		}
+		lastDay[shipment.Location] = day
+
+		couldBeSooner := day > firstDay
+		for _, item := range shipment.Items {
+			shelf := [2]string{shipment.Location, item.SKU}
+			if sent[shelf] += item.Quantity; sent[shelf] > spare(shipment.Location, item.SKU, day) {
+				t.Errorf("%v is overdrawn", shelf)
+			}
+			couldBeSooner = couldBeSooner && sent[shelf] <= spare(shipment.Location, item.SKU, day-1)
+		}
+		if couldBeSooner {
+			t.Errorf("%s could ship before %s", shipment.Location, shipment.Leaves)
+		}
+	}
 }
 
 func TestGoroutinesDoNotDisturbEachOther(t *testing.T) {

@@ -119,3 +119,40 @@ func TestDifferentOrdersCanShareAFaultySnapshotAtOnce(t *testing.T) {
 		t.Error("the snapshot was changed")
 	}
 }
+
+// About half of the orders are refused, for a receipt of their own that has no date.
+func TestReceiptsForOtherProductsNeverChangeThePlanOrTheErrorAndCanBeShared(t *testing.T) {
+	catalog, rng := shape{lines: 48, warehouses: 1, stores: 4}.request(1), rand.New(rand.NewPCG(1, 1))
+	var shared []Receipt
+	for at, line := range catalog.Order.Lines {
+		location := oneOf(rng, catalog.Rates...).Location
+		shared = append(shared, Receipt{location, line.SKU, 2, march(rng.IntN(9))},
+			Receipt{nearMiss(rng, location), line.SKU + "\xff", oneOf[int64](rng, -1, 0, 9), oneOf(rng, Date{}, march(2))})
+		if at%6 == 0 {
+			shared = append(shared, Receipt{location, line.SKU, 1, Date{}})
+		}
+	}
+	before := slices.Clone(shared)
+
+	var callers sync.WaitGroup
+	for lines := range slices.Chunk(catalog.Order.Lines, 3) {
+		request := Request{Order: orderOf(lines...), Stock: catalog.Stock, Rates: catalog.Rates}
+		request.Receipts = slices.DeleteFunc(slices.Clone(before), func(r Receipt) bool { return !isOrdered(request.Order, r.SKU) })
+		want, wantErr := PlanOrder(request)
+		request.Receipts = shared
+		callers.Add(1)
+		go func() {
+			defer callers.Done()
+			for range 100 {
+				if got, err := PlanOrder(request); !reflect.DeepEqual(got, want) || !reflect.DeepEqual(err, wantErr) {
+					t.Errorf("%v got %+v, %v", lines, got, err)
+					return
+				}
+			}
+		}()
+	}
+	callers.Wait()
+	if !slices.Equal(shared, before) {
+		t.Error("the receipts were changed")
+	}
+}

@@ -14,6 +14,9 @@ type Request struct {
 	Stock []Stock // A row is ignored, whatever its faults, unless its SKU is a line's, byte for byte.
 	Rates []Rate
 
+	// Receipts are on top of Stock. As with a row, one for a product that wasn't ordered is ignored.
+	Receipts []Receipt
+
 	// SplitCost is what it's worth to avoid each shipment after the first, on top of its price.
 	// It steers the choice, and isn't part of Plan.Cost.
 	SplitCost int64
@@ -25,7 +28,7 @@ type Request struct {
 
 // Order is what the customer asked for, and was promised.
 type Order struct {
-	ShipsOn    Date // The day that transit days count from.
+	ShipsOn    Date // The first day on which anything can leave.
 	PromisedBy Date // The last day on which an arrival is on time.
 	Lines      []Line
 }
@@ -45,6 +48,15 @@ type Stock struct {
 	Protected int64 // How many must stay on the shelf.
 }
 
+// Receipt is stock that's on its way to a location. It first makes good a negative count there, and
+// refills the protected stock. It needs no Stock row, and several for one product add up.
+type Receipt struct {
+	Location string
+	SKU      string
+	Quantity int64
+	ReadyOn  Date // The first day on which these units can leave the location.
+}
+
 // Rate is one way to send a shipment from a location to this order's customer.
 // A location may have several, and one that has none ships nothing.
 type Rate struct {
@@ -56,7 +68,7 @@ type Rate struct {
 
 // Plan is a proposal. Nothing has been reserved.
 type Plan struct {
-	Shipments []Shipment // At most one from each location, with the least late first.
+	Shipments []Shipment // At most one from each location on any day, with the least late first.
 	Waiting   []Item
 	Cost      int64 // The total price of the shipments.
 	Outcome   Outcome
@@ -75,9 +87,10 @@ const (
 	MaybeSooner Outcome = "maybe sooner"
 )
 
-// Shipment is what one location sends, and at which of its rates.
+// Shipment is what one location sends on one day, and at which of its rates.
 type Shipment struct {
 	Rate
+	Leaves   Date // Transit counts from this day, which is never before Order.ShipsOn.
 	Arrives  Date
 	DaysLate int64 // 0 if it keeps the promise.
 	Items    []Item

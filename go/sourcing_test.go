@@ -28,10 +28,11 @@ func teaOrder() Request {
 
 func TestEveryFieldOfAPlanComesBack(t *testing.T) {
 	got, err := PlanOrder(teaOrder())
+	leaves := Date{2028, time.February, 27}
 	want := Plan{
 		Shipments: []Shipment{
-			{Rate{"store", "", 1500, 2}, Date{2028, time.February, 29}, 0, []Item{{2, "mug", 2}}},
-			{Rate{"warehouse", "ground", 600, 5}, Date{2028, time.March, 3}, 2, []Item{{0, "cup", 4}, {1, "théière", 1}}},
+			{Rate{"store", "", 1500, 2}, leaves, Date{2028, time.February, 29}, 0, []Item{{2, "mug", 2}}},
+			{Rate{"warehouse", "ground", 600, 5}, leaves, Date{2028, time.March, 3}, 2, []Item{{0, "cup", 4}, {1, "théière", 1}}},
 		},
 		Waiting: []Item{{2, "mug", 1}},
 		Cost:    2100,
