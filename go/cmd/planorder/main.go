@@ -40,7 +40,7 @@ func run(in io.Reader, out io.Writer) error {
 	if err != nil {
 		return err
 	}
-	_, err = io.WriteString(out, describe(plan))
+	_, err = io.WriteString(out, describe(plan, request.Order.ShipsOn))
 	return err
 }
 
@@ -101,14 +101,18 @@ func cutEscape(text []byte) (number rune, rest []byte) {
 	return 0, text[min(2, len(text)):]
 }
 
-func describe(plan sourcing.Plan) string {
+func describe(plan sourcing.Plan, shipsOn sourcing.Date) string {
 	var text strings.Builder
 	for _, s := range plan.Shipments {
+		leaving := ""
+		if s.Leaves != shipsOn {
+			leaving = fmt.Sprintf("leaving %s, ", s.Leaves)
+		}
 		timing := "on time"
 		if s.DaysLate > 0 {
 			timing = fmt.Sprintf("%d day(s) late", s.DaysLate)
 		}
-		fmt.Fprintf(&text, "%s by %s for %d, arriving %s, %s\n", s.Location, s.Service, s.Cost, s.Arrives, timing)
+		fmt.Fprintf(&text, "%s by %s for %d, %sarriving %s, %s\n", s.Location, s.Service, s.Cost, leaving, s.Arrives, timing)
 		text.WriteString(list(s.Items))
 	}
 	if len(plan.Waiting) > 0 {

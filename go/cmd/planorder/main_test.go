@@ -47,6 +47,36 @@ func TestAFaultyRequestPrintsNoPlan(t *testing.T) {
 	}
 }
 
+//go:embed receipts.json
+var sampleReceipts string
+
+func TestOnlyAShipmentAfterTheShippingDateSaysWhenItLeaves(t *testing.T) {
+	want := ending{stdout: `leeds by ground for 600, arriving 2027-03-04, on time
+  line 0: 3 x mug
+leeds by express for 1200, leaving 2027-03-10, arriving 2027-03-11, 6 day(s) late
+  line 0: 1 x mug
+shipping costs 1800 (best)
+`}
+	if got := runCommand(t, sampleReceipts); got != want {
+		t.Errorf("got %#v", got)
+	}
+}
+
+func TestAFaultyReceiptPrintsNoPlan(t *testing.T) {
+	for _, fault := range []struct{ old, new, message string }{
+		{`"ReadyOn"`, `"Ready"`, `unknown field "Ready"`},
+		{"2027-03-10", "2027-02-30", "day out of range"},
+		{`, "ReadyOn": "2027-03-10"`, "", "ReadyOn for mug at leeds is 0000-00-00"},
+		{`"mug", "Quantity": 10`, `"pot\udce9", "Quantity": 10`, "half of a surrogate pair"},
+		{`"mug", "Quantity": 10, "ReadyOn": "2027-03-10"`, `"pot", "ReadyOn": "soon"`, "can't read the request"},
+	} {
+		got := runCommand(t, strings.Replace(sampleReceipts, fault.old, fault.new, 1))
+		if got.code != 1 || got.stdout != "" || !strings.Contains(got.stderr, fault.message) {
+			t.Errorf("with %s, got %#v", fault.new, got)
+		}
+	}
+}
+
 func TestOnlyOneWholeJSONValueGetsAPlan(t *testing.T) {
 	for at := range len(sampleOrder) + 1 {
 		for _, stray := range []string{"{", "}", "]", "}}", ",", `"`, "x", "{}", sampleOrder} {
@@ -62,7 +92,7 @@ func TestALongPlanIsNotCopiedForEachLine(t *testing.T) {
 	plan := sourcing.Plan{Shipments: make([]sourcing.Shipment, 2000), Waiting: make([]sourcing.Item, 2000)}
 	var before, after runtime.MemStats
 	runtime.ReadMemStats(&before)
-	text := describe(plan)
+	text := describe(plan, sourcing.Date{})
 	runtime.ReadMemStats(&after)
 	if used := after.TotalAlloc - before.TotalAlloc; used > 50*uint64(len(text)) {
 		t.Errorf("it took %d bytes to write %d", used, len(text))
