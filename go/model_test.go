@@ -7,7 +7,6 @@ import (
 	"maps"
 	"slices"
 	"testing"
-	"time"
 )
 
 // Less is better, and an earlier field outranks a later one. Every shipment is charged the split
@@ -24,9 +23,8 @@ func (a score) compare(b score) int {
 		[]int64{b.waiting, b.late, b.daysLate, b.cost, b.shipments})
 }
 
-func scoreOfShipment(request Request, rate Rate, units int64) score {
-	day := func(d Date) int64 { return time.Date(d.Year, d.Month, d.Day, 0, 0, 0, 0, time.UTC).Unix() / 86400 }
-	days := max(0, day(request.Order.ShipsOn)+rate.TransitDays-day(request.Order.PromisedBy))
+func scoreOfShipment(request Request, rate Rate, leaves, units int64) score {
+	days := max(0, leaves+rate.TransitDays-dayOf(request.Order.PromisedBy))
 	return score{late: units * min(days, 1), daysLate: units * days, cost: rate.Cost + request.SplitCost, shipments: 1}
 }
 
@@ -39,7 +37,7 @@ func scoreOfPlan(request Request, plan Plan) score {
 	}
 	total := score{waiting: units(plan.Waiting)}
 	for _, shipment := range plan.Shipments {
-		total = total.plus(scoreOfShipment(request, shipment.Rate, units(shipment.Items)))
+		total = total.plus(scoreOfShipment(request, shipment.Rate, dayOf(shipment.Leaves), units(shipment.Items)))
 	}
 	return total
 }
@@ -80,7 +78,7 @@ func (p place) rate() score { return slices.MinFunc(p.rates, score.compare) }
 func placesOf(request Request) []place {
 	named := map[string]place{}
 	for _, rate := range request.Rates {
-		rates := append(named[rate.Location].rates, scoreOfShipment(request, rate, 1))
+		rates := append(named[rate.Location].rates, scoreOfShipment(request, rate, dayOf(request.Order.ShipsOn), 1))
 		named[rate.Location] = place{rate.Location, map[string]int64{}, rates}
 	}
 	for _, row := range request.Stock {
@@ -133,9 +131,17 @@ func (p place) boxes(pieces []piece) []box {
 	return boxes
 }
 
-// bestScore goes through the places in turn, and keeps the best score for each combination of
-// pieces that could have been sent so far. A combination is a number with a digit for each piece.
 func bestScore(pieces []piece, places []place) score {
+	var choices [][]box
+	for _, place := range places {
+		choices = append(choices, place.boxes(pieces))
+	}
+	return bestOfChoices(pieces, choices)
+}
+
+// bestOfChoices takes at most one box from each place, and keeps the best score for each combination of
+// pieces that could have been sent so far. A combination is a number with a digit for each piece.
+func bestOfChoices(pieces []piece, choices [][]box) score {
 	var start score
 	for _, piece := range pieces {
 		start.waiting += piece.units * piece.wanted
@@ -153,8 +159,7 @@ func bestScore(pieces []piece, places []place) score {
 	}
 
 	best := map[int64]score{0: start}
-	for _, place := range places {
-		boxes := place.boxes(pieces)
+	for _, boxes := range choices {
 		for sent, before := range maps.Clone(best) {
 			for _, b := range boxes {
 				if next, ok := add(sent, b); ok {

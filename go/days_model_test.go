@@ -1,0 +1,116 @@
+package sourcing
+
+// This extends the model in model_test.go to receipts, by trying every day at each location.
+
+import (
+	"fmt"
+	"maps"
+	"math/rand/v2"
+	"slices"
+	"testing"
+)
+
+// schedules returns the best way for a location to send each combination of pieces, over all days.
+func schedules(request Request, spare supply, location string, pieces []piece) []box {
+	best := map[string]box{"": {counts: make([]int64, len(pieces))}}
+	for day, last := dayOf(request.Order.ShipsOn), lastDayOf(request); day <= last; day++ {
+		today := place{name: location, spare: map[string]int64{}}
+		for _, line := range request.Order.Lines {
+			today.spare[line.SKU] = spare(location, line.SKU, day)
+		}
+		for _, rate := range request.Rates {
+			if rate.Location == location {
+				today.rates = append(today.rates, scoreOfShipment(request, rate, day, 1))
+			}
+		}
+
+		earlier := slices.Collect(maps.Values(best))
+		for _, total := range today.boxes(pieces) {
+			key := fmt.Sprint(total.counts)
+			for _, before := range earlier {
+				units := before.score.waiting - total.score.waiting
+				if units == 0 || !slices.EqualFunc(before.counts, total.counts, func(a, b int64) bool { return a <= b }) {
+					continue
+				}
+				rate := today.rate()
+				after := before.score.plus(score{-units, rate.late * units, rate.daysLate * units, rate.cost, 1})
+				if known, ok := best[key]; !ok || after.compare(known.score) < 0 {
+					best[key] = box{total.counts, after}
+				}
+			}
+		}
+	}
+	return slices.Collect(maps.Values(best))
+}
+
+func lastDayOf(request Request) int64 {
+	last := dayOf(request.Order.ShipsOn)
+	for _, receipt := range request.Receipts {
+		last = max(last, dayOf(receipt.ReadyOn))
+	}
+	return last
+}
+
+func bestOverDays(request Request) score {
+	pieces, spare := piecesOf(request.Order.Lines), supplyOf(request)
+	var choices [][]box
+	for _, place := range placesOf(request) {
+		choices = append(choices, schedules(request, spare, place.name, pieces))
+	}
+	return bestOfChoices(pieces, choices)
+}
+
+// A restock describes random orders with receipts.
+type restock struct {
+	shape
+	receipts, days int
+	soldOut        int // The chance, in percent, that a product is on hand nowhere and can't be on time.
+}
+
+func (r restock) request(seed uint64) Request {
+	request, rng := r.shape.request(seed), rand.New(rand.NewPCG(seed, 2))
+	isSoldOut := map[string]bool{}
+	for _, line := range request.Order.Lines {
+		isSoldOut[line.SKU] = rng.IntN(100) < r.soldOut
+	}
+	request.Stock = slices.DeleteFunc(request.Stock, func(row Stock) bool { return isSoldOut[row.SKU] })
+	for range r.receipts {
+		sku, day := oneOf(rng, request.Order.Lines...).SKU, 1+rng.IntN(r.days)
+		if isSoldOut[sku] {
+			day += request.Order.PromisedBy.Day
+		}
+		request.Receipts = append(request.Receipts, Receipt{oneOf(rng, request.Rates...).Location, sku, 1 + rng.Int64N(5), march(day)})
+	}
+	return request
+}
+
+func TestOrdersWithReceiptsOverManyLocationsMatchTheModel(t *testing.T) {
+	t.Parallel()
+	outcomes, late := map[Outcome]int{}, 0
+	for _, r := range []restock{
+		{shape{lines: 6, sets: 1, warehouses: 5, stores: 60}, 200, 30, 0},
+		{shape{lines: 6, sets: 2, warehouses: 5, stores: 60}, 200, 30, 50},
+		{shape{lines: 6, sets: 2, products: 3, stores: 65, isRushed: true}, 200, 30, 50},
+		{shape{lines: 1, extraUnits: 40, stores: 30}, 60, 6, 0},
+		{shape{lines: 12, sets: 5, products: 4, stores: 10}, 40, 8, 40},
+	} {
+		for seed := range uint64(20) {
+			request := r.request(seed)
+			request.SplitCost = int64(seed%2) * 400
+			best := bestOverDays(request)
+			late += int(min(best.late, 1))
+			for _, steps := range []int64{0, 1, 100, 1_000, 10_000, 100_000} {
+				request.SearchSteps = steps
+				plan := checkedPlan(t, request)
+				outcomes[plan.Outcome]++
+				got := scoreOfPlan(request, plan)
+				if !got.isAsGoodAs(plan.Outcome, best) || (steps == 0 && plan.Outcome != Best) {
+					t.Errorf("%+v, seed %d, %d steps: %s with %+v, and the best is %+v", r, seed, steps, plan.Outcome, got, best)
+				}
+			}
+		}
+	}
+	if min(late, outcomes[MaybeCheaper], outcomes[MaybeSooner]) < 30 {
+		t.Errorf("the orders are too easy: %d are late, and the outcomes are %v", late, outcomes)
+	}
+}
