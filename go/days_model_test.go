@@ -114,3 +114,40 @@ func TestOrdersWithReceiptsOverManyLocationsMatchTheModel(t *testing.T) {
 		t.Errorf("the orders are too easy: %d are late, and the outcomes are %v", late, outcomes)
 	}
 }
+
+// chainRestock has three jackets in stock at most of 65 stores. Each of three trousers reaches every
+// store on one day, which is too late for the promise. So very many plans tie on dates.
+func chainRestock(seed uint64, lines []Line) Request {
+	request, rng := Request{Order: orderOf(lines...)}, rand.New(rand.NewPCG(seed, 3))
+	for i := range 65 {
+		store, cost := fmt.Sprint("store", i), 500+rng.Int64N(700)*int64(seed%2)
+		request.Rates = append(request.Rates, Rate{store, "ground", cost, 3}, Rate{store, "express", 2 * cost, 1})
+		for style := range 3 {
+			request.Stock = append(request.Stock, Stock{store, fmt.Sprint("jacket", style), rng.Int64N(5), 0})
+			request.Receipts = append(request.Receipts,
+				Receipt{store, fmt.Sprint("trousers", style), 1 + rng.Int64N(4), march(10 + style*int(seed/2))})
+		}
+	}
+	return request
+}
+
+func TestSuitsThatWaitForAChainWideDeliveryGetTheBestPlan(t *testing.T) {
+	t.Parallel()
+	suit := func(name, style string) []Line {
+		return []Line{{"jacket" + style, 1, name}, {"trousers" + style, 1, name}}
+	}
+	for _, lines := range [][]Line{
+		slices.Concat(suit("a", "0"), suit("b", "1"), suit("c", "2")),
+		slices.Concat(suit("a", "0"), suit("b", "0"), suit("c", "0")),
+		slices.Concat(suit("a", "0"), []Line{{"jacket0", 1, "b"}, {"trousers1", 1, "b"}, {"jacket0", 1, "c"}, {"trousers2", 1, "c"}}),
+		slices.Concat(suit("a", "0"), suit("b", "1"), []Line{{"jacket0", 1, ""}, {"jacket1", 1, ""}}),
+	} {
+		for seed := range uint64(4) {
+			request := chainRestock(seed, lines)
+			plan := checkedPlan(t, request)
+			if got, best := scoreOfPlan(request, plan), bestOverDays(request); got != best || plan.Outcome != Best {
+				t.Errorf("%v, seed %d: %s with %+v, and the best is %+v", lines, seed, plan.Outcome, got, best)
+			}
+		}
+	}
+}

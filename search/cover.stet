@@ -38,6 +38,12 @@ pub fn first(task: Task) -> Cover {
 pub fn improve(task: Task, edit best: Cover, edit budget: Budget) {
   budget.spend(task.groups.sum(group => group.steps_over(task.weights.size)))
   all = task.needs()
+
+  // Sets that hold stock back tie once for each source, and most of those can be dismissed at a
+  // glance.
+  holds_back = task.placements.any(placed => not placed.holds.kept.is_empty())
+  if holds_back and task.one_source_per_wave(all) >= best.weight { return }
+
   search = Search { task, all, float_weights: task.weights.map(weight => F64(weight)) }
   search.run(edit best, edit budget)
 }
@@ -46,6 +52,19 @@ fn Task.needs(self) -> List<Need> {
   var all = List<Need>()
   for at, group in @groups { all.append(needs.of_group(group, @placements[at])) }
   all
+}
+
+// A weight that no cover can get under, since each need takes a source and no two waves share one.
+fn Task.one_source_per_wave(self, all: [Need]) -> i128 {
+  group = @groups[0]
+  var least = List.filled(group.waves.size, i128(0))
+  for need in all {
+    offer = need.offers.min_by(each => @weights[each.source]) else panic("each need can be met")
+    wave = group.wave_of(offer.source)
+    least[wave] = max(least[wave], @weights[offer.source])
+  }
+
+  least.sum()
 }
 
 // Returns the sources that could send all that ships, just as soon.

@@ -30,7 +30,7 @@ pub data Product {
   // What each source can give, if its location sends none on another day.
   spare: List<Int>,
   // What each wave can give that no earlier one can, up to `ordered`.
-  spare_by_wave: List<Int>,
+  spare_by_wave: List<Int> = [],
 }
 
 pub data MatchedSet {
@@ -140,15 +140,38 @@ fn group_of(
       Int(min(inventory.left(from.location, sku, from.day), i128(Int.max_value())))
     })
 
-    products.push(product_of(wanted, spare, waves, days.value))
+    products.push(product_of(wanted, spare))
   }
 
   var sets = parts_by_set.map((name, quantities) => set_of(name, quantities, products, days.value))
   sets.sort_by(set => (-set.parts.sum(part => part.quantity), set.parts[..]))
   var group = Group { products, sets, waves, days, uses_older: List.filled(waves.size, false) }
+  group.defer_idle_parts()
+  group.count_by_wave()
   group.mark_twins()
   group.mark_waves_that_use_older()
   group
+}
+
+// A product that's only in sets is no use to anything until its location holds one of them.
+// Counting it as fresh from then on means that it needn't be held back, which leaves far less to
+// search.
+fn Group.defer_idle_parts(edit self) {
+  if @sets.is_empty() { return }
+
+  var is_useful = @products.map(product => List.filled(@source_count(), product.loose > 0))
+  for set in @sets {
+    for part in set.parts {
+      for source in set.holders { is_useful[part.product][source] = true }
+    }
+  }
+
+  for at, edit product in @products {
+    for source, previous in @days.previous {
+      if is_useful[at][source] or @days.next[source] is none { continue }
+      product.spare[source] = if previous is some(earlier) { product.spare[earlier] } else { 0 }
+    }
+  }
 }
 
 fn Group.mark_twins(edit self) {
@@ -179,20 +202,25 @@ fn Group.mark_waves_that_use_older(edit self) {
   }
 }
 
-fn product_of(lines: [Line], take spare: List<Int>, waves: [Wave], days: Timetable) -> Product {
+fn Group.count_by_wave(edit self) {
+  days = @days.value
+  is_fullest = days.fullest(_ => true)
+  for edit product in @products {
+    product.spare_by_wave = @waves.map(wave => {
+      var units: i128 = 0
+      for source in wave.first..wave.end {
+        if is_fullest[source] { units += days.fresh(product.spare, source) }
+      }
+
+      Int(min(units, i128(product.ordered)))
+    })
+  }
+}
+
+fn product_of(lines: [Line], take spare: List<Int>) -> Product {
   ordered = lines.sum(line => line.quantity)
   loose = lines.sum(line => if line.set is none { line.quantity } else { 0 })
-  is_fullest = days.fullest(_ => true)
-  spare_by_wave = waves.map(wave => {
-    var units: i128 = 0
-    for source in wave.first..wave.end {
-      if is_fullest[source] { units += days.fresh(spare, source) }
-    }
-
-    Int(min(units, i128(ordered)))
-  })
-
-  Product { ordered, loose, spare, spare_by_wave }
+  Product { ordered, loose, spare }
 }
 
 fn set_of(
