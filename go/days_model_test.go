@@ -5,6 +5,7 @@ package sourcing
 import (
 	"fmt"
 	"maps"
+	"math"
 	"math/rand/v2"
 	"slices"
 	"testing"
@@ -148,6 +149,75 @@ func TestSuitsThatWaitForAChainWideDeliveryGetTheBestPlan(t *testing.T) {
 			if got, best := scoreOfPlan(request, plan), bestOverDays(request); got != best || plan.Outcome != Best {
 				t.Errorf("%v, seed %d: %s with %+v, and the best is %+v", lines, seed, plan.Outcome, got, best)
 			}
+		}
+	}
+}
+
+// expectNothingIdle tries to move each piece that's late, or waits, to each place and day that's better.
+func expectNothingIdle(t *testing.T, request Request, plan Plan) {
+	t.Helper()
+	spare, firstDay, lastDay := supplyOf(request), dayOf(request.Order.ShipsOn), lastDayOf(request)
+	fits := func(p piece, from Shipment, location string, day int64) bool {
+		for sku, units := range p.needs {
+			if from.Location == location && dayOf(from.Leaves) <= day {
+				units = 0 // The plan already counts it.
+			}
+			for _, shipment := range plan.Shipments {
+				for _, item := range shipment.Items {
+					if shipment.Location == location && item.SKU == sku && dayOf(shipment.Leaves) <= day {
+						units += item.Quantity
+					}
+				}
+			}
+			if units > spare(location, sku, day) {
+				return false
+			}
+		}
+		return true
+	}
+
+	for _, from := range slices.Concat(plan.Shipments, []Shipment{{DaysLate: math.MaxInt64, Items: plan.Waiting}}) {
+		var lines []Line
+		for _, item := range from.Items {
+			lines = append(lines, request.Order.Lines[item.Line])
+		}
+		for _, p := range piecesOf(lines) {
+			for _, rate := range request.Rates {
+				for day := lastDay; day >= firstDay && fits(p, from, rate.Location, day); day-- {
+					if scoreOfShipment(request, rate, day, 1).daysLate < from.DaysLate {
+						t.Errorf("%v could leave %s after %d days", p.needs, rate.Location, day-firstDay)
+					}
+				}
+			}
+		}
+	}
+}
+
+func TestASearchThatIsCutShortLeavesNoReceiptIdle(t *testing.T) {
+	t.Parallel()
+	inDoubt := 0
+	for seed := range uint64(1000) {
+		request := restock{shape{lines: 26, sets: 11, products: 5, stores: 8}, 50, 8, 30}.request(seed)
+		request.SearchSteps = 1 << (seed % 18)
+		plan := checkedPlan(t, request)
+		expectNothingIdle(t, request, plan)
+		if plan.Outcome == MaybeSooner {
+			inDoubt++
+		}
+	}
+	if inDoubt < 500 {
+		t.Errorf("the orders are too easy: %d have their dates in doubt", inDoubt)
+	}
+}
+
+func BenchmarkABasketWithReceipts(b *testing.B) {
+	requests := make([]Request, 20)
+	for i := range requests {
+		requests[i] = restock{shape{lines: 6, sets: 1, warehouses: 5, stores: 60}, 200, 30, 30}.request(uint64(i))
+	}
+	for i := 0; b.Loop(); i++ {
+		if plan, err := PlanOrder(requests[i%len(requests)]); err != nil || plan.Outcome != Best {
+			b.Fatal(plan.Outcome, err)
 		}
 	}
 }

@@ -88,3 +88,11 @@ func TestAStepTakesAboutAsLongWhateverTheOrder(t *testing.T) {
 		})
 	}
 }
+
+func TestAStepTakesAboutAsLongWithReceipts(t *testing.T) {
+	distant := restock{shape{lines: 100, extraUnits: 20, stores: 30}, 6000, 300, 0}.request(1)
+	distant.Order.PromisedBy = march(150)
+	expectUsualPace(t, distant)
+	expectUsualPace(t, restock{shape{lines: 90, sets: 40, products: 8, stores: 60}, 600, 30, 60}.request(1))
+	expectUsualPace(t, restock{shape{lines: 400, sets: 190, products: 3, stores: 2}, 400, 1000, 0}.request(1))
+}

@@ -21,7 +21,7 @@ pub data Task { groups: [Group], placements: [Placement], weights: [i128], days:
 // everything for less.
 pub fn first(task: Task) -> Cover {
   placements = task.placements.map(placed => placed.homes)
-  spread = task.trimmed(task.needs(), task.days.fullest(_ => true), placements)
+  spread = task.trimmed(task.needs(), task.days.is_fullest, placements)
   able = task.sole_suppliers()
   sole = able.min_by(source => task.weights[source]) else return spread
   if task.weights[sole] >= spread.weight { return spread }
@@ -171,7 +171,7 @@ fn Draft.with_source(self, source: Size, task: Task) -> Draft? {
   }
 
   decisions[source] = :used
-  is_fullest = task.days.fullest(other => decisions[other] is :undecided)
+  is_fullest = task.days.fullest_among(other => decisions[other] is :undecided)
   unmet = try needs.after(@unmet, source, is_fullest, other => decisions[other] is :undecided)
   Draft { decisions, weight: @weight + task.weights[source], unmet }
 }

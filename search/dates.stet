@@ -93,6 +93,9 @@ fn Search.run(edit self, group: Group, edit budget: Budget) {
   }
 }
 
+// Stock that's held is looked up in maps, which takes longer than a look at a number.
+const steps_per_hold = 20
+
 // Places one more set, and returns that with the least delay that it could lead to. Returns none if
 // the set doesn't fit, or the delay is of no interest.
 fn Search.with_next(
@@ -113,14 +116,20 @@ fn Search.with_next(
     }
   }
 
+  budget.spend(steps_per_hold * next.holds.taken.size)
   delay = delay_of(group, try hopeful_draws(group, next))
   if delay > @delay or (delay == @delay and not @wants_ties) { return none }
 
   for source in givers {
     wave = group.waves[group.wave_of(source)]
-    anywhere = group.days.value.fullest(_ => true)
-    :packed(moved) =
-      packing.repack(group, next.homes, next.holds, wave, anywhere, edit budget) else return none
+    :packed(moved) = packing.repack(
+      group,
+      next.homes,
+      next.holds,
+      wave,
+      group.days.is_fullest,
+      edit budget,
+    ) else return none
     next.homes = moved
   }
 
@@ -179,13 +188,14 @@ fn hopeful_draws(group: Group, placed: Placement) -> Draws? {
   // While the rest is shared out, held units count against the waves that they came from.
   shift(edit draws, group, from: placed.holds.kept, to: placed.holds.taken)
   for at, product in group.products {
-    var wanted = product.loose, unused: i128 = 0
+    var wanted = product.loose, unused = 0
     for wave, spare in product.spare_by_wave {
       room = spare - draws[at][wave]
       if room < 0 { return none }
       wanted += released[at][wave]
-      unused += room
-      taken = if group.uses_older[wave] { Int(min(wanted, unused)) } else { min(wanted, room) }
+      unused += min(room, product.ordered - unused)
+      if wanted == 0 { continue }
+      taken = min(wanted, if group.uses_older[wave] { unused } else { room })
       draws[at][wave] += taken
       wanted -= taken
       unused -= taken

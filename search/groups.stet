@@ -157,7 +157,7 @@ fn group_of(
 // Counting it as fresh from then on means that it needn't be held back, which leaves far less to
 // search.
 fn Group.defer_idle_parts(edit self) {
-  if @sets.is_empty() { return }
+  if @sets.is_empty() or @days.repeats.is_empty() { return }
 
   var is_useful = @products.map(product => List.filled(@source_count(), product.loose > 0))
   for set in @sets {
@@ -204,12 +204,11 @@ fn Group.mark_waves_that_use_older(edit self) {
 
 fn Group.count_by_wave(edit self) {
   days = @days.value
-  is_fullest = days.fullest(_ => true)
   for edit product in @products {
     product.spare_by_wave = @waves.map(wave => {
       var units: i128 = 0
       for source in wave.first..wave.end {
-        if is_fullest[source] { units += days.fresh(product.spare, source) }
+        if days.is_fullest[source] { units += days.fresh(product.spare, source) }
       }
 
       Int(min(units, i128(product.ordered)))

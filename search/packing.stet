@@ -11,9 +11,10 @@ pub type Shelves { pub readonly units: List<List<Int>> }
 // one.
 pub fn Shelves.by_wave(group: Group, holds: Holds) -> Shelves {
   days = group.days.value
-  var units = group.products.map(product => {
-    List.filled_by(product.spare.size, source => days.fresh(product.spare, source))
-  })
+  var units = group.products.map(product => product.spare)
+  for product, edit fresh in units {
+    for source in days.repeats { fresh[source] = group.fresh(product, source) }
+  }
 
   for (product, source), taken in holds.taken {
     units[product][source] -= taken
@@ -74,10 +75,11 @@ fn Shelves.first_with_room(self, set: MatchedSet, wanted: Int, sources: [Size]) 
 
 // Sends each set in turn to the first source that still has all of it.
 pub fn first_fit(group: Group) -> Placement {
-  is_fullest = group.days.value.fullest(_ => true)
   var shelves = Shelves.by_day(group), homes: Homes = []
   for set in group.sets {
-    home = copy set.holders.first_where(source => is_fullest[source] and shelves.holds(set, source))
+    home = copy set.holders.first_where(
+      source => group.days.is_fullest[source] and shelves.holds(set, source)
+    )
     if home is some(source) { shelves.send(group.days.value, set, source) }
     homes.push(home)
   }
