@@ -32,6 +32,10 @@ pub spec fn keeps_sets_whole(items: [Item], lines: [Line]) -> Bool {
   }
 }
 
+pub spec fn are_all_in_sets(items: [Item], lines: [Line]) -> Bool {
+  every at, line in lines { line.set is not none or units_of_line(items, at) == 0 }
+}
+
 // What hasn't been put in a box yet: the units of each line, and the spare stock.
 pub data Remains { units: List<Int>, stock: Inventory }
 
@@ -62,6 +66,27 @@ pub spec fn Remains.could_send(self, lines: [Line], line: Line, from: Departure)
 
 spec fn Remains.holds_set(self, lines: [Line], name: Text, from: Departure) -> Bool {
   every sku: Text { @stock.can_spare(from, sku, units_in_set(lines, name, sku)) }
+}
+
+pub proof fn taking_frees_nothing(
+  after: Remains,
+  before: Remains,
+  lines: [Line],
+  items: [Item],
+  from: Departure,
+) {
+  require after.follows(before, items, from), were_ordered(items, lines)
+  claim every name: Text, other: Departure {
+    if after.holds_set(lines, name, other) { before.holds_set(lines, name, other) }
+  }
+
+  claim every line in lines, other: Departure {
+    if after.could_send(lines, line, other) { before.could_send(lines, line, other) }
+  }
+
+  prove every place: Text, sku: Text, day: Int {
+    after.stock.left(place, sku, day) <= before.stock.left(place, sku, day)
+  }
 }
 
 // Takes from one location all that it can give. The sets that were sent there go first, since a
@@ -95,7 +120,7 @@ pub fn Remains.pick_sent(
 ) -> List<Item> {
   proved require @is_from(lines), are_kits_of(kits, lines)
   claim @is_from(lines), @follows(old self, result, from), were_ordered(result, lines)
-  claim keeps_sets_whole(result, lines), every item in result { lines[item.line].set is not none }
+  claim keeps_sets_whole(result, lines), are_all_in_sets(result, lines)
 
   @pick_sets(lines, kits, from, name => homes.get(name) == from)
 }
@@ -109,7 +134,7 @@ fn Remains.pick_sets(
 ) -> List<Item> {
   proved require @is_from(lines), every kit in kits { kit.is_from(lines) }
   claim @is_from(lines), @follows(old self, result, from), were_ordered(result, lines)
-  claim keeps_sets_whole(result, lines)
+  claim keeps_sets_whole(result, lines), are_all_in_sets(result, lines)
   claim every kit in kits {
     not (@has(kit) and may_take(kit.name) and @holds_set(lines, kit.name, from))
   }
@@ -117,12 +142,15 @@ fn Remains.pick_sets(
   var items = List<Item>()
   for at, kit in kits {
     invariant @is_from(lines), @follows(old self, items, from), were_ordered(items, lines)
+    invariant are_all_in_sets(items, lines)
     invariant every seen in kits[..at] {
       not (@has(seen) and may_take(seen.name) and @holds_set(lines, seen.name, from))
     }
 
     if @has(kit) and may_take(kit.name) and kit.fits(@stock, from) {
+      spec before = self
       @take_kit(lines, kit, from)
+      proof taking_frees_nothing(self, before, lines, kit.items, from)
       items.extend(kit.items)
     }
   }

@@ -26,19 +26,37 @@ pub fn Shelf.lowest_from(self, first: Int) -> i128 {
   claim any day: Int { day >= first and result == @on(day) }
 
   var lowest = @on(first)
-  for level in @levels[@levels_by(first)..] { lowest = min(lowest, level.units) }
+  spec var lowest_day = first
+  for at in @levels_by(first)..@levels.size {
+    invariant first <= lowest_day <= Int.max_value(), lowest == @on(lowest_day)
+
+    prove @on(@levels[at].day) == @levels[at].units
+    spec lowest_day = if @levels[at].units < lowest { @levels[at].day } else { lowest_day }
+    lowest = min(lowest, @levels[at].units)
+  }
+
   lowest
 }
 
 // Changes the count on this day and every later one.
 pub fn Shelf.add_from(edit self, first: Int, units: i128) {
+  proved require every day: Int {
+    day < first or i128.min_value() <= @on(day) + units <= i128.max_value()
+  }
+
+  claim never panics
   claim every day: Int {
     @on(day) == (old self).on(day) + if day >= first { units } else { 0 }
   }
 
+  prove every level in @levels { @on(level.day) == level.units }
   at = @levels.partition_point(level => level.day < first)
   if at == @levels.size or @levels[at].day > first {
     @levels.insert(at, Level { day: first, units: @on(first) })
+  }
+
+  prove every i in at..@levels.size {
+    i128.min_value() <= @levels[i].units + units <= i128.max_value()
   }
 
   for edit level in @levels[at..] { level.units += units }

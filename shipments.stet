@@ -10,6 +10,8 @@ import ./picking {
 import ./request { Line }
 import ./sources { Source, are_distinct, are_least_late_first }
 
+part proofs/shipments
+
 pub data Shipment { source: Source, items: List<Item> }
 pub data Allocation { shipments: List<Shipment>, waiting: List<Item> }
 
@@ -76,6 +78,88 @@ pub spec fn could_spare(
   }
 }
 
+// Whether everything is accounted for, in whole sets, and nothing leaves before it's there.
+pub spec fn Allocation.is_feasible(
+  self,
+  lines: [Line],
+  inventory: Inventory,
+  sources: [Source],
+) -> Bool {
+  are_in_order(@shipments)
+    and (every at, line in lines {
+      shipped(@shipments, at) + units_of_line(@waiting, at) == line.quantity
+    })
+    and (every location: Text, sku: Text, day: Int {
+      drawn(@shipments, location, sku, day) <= inventory.left(location, sku, day)
+    })
+    and were_ordered(@waiting, lines)
+    and keeps_sets_whole(@waiting, lines)
+    and are_well_packed(@shipments, lines)
+    and every shipment in @shipments { sources.has(shipment.source) and shipment.items.size >= 1 }
+}
+
+spec fn are_well_packed(shipments: [Shipment], lines: [Line]) -> Bool {
+  every each in shipments {
+    were_ordered(each.items, lines) and keeps_sets_whole(each.items, lines)
+  }
+}
+
+// Whether nothing waits, or is late, that a source could send, or send less late.
+pub spec fn Allocation.leaves_nothing_idle(
+  self,
+  lines: [Line],
+  inventory: Inventory,
+  sources: [Source],
+) -> Bool {
+  every source in sources, at in 0..lines.size {
+    if could_spare(inventory, @shipments, source.departure(), lines, lines[at]) {
+      units_of_line(@waiting, at) == 0 and is_at_most_late(@shipments, at, source.days_late)
+    }
+  }
+}
+
+// Whether a shipment and its location's earlier ones take more of something than it had on this
+// day.
+spec fn Shipment.takes_more_than(self, inventory: Inventory, sent: [Shipment], day: Int) -> Bool {
+  from = @source.departure()
+  any item in @items {
+    drawn(sent, from.location, item.sku, from.day) > inventory.left(from.location, item.sku, day)
+  }
+}
+
+// Whether none of these could have left the day before.
+pub spec fn are_prompt(sent: [Shipment], inventory: Inventory, first_day: Int) -> Bool {
+  every each in sent {
+    day = each.source.departure().day
+    day <= first_day or each.takes_more_than(inventory, sent, day - 1)
+  }
+}
+
+// Whether `earlier` is from the same place, and has all that's there the day before `later`.
+pub spec fn is_just_before(earlier: Departure, later: Departure, inventory: Inventory) -> Bool {
+  earlier.location == later.location and earlier.day < later.day and every sku: Text {
+    inventory.can_spare(earlier, sku, inventory.left(later.location, sku, later.day - 1))
+  }
+}
+
+// Whether each source after the first day has another just before it.
+pub spec fn have_no_gaps(sources: [Source], inventory: Inventory, first_day: Int) -> Bool {
+  every source in sources {
+    source.departure().day <= first_day or any other in sources {
+      is_just_before(other.departure(), source.departure(), inventory)
+    }
+  }
+}
+
+// Whether no location is less late for leaving later.
+pub spec fn only_get_later(sources: [Source]) -> Bool {
+  every a in sources, b in sources {
+    if a.rate.location == b.rate.location and a.departure().day <= b.departure().day {
+      a.days_late <= b.days_late
+    }
+  }
+}
+
 // The claims hold for any routing. Where following it would break one, it's overruled.
 pub fn allocate(
   lines: [Line],
@@ -87,31 +171,13 @@ pub fn allocate(
   proved require every line in lines { line.quantity >= 1 }
   proved require lines.sum(line => line.quantity) <= Int.max_value()
   proved require are_distinct(sources)
+  proved require have_no_gaps(sources, inventory, first_day), only_get_later(sources)
+  proved require every source in sources { source.departure().day >= first_day }
   claim never panics
   claim terminates
-  claim are_in_order(result.shipments)
-  claim every at, line in lines {
-    shipped(result.shipments, at) + units_of_line(result.waiting, at) == line.quantity
-  }
-
-  claim every location: Text, sku: Text, day: Int {
-    drawn(result.shipments, location, sku, day) <= inventory.left(location, sku, day)
-  }
-
-  claim were_ordered(result.waiting, lines), keeps_sets_whole(result.waiting, lines)
-  claim every shipment in result.shipments {
-    sources.has(shipment.source)
-      and shipment.items.size >= 1
-      and were_ordered(shipment.items, lines)
-      and keeps_sets_whole(shipment.items, lines)
-  }
-
-  claim every source in sources, at in 0..lines.size {
-    if could_spare(inventory, result.shipments, source.departure(), lines, lines[at]) {
-      units_of_line(result.waiting, at) == 0
-        and is_at_most_late(result.shipments, at, source.days_late)
-    }
-  }
+  claim result.is_feasible(lines, inventory, sources)
+  claim result.leaves_nothing_idle(lines, inventory, sources)
+  claim are_prompt(result.shipments, inventory, first_day)
 
   sets = kits.gather(lines)
   holding_back(lines, sets, inventory, sources, routing, first_day)
@@ -128,19 +194,31 @@ fn holding_back(
   routing: Routing,
   first_day: Int,
 ) -> Allocation? {
-  var left = Remains { units: lines.map(line => line.quantity), stock: inventory }
-  var boxes = List<Shipment>()
-  for source in in_turn(sources, from => routing.departures.has(from)) {
-    items = left.pick_sent(lines, sets, routing.homes, source.departure())
-    boxes.push(Shipment { source, items })
-  }
+  proved require every line in lines { line.quantity >= 1 }
+  proved require are_kits_of(sets, lines), are_distinct(sources)
+  claim if result is some(got) { got.is_feasible(lines, inventory, sources) }
+  claim if result is some(got) { got.leaves_nothing_idle(lines, inventory, sources) }
+  claim if result is some(got) { are_prompt(got.shipments, inventory, first_day) }
 
+  var left = Remains { units: lines.map(line => line.quantity), stock: inventory }
+  visits = in_turn(sources, from => routing.departures.has(from))
+  boxes = pack_sets(lines, sets, routing.homes, visits, edit left)
   shipments = fill(lines, sets, routing.homes, boxes, edit left)
   if boxes.any(box => box.delays_a_set(sets, sources, left.stock, first_day)) { return none }
   if shipments.any(each => each.could_leave_sooner(inventory, left.stock, first_day)) {
     return none
   }
 
+  prove is_what_remains(left, inventory, shipments)
+  prove every source in sources, at in 0..lines.size {
+    if left.could_send(lines, lines[at], source.departure()) {
+      is_at_most_late(boxes, at, source.days_late)
+    }
+  } by {
+    no_set_is_delayed(lines, sets, boxes, left, source, at)
+  }
+
+  proof drained_leaves_nothing_idle(lines, inventory, sources, boxes, shipments, left)
   Allocation { shipments, waiting: items_left(lines, left.units) }
 }
 
@@ -153,11 +231,52 @@ fn holding_nothing_back(
   routing: Routing,
   first_day: Int,
 ) -> Allocation {
+  proved require every line in lines { line.quantity >= 1 }
+  proved require are_kits_of(sets, lines), are_distinct(sources)
+  proved require have_no_gaps(sources, inventory, first_day), only_get_later(sources)
+  proved require every source in sources { source.departure().day >= first_day }
+  claim result.is_feasible(lines, inventory, sources)
+  claim result.leaves_nothing_idle(lines, inventory, sources)
+  claim are_prompt(result.shipments, inventory, first_day)
+
   var left = Remains { units: lines.map(line => line.quantity), stock: inventory }
   visits = in_turn(sources, from => from.day == first_day and routing.departures.has(from))
   boxes = visits.map(source => Shipment { source, items: [] })
+  proof sorted_go_day_by_day(inventory, sources, visits, boxes, first_day)
   shipments = fill(lines, sets, routing.homes, boxes, edit left)
+  proof drained_leaves_nothing_idle(lines, inventory, sources, boxes, shipments, left)
   Allocation { shipments, waiting: items_left(lines, left.units) }
+}
+
+// Returns a box for each source, with the sets that were sent there.
+fn pack_sets(
+  lines: [Line],
+  sets: [Kit],
+  homes: Map<Text, Departure>,
+  visits: [Source],
+  edit left: Remains,
+) -> List<Shipment> {
+  proved require left.is_from(lines), are_kits_of(sets, lines)
+  claim result.size == visits.size, every turn, box in result { box.source == visits[turn] }
+  claim left.is_from(lines),
+    are_well_packed(result, lines),
+    are_conserved(result, left, [], old left)
+  claim have_whole_lines(result, left),
+    every box in result { picking.are_all_in_sets(box.items, lines) }
+
+  var boxes = List<Shipment>()
+  for turn, source in visits {
+    invariant boxes.size == turn, every i, box in boxes { box.source == visits[i] }
+    invariant left.is_from(lines),
+      are_well_packed(boxes, lines),
+      are_conserved(boxes, left, [], old left)
+    invariant have_whole_lines(boxes, left),
+      every box in boxes { picking.are_all_in_sets(box.items, lines) }
+
+    boxes.push(Shipment { source, items: left.pick_sent(lines, sets, homes, source.departure()) })
+  }
+
+  boxes
 }
 
 // Adds all that it can to each box in turn, and returns those that aren't empty.
@@ -168,15 +287,90 @@ fn fill(
   boxes: [Shipment],
   edit left: Remains,
 ) -> List<Shipment> {
+  proved require left.is_from(lines), are_kits_of(sets, lines)
+  proved require are_in_order(boxes), are_well_packed(boxes, lines), have_whole_lines(boxes, left)
+  claim left.is_from(lines), are_in_order(result), are_well_packed(result, lines)
+  claim every each in result {
+    each.items.size >= 1 and any box in boxes { box.source == each.source }
+  }
+
+  claim are_conserved(result, left, boxes, old left)
+  claim every box in boxes { box.is_drained(lines, boxes, result, left) }
+  claim every day: Int {
+    if go_day_by_day(boxes, (old left).stock, day) { are_prompt(result, (old left).stock, day) }
+  }
+
   var shipments = List<Shipment>()
-  for box in boxes {
-    var items = left.pick(lines, sets, homes, box.source.departure())
-    items.extend(box.items)
-    items.sort_by(item => item.line)
-    if not items.is_empty() { shipments.push(Shipment { source: box.source, items }) }
+  for turn, box in boxes {
+    invariant left.is_from(lines), are_in_order(shipments), are_well_packed(shipments, lines)
+    invariant every each in shipments {
+      each.items.size >= 1 and any i in 0..turn { boxes[i].source == each.source }
+    }
+
+    invariant are_conserved(shipments, left, boxes[..turn], old left), have_whole_lines(boxes, left)
+    invariant every seen in boxes[..turn] { seen.is_drained(lines, boxes, shipments, left) }
+    invariant every day: Int {
+      if go_day_by_day(boxes, (old left).stock, day) {
+        are_prompt(shipments, (old left).stock, day)
+      }
+    }
+
+    spec before = left
+    next = box.filled(lines, sets, homes, edit left)
+    if next.items.is_empty() { continue }
+    prove every day: Int {
+      if go_day_by_day(boxes, (old left).stock, day) {
+        are_prompt(shipments + [next], (old left).stock, day)
+      }
+    } by {
+      day_by_day_is_prompt(lines, boxes, turn, old left, before, shipments, next, day)
+    }
+
+    shipments.push(next)
   }
 
   shipments
+}
+
+fn Shipment.filled(
+  self,
+  lines: [Line],
+  sets: [Kit],
+  homes: Map<Text, Departure>,
+  edit left: Remains,
+) -> Shipment {
+  proved require left.is_from(lines), are_kits_of(sets, lines)
+  proved require were_ordered(@items, lines), keeps_sets_whole(@items, lines)
+  proved require every at, units in left.units { units == 0 or units_of_line(@items, at) == 0 }
+  claim left.is_from(lines), result.source == @source
+  claim were_ordered(result.items, lines), keeps_sets_whole(result.items, lines)
+  claim every at, line in lines {
+    left.units[at] <= (old left).units[at]
+      and left.units[at] + units_of_line(result.items, at)
+        == (old left).units[at] + units_of_line(@items, at)
+      and (left.units[at] == 0 or not left.could_send(lines, line, @source.departure()))
+  }
+
+  claim every location: Text, sku: Text, day: Int {
+    added = units_of_sku(result.items, sku) - units_of_sku(@items, sku)
+    taken = if location == @source.rate.location and day >= @source.departure().day {
+      added
+    } else {
+      0
+    }
+
+    left.stock.left(location, sku, day) + taken == (old left).stock.left(location, sku, day)
+  }
+
+  claim every line in lines, from: Departure {
+    if left.could_send(lines, line, from) { (old left).could_send(lines, line, from) }
+  }
+
+  var items = left.pick(lines, sets, homes, @source.departure())
+  proof picking.taking_frees_nothing(left, old left, lines, items, @source.departure())
+  items.extend(@items)
+  items.sort_by(item => item.line)
+  Shipment { source: @source, items }
 }
 
 // Whether this stock could send one of these sets less late. The set's own parts would come free if
@@ -188,6 +382,13 @@ fn Shipment.delays_a_set(
   stock: Inventory,
   first_day: Int,
 ) -> Bool {
+  proved require every kit in sets { kit.items.size >= 1 }
+  claim result or every kit in sets, other in sources {
+    units_of_line(@items, kit.items[0].line) == 0
+      or other.days_late >= @source.days_late
+      or not kit.fits(stock, other.departure())
+  }
+
   if @items.is_empty() { return false }
 
   from = @source.departure()
@@ -230,8 +431,17 @@ fn in_turn(sources: [Source], is_chosen: pure fn(Departure) -> Bool) -> List<Sou
   claim are_distinct(result), are_least_late_first(result)
   claim every source in sources { result.has(source) },
     every source in result { sources.has(source) }
+  claim every j in 0..result.size, i in 0..j {
+    (a, b) = (result[i].departure(), result[j].departure())
+    result[i].days_late < result[j].days_late
+      or is_chosen(a)
+      or (not is_chosen(b) and a.day <= b.day)
+  }
 
-  sources.sorted_by(source => (source.days_late, not is_chosen(source.departure())))
+  sources.sorted_by(source => {
+    from = source.departure()
+    (source.days_late, if is_chosen(from) { Int.min_value() } else { from.day })
+  })
 }
 
 // Whether everything went where this routing said that it would.

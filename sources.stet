@@ -72,6 +72,19 @@ pub spec fn is_shipping_day(order: Order, receipts: [Receipt], from: Departure) 
   }
 }
 
+pub spec fn has_every_day(
+  order: Order,
+  rates: [Rate],
+  receipts: [Receipt],
+  sources: [Source],
+) -> Bool {
+  every rate in rates, from: Departure {
+    if from.location == rate.location and is_shipping_day(order, receipts, from) {
+      any source in sources { source.departure() == from }
+    }
+  }
+}
+
 // Returns a source for each shipping day at each location that has a rate. The least late come
 // first, and among those the cheapest, which leaves each location's own in order of day. The order
 // of `rates` and `receipts` makes no difference.
@@ -79,14 +92,7 @@ pub fn rank(order: Order, rates: [Rate], receipts: [Receipt] = []) -> List<Sourc
   claim never panics
   claim succeeds == are_usable(order, rates, receipts)
   claim if succeeds { are_distinct(result) and are_least_late_first(result) }
-  claim if succeeds {
-    every rate in rates, from: Departure {
-      if from.location == rate.location and is_shipping_day(order, receipts, from) {
-        any source in result { source.departure() == from }
-      }
-    }
-  }
-
+  claim if succeeds { has_every_day(order, rates, receipts, result) }
   claim if succeeds {
     every source in result {
       is_quoted(order, rates, source)
@@ -97,28 +103,83 @@ pub fn rank(order: Order, rates: [Rate], receipts: [Receipt] = []) -> List<Sourc
 
   for rate in rates { check_rate(order, rate) }
 
-  by_location = rates.group_by(rate => rate.location)
+  by_location = group(rates)
   var best = Map<Departure, Source>()
-  for _, own in by_location {
+  for place, own in by_location {
+    invariant are_sound(order, rates, receipts, best)
+    invariant every location, _ in by_location {
+      _rest.has(location) or best.has(Departure { location, day: order.ships_on.day_number() })
+    }
+
     source = best_source(order, own, order.ships_on) else panic("the rates were checked")
+    proof is_best_of_all(order, own, rates, place, source)
     best[source.departure()] = source
   }
 
   ordered = Set.of(order.lines.map(line => line.sku))
-  for each in receipts {
+  for at, each in receipts {
+    invariant are_sound(order, rates, receipts, best), are_usable(order, rates, receipts[..at])
+    invariant every rate in rates, from: Departure {
+      if from.location == rate.location and is_shipping_day(order, receipts[..at], from) {
+        best.has(from)
+      }
+    }
+
     from = Departure { location: each.location, day: each.ready_on.day_number() }
     if not ordered.has(each.sku) or from.day < order.ships_on.day_number() or best.has(from) {
       continue
     }
 
     own = by_location.get(each.location) else continue
-    best[from] = best_source(order, own, each.ready_on)
+    source = best_source(order, own, each.ready_on)
       else fail Problem.receipt_too_late(each.location, each.sku)
+    proof is_best_of_all(order, own, rates, each.location, source)
+    best[from] = source
   }
 
   var ranked = best.values()
   ranked.sort_with((a, b) => a.is_before(b))
   ranked
+}
+
+spec fn are_sound(
+  order: Order,
+  rates: [Rate],
+  receipts: [Receipt],
+  best: Map<Departure, Source>,
+) -> Bool {
+  every from, source in best {
+    source.departure() == from
+      and is_quoted(order, rates, source)
+      and has_best_rate(order, rates, source)
+      and is_shipping_day(order, receipts, from)
+      and every rate in rates {
+        rate.location != from.location or is_usable(rate, source.leaves)
+      }
+  }
+}
+
+// Whether these are just the rates that a location has, and it has some.
+spec fn are_rates_of(own: [Rate], rates: [Rate], location: Text) -> Bool {
+  own.size >= 1
+    and (every rate in own { rate.location == location and rates.has(rate) })
+    and every rate in rates { rate.location != location or own.has(rate) }
+}
+
+fn group(rates: [Rate]) -> Map<Text, List<Rate>> {
+  claim every rate in rates { result.has(rate.location) }
+  claim every location, own in result { are_rates_of(own, rates, location) }
+
+  rates.group_by(rate => rate.location)
+}
+
+proof fn is_best_of_all(order: Order, own: [Rate], rates: [Rate], location: Text, source: Source) {
+  require are_rates_of(own, rates, location), every rate in own { is_usable(rate, source.leaves) }
+  require is_quoted(order, own, source), has_best_rate(order, own, source)
+  claim source.rate.location == location,
+    is_quoted(order, rates, source),
+    has_best_rate(order, rates, source)
+  claim every rate in rates { rate.location != location or is_usable(rate, source.leaves) }
 }
 
 fn check_rate(order: Order, rate: Rate) {
@@ -130,8 +191,27 @@ fn check_rate(order: Order, rate: Rate) {
 
 // Chooses among one location's rates. Returns none if any would arrive after the year 9999.
 fn best_source(order: Order, rates: [Rate], leaves: Date) -> Source? {
+  proved require rates.size >= 1, every rate in rates { is_usable(rate, order.ships_on) }
+  proved require every rate in rates { rate.location == rates[0].location }
+  proved require leaves.day_number() >= order.ships_on.day_number()
+  claim (result is not none) == every rate in rates { is_usable(rate, leaves) }
+  claim if result is some(source) {
+    source.leaves == leaves
+      and is_quoted(order, rates, source)
+      and has_best_rate(order, rates, source)
+  }
+
   var best: Source? = none
-  for rate in rates {
+  for at, rate in rates {
+    invariant every seen in rates[..at] { is_usable(seen, leaves) }
+    invariant if best is some(source) {
+      source.leaves == leaves
+        and is_quoted(order, rates, source)
+        and has_best_rate(order, rates[..at], source)
+    } else {
+      at == 0
+    }
+
     arrives = try leaves.plus_days(rate.transit_days)
     days_late = max(0, arrives.day_number() - order.promised_by.day_number())
     source = Source { rate, leaves, arrives, days_late }

@@ -1,5 +1,8 @@
 // Decides which warehouses and stores should fill each line of an order.
-import ./inventory { Departure, Inventory, is_ordered, is_sound, received, unprotected }
+import time { Date }
+import ./inventory {
+  Departure, Inventory, are_positive, is_ordered, is_sound, received, unprotected,
+}
 import ./kits { units_in_set }
 import ./picking { Item, keeps_sets_whole, units_of_line, units_of_sku, were_ordered }
 import ./request { Line, Options, Order, Problem, Rate, Receipt, Stock }
@@ -7,7 +10,9 @@ import ./search/route { Outcome }
 import ./shipments {
   Allocation, Shipment, are_in_order, could_spare, drawn, is_at_most_late, shipped,
 }
-import ./sources { are_usable, has_best_rate, is_quoted, lateness }
+import ./sources {
+  Source, are_usable, has_best_rate, has_every_day, is_quoted, is_shipping_day, lateness,
+}
 
 part proofs/sourcing
 
@@ -30,7 +35,7 @@ spec fn is_well_formed(
   order.lines.all(line => line.quantity >= 1)
     and order.lines.sum(line => line.quantity) <= Int.max_value()
     and is_sound(stock, order.lines)
-    and (every each in receipts { each.quantity >= 1 or not is_ordered(order.lines, each.sku) })
+    and are_positive(receipts, order.lines)
     and are_usable(order, rates, receipts)
     and options.split_cost >= 0
     and options.search_steps >= 0
@@ -231,7 +236,18 @@ export fn plan(
   ranked = sources.rank(order, rates, receipts)
   choice = route.choose(order.lines, inventory, ranked, options)
   first_day = order.ships_on.day_number()
+  proof ranked_have_no_gaps(order, stock, rates, receipts, inventory, ranked)
   allocation = shipments.allocate(order.lines, inventory, ranked, choice.routing, first_day)
+  prove every rate in rates, at in 0..order.lines.size, from: Departure {
+    if can_leave(order, rate, from)
+        and could_send(stock, receipts, allocation.shipments, from, order.lines, order.lines[at]) {
+      units_of_line(allocation.waiting, at) == 0
+        and is_at_most_late(allocation.shipments, at, lateness(order, rate, from.day))
+    }
+  } by {
+    no_day_is_idle(order, stock, rates, receipts, inventory, ranked, allocation, rate, from, at)
+  }
+
   prove every rate in rates, from: Departure {
     if can_leave(order, rate, from) and holds_all(stock, receipts, from, order.lines) {
       allocation.waiting.is_empty() and every shipment in allocation.shipments {
@@ -239,6 +255,7 @@ export fn plan(
       }
     }
   } by {
+    nothing_leaves_later(stock, receipts, inventory, allocation, from, order.lines, first_day)
     one_location_is_enough(
       stock,
       receipts,
@@ -249,7 +266,13 @@ export fn plan(
     )
   }
 
-  proof costs_at_most_all_rates(allocation.shipments, rates)
+  prove every location: Text, sku: Text {
+    if is_ordered(order.lines, sku) { is_from_one_row(stock, location, sku) }
+  } by {
+    one_row_counts(stock, order.lines, location, sku)
+  }
+
+  proof costs_at_most_all(order, allocation.shipments, rates, rates, receipts)
   cost = Int.of(allocation.shipments.sum(each => i128(each.source.rate.cost))) else fail :too_costly
   Plan {
     shipments: allocation.shipments,
