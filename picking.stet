@@ -83,10 +83,6 @@ pub proof fn taking_frees_nothing(
   claim every line in lines, other: Departure {
     if after.could_send(lines, line, other) { before.could_send(lines, line, other) }
   }
-
-  prove every place: Text, sku: Text, day: Int {
-    after.stock.left(place, sku, day) <= before.stock.left(place, sku, day)
-  }
 }
 
 // Takes from one location all that it can give. The sets that were sent there go first, since a
@@ -142,7 +138,6 @@ fn Remains.pick_sets(
   var items = List<Item>()
   for at, kit in kits {
     invariant @is_from(lines), @follows(old self, items, from), were_ordered(items, lines)
-    invariant are_all_in_sets(items, lines)
     invariant every seen in kits[..at] {
       not (@has(seen) and may_take(seen.name) and @holds_set(lines, seen.name, from))
     }

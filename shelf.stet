@@ -30,7 +30,6 @@ pub fn Shelf.lowest_from(self, first: Int) -> i128 {
   for at in @levels_by(first)..@levels.size {
     invariant first <= lowest_day <= Int.max_value(), lowest == @on(lowest_day)
 
-    prove @on(@levels[at].day) == @levels[at].units
     spec lowest_day = if @levels[at].units < lowest { @levels[at].day } else { lowest_day }
     lowest = min(lowest, @levels[at].units)
   }

@@ -265,14 +265,7 @@ fn pack_sets(
     every box in result { picking.are_all_in_sets(box.items, lines) }
 
   var boxes = List<Shipment>()
-  for turn, source in visits {
-    invariant boxes.size == turn, every i, box in boxes { box.source == visits[i] }
-    invariant left.is_from(lines),
-      are_well_packed(boxes, lines),
-      are_conserved(boxes, left, [], old left)
-    invariant have_whole_lines(boxes, left),
-      every box in boxes { picking.are_all_in_sets(box.items, lines) }
-
+  for source in visits {
     boxes.push(Shipment { source, items: left.pick_sent(lines, sets, homes, source.departure()) })
   }
 
@@ -302,18 +295,14 @@ fn fill(
 
   var shipments = List<Shipment>()
   for turn, box in boxes {
-    invariant left.is_from(lines), are_in_order(shipments), are_well_packed(shipments, lines)
     invariant every each in shipments {
       each.items.size >= 1 and any i in 0..turn { boxes[i].source == each.source }
     }
 
     invariant are_conserved(shipments, left, boxes[..turn], old left), have_whole_lines(boxes, left)
+
+    // Stock only goes down, so a source that's been drained stays that way.
     invariant every seen in boxes[..turn] { seen.is_drained(lines, boxes, shipments, left) }
-    invariant every day: Int {
-      if go_day_by_day(boxes, (old left).stock, day) {
-        are_prompt(shipments, (old left).stock, day)
-      }
-    }
 
     spec before = left
     next = box.filled(lines, sets, homes, edit left)

@@ -266,12 +266,6 @@ export fn plan(
     )
   }
 
-  prove every location: Text, sku: Text {
-    if is_ordered(order.lines, sku) { is_from_one_row(stock, location, sku) }
-  } by {
-    one_row_counts(stock, order.lines, location, sku)
-  }
-
   proof costs_at_most_all(order, allocation.shipments, rates, rates, receipts)
   cost = Int.of(allocation.shipments.sum(each => i128(each.source.rate.cost))) else fail :too_costly
   Plan {

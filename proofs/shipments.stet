@@ -108,9 +108,6 @@ proof fn could_send_any_of(left: Remains, lines: [Line], items: [Item], from: De
   require every sku: Text { left.stock.can_spare(from, sku, units_of_sku(items, sku)) }
   claim left.could_send(lines, lines[items[0].line], from)
 
-  prove units_of_sku(items, items[0].sku) >= 1
-  prove units_of_line(items, items[0].line) >= 1
-
   name = lines[items[0].line].set else return
   prove every at, line in lines {
     units_of_line(items, at) >= if line.set == name { line.quantity } else { 0 }
@@ -237,8 +234,6 @@ proof fn drained_leaves_nothing_idle(
     if could_spare(inventory, sent, source.departure(), lines, lines[at]) {
       left.units[at] == 0 and is_at_most_late(sent, at, source.days_late)
     }
-  } by {
-    prove left.could_send(lines, lines[at], source.departure())
   }
 }
 
@@ -263,10 +258,6 @@ proof fn no_set_is_delayed(
   }
 
   claim is_at_most_late(boxes, at, source.days_late)
-
-  kit = sets.first_where(each => lines[at].set == each.name) else return
-  prove kit.fits(left.stock, source.departure())
-  prove lines[kit.items[0].line].set == lines[at].set
 }
 
 proof fn sorted_go_day_by_day(
@@ -287,28 +278,4 @@ proof fn sorted_go_day_by_day(
   require boxes.size == visits.size,
     every turn, box in boxes { box.source == visits[turn] and box.items.is_empty() }
   claim go_day_by_day(boxes, inventory, first_day)
-
-  prove every j in 0..visits.size, i in 0..j {
-    visits[i].rate.location != visits[j].rate.location
-      or visits[i].departure().day <= visits[j].departure().day
-  }
-
-  prove every turn, box in boxes {
-    if box.source.departure().day > first_day {
-      any i in 0..turn {
-        is_just_before(boxes[i].source.departure(), box.source.departure(), inventory)
-      }
-    }
-  } by {
-    prove sources.has(visits[turn])
-    prove any other in visits {
-      is_just_before(other.departure(), box.source.departure(), inventory)
-    }
-
-    if visits.find_where(
-      other => is_just_before(other.departure(), box.source.departure(), inventory)
-    ) is some(at) {
-      prove at < turn and boxes[at].source == visits[at]
-    }
-  }
 }

@@ -25,8 +25,6 @@ proof fn costs_at_most_all(
     <= unused.sum(rate => rate.cost) + receipts.sum(each => cost_at(rates, each.location))
   decreases sent.size
 
-  prove every each in receipts { cost_at(rates, each.location) >= 0 }
-
   last = sent.last() else return
   from = last.source.departure()
   if from.day == order.ships_on.day_number() {
@@ -36,7 +34,6 @@ proof fn costs_at_most_all(
     at = receipts.find_where(
       each => each.location == from.location and each.ready_on.day_number() == from.day
     ) else return
-    prove last.source.rate.cost <= cost_at(rates, from.location)
     costs_at_most_all(order, sent[..sent.size - 1], unused, rates, receipts.without(at))
   }
 }
@@ -158,8 +155,6 @@ proof fn could_spare_sooner(
     if day <= from.day {
       drawn(sent, from.location, sku, day) <= drawn(sent, from.location, sku, from.day)
     }
-  } by {
-    shipments.drawn_only_grows(sent, order.lines, from.location, sku, day, from.day)
   }
 }
 
@@ -205,27 +200,6 @@ proof fn no_day_is_idle(
   )
   source = ranked.first_where(each => each.departure() == sooner) else return
   prove source.days_late <= lateness(order, rate, from.day)
-}
-
-spec fn is_from_one_row(stock: [Stock], location: Text, sku: Text) -> Bool {
-  units = unprotected(stock, location, sku)
-  (units == 0 or any row in stock { row.location == location and row.sku == sku })
-    and every row in stock {
-      if row.location == location and row.sku == sku {
-        row.protected >= 0 and units == row.on_hand - row.protected
-      }
-    }
-}
-
-// An ordered product has at most one row at a location.
-proof fn one_row_counts(stock: [Stock], lines: [Line], location: Text, sku: Text) {
-  require is_sound(stock, lines), is_ordered(lines, sku)
-  claim is_from_one_row(stock, location, sku)
-  decreases stock.size
-
-  if stock.size > 0 {
-    one_row_counts(stock[..stock.size - 1], lines, location, sku)
-  }
 }
 
 // Once a location has the whole order, it has nothing to wait for.
@@ -293,8 +267,6 @@ proof fn sent_is_bounded(got: Allocation, location: Text, lines: [Line], at: Int
       each.source.rate.location == location or units_of_line(each.items, at) == 0
     }
   }
-
-  prove every each in got.shipments { units_of_line(each.items, at) >= 0 }
 }
 
 proof fn drawn_by_line(sent: [Shipment], location: Text, lines: [Line], sku: Text) {
@@ -363,8 +335,6 @@ proof fn the_rest_is_left(
   } by {
     the_rest_is_undrawn(got, from.location, lines, at, part.sku)
     shipments.drawn_only_grows(sent, lines, from.location, part.sku, day, Int.max_value())
-    prove received(receipts, from.location, part.sku, from.day)
-      <= received(receipts, from.location, part.sku, day)
   }
 }
 
