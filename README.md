@@ -1,9 +1,10 @@
 # Order Sourcing Planner
 
 A library, written in Stet and called from Go, that decides which warehouses and stores should fill
-each line of an order. Pass it the order, a stock snapshot, and each location's shipping rates to
-this customer. It returns shipments with arrival dates, and the items that must wait. It reserves
-nothing and keeps no state, so any number of goroutines may call it at once.
+each line of an order. Pass it the order, a stock snapshot, any receipts that are on their way, and each
+location's shipping rates to this customer. It returns shipments with the days that they leave and
+arrive, and the items that must wait. It reserves nothing and keeps no state, so any number of
+goroutines may call it at once.
 
 ## Build it and try it
 You need Stet, Go 1.24 or later, and a C compiler for cgo.
@@ -28,9 +29,27 @@ shipping costs 2500 (best)
 The suit goes by express, because ground would miss the promise. One tie waits, because Perth's other
 two are protected.
 
+A request may also list stock that's on its way. In [receipts.json](go/cmd/planorder/receipts.json), Leeds
+can spare three of four mugs, and has more coming:
+
+```json
+"Receipts": [{"Location": "leeds", "SKU": "mug", "Quantity": 10, "ReadyOn": "2027-03-10"}]
+```
+```sh
+go run ./cmd/planorder < cmd/planorder/receipts.json
+```
+```text
+leeds by ground for 600, arriving 2027-03-04, on time
+  line 0: 3 x mug
+leeds by express for 1200, leaving 2027-03-10, arriving 2027-03-11, 6 day(s) late
+  line 0: 1 x mug
+shipping costs 1800 (best)
+```
+If they were ready on 03-02, all four would leave together that day, and still keep the promise.
+
 planorder is stricter about text than the library. It can't read input that isn't UTF-8, or that has an
-unpaired surrogate escape such as `\udce9`, even in a row for a product that wasn't ordered. It says so on
-standard error, prints no plan and exits with 1.
+unpaired surrogate escape such as `\udce9`, or a date that doesn't exist, even in a row or a receipt for
+a product that wasn't ordered. It says so on standard error, prints no plan and exits with 1.
 
 ## Call it from Go
 Add the `go` folder to your module, with its real path in place of `../planner/go`:
@@ -59,8 +78,12 @@ fmt.Println("waiting", plan.Waiting) // waiting [{0 mug 1}]
 Give lines the same `Set` to make them a matched set. A location may have several rates, and one with
 none ships nothing. The error for a faulty request wraps `ErrInvalidRequest`.
 
-Orders can share a snapshot, since a call never changes it. A stock row only counts if its SKU matches
-a line's, byte for byte. The others are ignored whatever is wrong with them, even text that isn't UTF-8.
+`Receipts` are on top of `Stock`. By any day, a location can spare its count, plus the receipts that are
+ready, less its protected stock. It may ship on several days, and each shipment says when it `Leaves`.
+
+Orders can share a snapshot and receipts, since a call never changes them. A stock row or a receipt only
+counts if its SKU matches a line's, byte for byte. The others are ignored whatever is wrong with them,
+even text that isn't UTF-8.
 
 [go/sourcing.go](go/sourcing.go) describes each field, and [NOTES.md](NOTES.md) has the finer rules.
 
@@ -73,8 +96,8 @@ Each of these only breaks ties in the ones before it:
 4. The lowest shipping cost, counting `SplitCost` for each shipment after the first.
 5. The fewest shipments.
 
-It settles the dates first, and then looks for the cheapest locations that keep them. Each of the two
-searches stops after `SearchSteps`, and `plan.Outcome` says whether one was cut short:
+It settles the dates first, and then looks for the cheapest places and days that keep them. Each of the
+two searches stops after `SearchSteps`, and `plan.Outcome` says whether one was cut short:
 
 | Outcome | Meaning |
 |-|-|
@@ -91,41 +114,54 @@ These are mean times for random orders, from `go test -bench .` on one core:
 | 200 | 104 | 13 ms | `Best` |
 | 1,000 | 520 | 250 ms | `MaybeCheaper` |
 
+Those have no receipts. Six lines, with 65 locations and 200 receipts over a month, take about 1 ms and
+come out `Best`. That can rise to 50 ms if two or three sets wait for parts that every store gets at once.
+
 Short orders can be hard too, if different sets share a product that each store has little of. Of 1,000
 such orders of twelve sets, 113 cost more than they had to, by up to 22%, and 2 could have shipped more
 or sooner. Their `Outcome` said so. Using up the default limit takes from 0.1 s to about 2 s, and with
 thousands of sets up to 200 MB. Both grow with `SearchSteps`, and a call can't be canceled.
 
+Some work isn't limited by `SearchSteps`, and can grow with the square of the number of days on which a
+location gets one product. That includes finding the dates for a set that shares a product with loose lines
+only. It took 22 s for a set so large that it needed 13,000 days' receipts.
+
 ## What's proved, and what's tested
 **Proved** of every plan that the library returns, whatever its outcome ([sourcing.stet](sourcing.stet)):
 - On each line, what ships and what waits add up to what was ordered. The plan has nothing else in it,
   and no empty shipment.
-- No location is drawn below its protected stock, or asked for more than it has.
+- Nothing leaves before it's there. By the end of any day, a location has sent no more than it can spare
+  by then, so it's never drawn below its protected stock.
+- No shipment leaves before the shipping date. It only leaves after it if its location couldn't spare its
+  items the day before, on top of its earlier shipments.
 - A matched set leaves whole in one shipment, or waits whole.
-- Nothing waits while a location with a rate has it left to spare. For a set, that means all of it.
-- Nothing is late while a location has it left to spare and could send it less late, at any price.
-- If one location with a rate can spare the whole order, nothing waits, and nothing is more days late
-  than it would be from there. So if that location can keep the promise, the plan keeps it.
-- No location ships twice, and the least late shipments come first.
+- Nothing waits while a location with a rate has it left to spare on any day. For a set, that means all
+  of it.
+- Nothing is late while a location has it left to spare and could send it less late, on any day and at
+  any price.
+- If one location with a rate can spare the whole order by some day, nothing waits, and nothing is more
+  days late than it would be from there. So if that location can keep the promise, the plan keeps it.
+- No location ships twice on one day, and the least late shipments come first.
 - Each shipment uses one of your rates, with the right arrival date and days late, and the plan's cost
   is the sum of their prices.
-- No other rate from a shipment's location is less late, or as late and cheaper, or the same on both
-  and faster.
+- No other rate from a shipment's location is less late on that day, or as late and cheaper, or the
+  same on both and faster.
 - A plan only says `Best` or `MaybeCheaper` if the search said so, and the plan passed a check that it
   followed the search. That the search and the check are right is only tested.
 
 It's also proved that a faulty request never gets a plan, and that a well-formed one isn't refused,
-whatever is wrong with the rows for products that weren't ordered. The one exception is that it may be
-refused as too costly if all of its rates together come to more than 64 bits hold. Those proofs start
-after the Go package has left those rows out, and has refused an invalid date, or text that isn't UTF-8
-in the rest of the request.
+whatever is wrong with the rows and receipts for products that weren't ordered. The one exception is that
+it may be refused as too costly if its rates come to more than 64 bits hold, counting each once, and again
+for each receipt at its location. Those proofs start after the Go package has left those rows and receipts
+out, and has refused an invalid date, or text that isn't UTF-8 in the rest of the request.
 
 **Where the proofs stop:**
-- "Left to spare" means above the protected stock, after the plan's own shipments. The proofs don't say
-  whether more could ship, or sooner, if a set and another line or set traded stock.
-- Nothing is proved about the search in search/, and no proof relies on it. It only proposes locations,
-  and [shipments.stet](shipments.stet) overrules a proposal that would break a rule above. The plan then
-  says `MaybeSooner`. No test has seen that happen to a search that finished.
+- "Left to spare" means above the protected stock, after the plan's own shipments, including those on later
+  days. The proofs don't say whether more could ship, or sooner, if a set and another line or set traded
+  stock, or if part of a late shipment left the same place on an earlier day.
+- Nothing is proved about the search in search/, and no proof relies on it. It only proposes places and
+  days, and [shipments.stet](shipments.stet) overrules a proposal that would break a rule above. The
+  plan then says `MaybeSooner`. No test has seen that happen to a search that finished.
 - Reading a request and building its shipments are proved not to panic. That the search doesn't panic,
   and that it ends, is only tested. After a panic you'd get an error and no plan.
 
@@ -144,12 +180,17 @@ in the rest of the request.
   | Five lines of 20 units or more | 96 | The dates, and that replacing one shipment saves nothing | [go/size_test.go](go/size_test.go) |
   | The same, all on time and for different products | 96 | The cost | [go/bulk_model_test.go](go/bulk_model_test.go) |
   | 400 lines, with the search cut short | 98 | The dates | [go/size_test.go](go/size_test.go) |
+  | A few lines or sets, with up to 11 receipts | 3 | Everything, with the search cut short too | [receipts.tests](receipts.tests) |
+  | Up to 12 lines, with 40 to 200 receipts | 10 to 65 | Everything, with the search cut short too | [go/days_model_test.go](go/days_model_test.go) |
 
+- That adding a receipt never makes the best plan worse.
+- That no unit or set in a late shipment could leave the same place less late, whatever the outcome.
 - That no plan costs more than one shipment of the whole order that's as soon, whatever its outcome.
 - That `SearchSteps` bounds a search's time, and that a thread with 128 KB of stack is enough.
-- That the earlier of two loose lines gets the stock first, that the order of the stock and rates makes
-  no difference, and that a refusal names the right fault.
-- That rows for other products never change the plan or the error, and that the snapshot isn't changed.
+- That the earlier of two loose lines gets the stock first, that the order of the stock, receipts and
+  rates makes no difference, and that a refusal names the right fault.
+- That rows and receipts for other products never change the plan or the error, and that the caller's
+  aren't changed.
 - That planorder refuses badly encoded input, and never takes two different names for one.
 - The Go package, including its choice of rows, its checks of dates and text, and concurrent calls. Run
   `go test ./...` in `go`.

@@ -87,7 +87,6 @@ pub proof fn taking_frees_nothing(
 
 // Takes from one location all that it can give. The sets that were sent there go first, since a
 // loose line could use up one of their parts. Any other set only gets what nothing else wanted.
-// That doesn't disturb a finished search, which sends each set to the first source that has room.
 pub fn Remains.pick(
   edit self,
   lines: [Line],

@@ -61,6 +61,8 @@ type Branch { placed: Placement, choices: Homes, tried: Size = 0 }
 
 fn Branch.new(group: Group, take placed: Placement, last_choice: Size?) -> Branch {
   var choices = choices_for_next(group, placed.homes)
+
+  // Swapping twins changes nothing, so a twin starts from the choice that the one before it made.
   if group.sets[placed.homes.size].is_twin and choices.find(last_choice) is some(at) {
     choices.remove_range(0, at)
   }
