@@ -1,17 +1,25 @@
 # Notes
 
 ## Open questions
-None.
+**May the rate ceiling make a shipment miss its promise?** The ceiling's ticket passes over a rate above the
+ceiling without exception, but SPEC.md and rule 4 put the promise before any saving. The ticket doesn't mention
+them, and in its cases only shipments that are late anyway are slowed. So the promise wins: a rate is never passed
+over on a day when it would arrive on time. If ground for 600 would be late, and only air for 3600 is on time, a
+ceiling of 1000 still pays 3600. For a hard cap, the owner would have to change SPEC.md and rule 4.
+
+Such a rate competes on price like any other, so one on-time shipment for 1500 beats two for 900 each, under a
+ceiling of 1000. Keeping it as a last resort would break rules 7 and 12: a receipt that made the two possible
+would raise the cost from 1500 to 1800.
 
 ## Rules that must always hold
 1. On every line, what ships and what waits add up to what was ordered.
 2. Nothing leaves before it's there. By the end of any day, a location has sent no more of a product than it
    can spare by then: its count, plus the receipts that are ready, less its protected stock, or else nothing.
 3. A matched set leaves whole in one shipment, or waits whole.
-4. A promise is never missed to save on shipping.
+4. A promise is never missed to save on shipping, whatever the rate ceiling.
 5. Nothing waits that could have shipped.
 6. A shipment's price and arrival date come from a rate that the caller gave, and a late one says so.
-7. Shipping costs no more than the rules above make necessary.
+7. Shipping costs no more than the rules above make necessary, at the rates that aren't passed over.
 8. A location sends at most one shipment on any day. Each leaves on the first day, from the shipping date on,
    that the location can spare its items on top of its earlier shipments.
 9. In a call from Go, adding or removing stock rows or receipts for products that weren't ordered never
@@ -19,11 +27,15 @@ None.
 10. A call never changes the caller's snapshot or receipts.
 11. Two different names are never taken for the same product, location or set.
 12. Adding a receipt never makes the best plan worse, by the five priorities.
+13. No shipment uses a rate that's passed over. That's one that costs more than the ceiling, costs more than
+    another of its location's rates, and would be late on that day.
+14. The best plan ships as many units with a ceiling as without one, and as many of them on time.
 
 Rules 4, 5 and 7 take a search, whose work is limited. A plan's `Outcome` has to say when the limit
 left one in doubt: `MaybeCheaper` for rule 7, and `MaybeSooner` for all three. Even then, nothing may
 wait or be late while the plan leaves stock or a receipt that could send it, or send it less late.
 Nor may the plan be worse than sending the whole order from one location, on any day that it can spare it.
+Both comparisons leave out the rates that are passed over.
 
 ## Other rules
 - A late delivery beats a wait, also where matched sets compete for stock. As many units ship as can, even
@@ -48,11 +60,12 @@ Nor may the plan be worse than sending the whole order from one location, on any
 - A promised date that's before the shipping date is accepted, and makes every shipment late.
 - An order with no lines gets an empty plan.
 - Names are compared exactly, so `Leeds` and `leeds` are different locations.
-- A request is refused for a quantity below 1, a negative cost, transit time or limit, an invalid date,
+- A request is refused for a quantity below 1, a negative cost, transit time, limit or ceiling, an invalid date,
   an arrival after the year 9999, a line or rate with text that isn't UTF-8, or units or costs whose total
   overflows 64 bits.
 - It's also refused if an ordered product has negative protected stock, two rows at one location, or a row
   with text that isn't UTF-8.
 - And it's refused if a receipt for an ordered product has a quantity below 1, an invalid date, text that isn't
   UTF-8, or a date from which one of its location's rates would arrive after the year 9999.
+- A rate that's passed over is checked like any other, also against its location's receipts.
 - Lines are numbered from 0, in plans and in errors.
