@@ -32,6 +32,9 @@ pub data Options {
   // A limit on the work of a search. It's a count and not a time, so that a request always gets the
   // same plan.
   search_steps: Int = default_search_steps,
+  // The most to pay for one shipment that's late anyway, unless its location has nothing cheaper.
+  // 0 is no ceiling.
+  rate_ceiling: Int = 0,
 }
 
 pub type Problem =
@@ -46,6 +49,7 @@ pub type Problem =
   | negative_search_steps
   | receipt_not_positive(location: Text, sku: Text)
   | receipt_too_late(location: Text, sku: Text)
+  | negative_rate_ceiling
 
 pub Problem is Shown {
   fn text(self) -> Text {
@@ -64,6 +68,7 @@ pub Problem is Shown {
         "the quantity of a receipt of {sku} at {location} must be at least 1"
       :receipt_too_late(location, sku) =>
         "a receipt of {sku} at {location} could arrive after the year 9999"
+      :negative_rate_ceiling => "the rate ceiling is negative"
     }
   }
 }
@@ -87,4 +92,5 @@ pub fn check_options(options: Options) {
 
   if options.split_cost < 0 { fail Problem.negative_split_cost }
   if options.search_steps < 0 { fail Problem.negative_search_steps }
+  if options.rate_ceiling < 0 { fail Problem.negative_rate_ceiling }
 }

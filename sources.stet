@@ -41,16 +41,39 @@ pub spec fn is_quoted(order: Order, rates: [Rate], source: Source) -> Bool {
     and source.days_late == lateness(order, source.rate, source.leaves.day_number())
 }
 
-// Whether no other rate from the same location is less late on that day, or as late and cheaper, or
-// ties on both and is faster.
-pub spec fn has_best_rate(order: Order, rates: [Rate], source: Source) -> Bool {
+// Whether the ceiling rules out this rate on that day. It never rules out one that keeps the
+// promise, or a location's lowest price.
+pub spec fn is_passed_over(
+  order: Order,
+  rates: [Rate],
+  ceiling: Int,
+  rate: Rate,
+  day: Int,
+) -> Bool {
+  0 < ceiling < rate.cost
+    and lateness(order, rate, day) > 0
+    and any other in rates { other.location == rate.location and other.cost < rate.cost }
+}
+
+// Whether its rate isn't passed over, and none of its location's others that remain is less late on
+// that day, or as late and cheaper, or ties on both and is faster.
+pub spec fn has_best_rate(order: Order, rates: [Rate], ceiling: Int, source: Source) -> Bool {
+  not is_passed_over(order, rates, ceiling, source.rate, source.leaves.day_number())
+    and every other in rates { is_as_good_as(order, rates, ceiling, source, other) }
+}
+
+spec fn is_as_good_as(
+  order: Order,
+  rates: [Rate],
+  ceiling: Int,
+  source: Source,
+  other: Rate,
+) -> Bool {
   chosen = source.rate
   day = source.leaves.day_number()
-  every other in rates {
-    if other.location == chosen.location {
-      (lateness(order, chosen, day), chosen.cost, chosen.transit_days)
-        <= (lateness(order, other, day), other.cost, other.transit_days)
-    }
+  if other.location == chosen.location and not is_passed_over(order, rates, ceiling, other, day) {
+    (lateness(order, chosen, day), chosen.cost, chosen.transit_days)
+      <= (lateness(order, other, day), other.cost, other.transit_days)
   }
 }
 
@@ -88,7 +111,12 @@ pub spec fn has_every_day(
 // Returns a source for each shipping day at each location that has a rate. The least late come
 // first, and among those the cheapest, which leaves each location's own in order of day. The order
 // of `rates` and `receipts` makes no difference.
-pub fn rank(order: Order, rates: [Rate], receipts: [Receipt] = []) -> List<Source> {
+pub fn rank(
+  order: Order,
+  rates: [Rate],
+  receipts: [Receipt] = [],
+  ceiling: Int = 0,
+) -> List<Source> {
   claim never panics
   claim succeeds == are_usable(order, rates, receipts)
   claim if succeeds { are_distinct(result) and are_least_late_first(result) }
@@ -96,7 +124,7 @@ pub fn rank(order: Order, rates: [Rate], receipts: [Receipt] = []) -> List<Sourc
   claim if succeeds {
     every source in result {
       is_quoted(order, rates, source)
-        and has_best_rate(order, rates, source)
+        and has_best_rate(order, rates, ceiling, source)
         and is_shipping_day(order, receipts, source.departure())
     }
   }
@@ -106,19 +134,20 @@ pub fn rank(order: Order, rates: [Rate], receipts: [Receipt] = []) -> List<Sourc
   by_location = group(rates)
   var best = Map<Departure, Source>()
   for place, own in by_location {
-    invariant are_sound(order, rates, receipts, best)
+    invariant are_sound(order, rates, receipts, ceiling, best)
     invariant every location, _ in by_location {
       _rest.has(location) or best.has(Departure { location, day: order.ships_on.day_number() })
     }
 
-    source = best_source(order, own, order.ships_on) else panic("the rates were checked")
-    proof is_best_of_all(order, own, rates, place, source)
+    source = best_source(order, own, ceiling, order.ships_on) else panic("the rates were checked")
+    proof is_best_of_all(order, own, rates, ceiling, place, source)
     best[source.departure()] = source
   }
 
   ordered = Set.of(order.lines.map(line => line.sku))
   for at, each in receipts {
-    invariant are_sound(order, rates, receipts, best), are_usable(order, rates, receipts[..at])
+    invariant are_sound(order, rates, receipts, ceiling, best),
+      are_usable(order, rates, receipts[..at])
     invariant every rate in rates, from: Departure {
       if from.location == rate.location and is_shipping_day(order, receipts[..at], from) {
         best.has(from)
@@ -131,9 +160,9 @@ pub fn rank(order: Order, rates: [Rate], receipts: [Receipt] = []) -> List<Sourc
     }
 
     own = by_location.get(each.location) else continue
-    source = best_source(order, own, each.ready_on)
+    source = best_source(order, own, ceiling, each.ready_on)
       else fail Problem.receipt_too_late(each.location, each.sku)
-    proof is_best_of_all(order, own, rates, each.location, source)
+    proof is_best_of_all(order, own, rates, ceiling, each.location, source)
     best[from] = source
   }
 
@@ -146,12 +175,13 @@ spec fn are_sound(
   order: Order,
   rates: [Rate],
   receipts: [Receipt],
+  ceiling: Int,
   best: Map<Departure, Source>,
 ) -> Bool {
   every from, source in best {
     source.departure() == from
       and is_quoted(order, rates, source)
-      and has_best_rate(order, rates, source)
+      and has_best_rate(order, rates, ceiling, source)
       and is_shipping_day(order, receipts, from)
       and every rate in rates {
         rate.location != from.location or is_usable(rate, source.leaves)
@@ -173,12 +203,19 @@ fn group(rates: [Rate]) -> Map<Text, List<Rate>> {
   rates.group_by(rate => rate.location)
 }
 
-proof fn is_best_of_all(order: Order, own: [Rate], rates: [Rate], location: Text, source: Source) {
+proof fn is_best_of_all(
+  order: Order,
+  own: [Rate],
+  rates: [Rate],
+  ceiling: Int,
+  location: Text,
+  source: Source,
+) {
   require are_rates_of(own, rates, location), every rate in own { is_usable(rate, source.leaves) }
-  require is_quoted(order, own, source), has_best_rate(order, own, source)
+  require is_quoted(order, own, source), has_best_rate(order, own, ceiling, source)
   claim source.rate.location == location,
     is_quoted(order, rates, source),
-    has_best_rate(order, rates, source)
+    has_best_rate(order, rates, ceiling, source)
   claim every rate in rates { rate.location != location or is_usable(rate, source.leaves) }
 }
 
@@ -189,8 +226,9 @@ fn check_rate(order: Order, rate: Rate) {
   }
 }
 
-// Chooses among one location's rates. Returns none if any would arrive after the year 9999.
-fn best_source(order: Order, rates: [Rate], leaves: Date) -> Source? {
+// Chooses among one location's rates. Returns none if any would arrive after the year 9999, even
+// one that's passed over.
+fn best_source(order: Order, rates: [Rate], ceiling: Int, leaves: Date) -> Source? {
   proved require rates.size >= 1, every rate in rates { is_usable(rate, order.ships_on) }
   proved require every rate in rates { rate.location == rates[0].location }
   proved require leaves.day_number() >= order.ships_on.day_number()
@@ -198,28 +236,40 @@ fn best_source(order: Order, rates: [Rate], leaves: Date) -> Source? {
   claim if result is some(source) {
     source.leaves == leaves
       and is_quoted(order, rates, source)
-      and has_best_rate(order, rates, source)
+      and has_best_rate(order, rates, ceiling, source)
   }
 
+  most_if_late = most_to_pay(rates, ceiling)
   var best: Source? = none
   for at, rate in rates {
     invariant every seen in rates[..at] { is_usable(seen, leaves) }
     invariant if best is some(source) {
       source.leaves == leaves
         and is_quoted(order, rates, source)
-        and has_best_rate(order, rates[..at], source)
+        and not is_passed_over(order, rates, ceiling, source.rate, leaves.day_number())
+        and every seen in rates[..at] { is_as_good_as(order, rates, ceiling, source, seen) }
     } else {
-      at == 0
+      every seen in rates[..at] { seen.cost > most_if_late }
     }
 
     arrives = try leaves.plus_days(rate.transit_days)
     days_late = max(0, arrives.day_number() - order.promised_by.day_number())
+    if days_late > 0 and rate.cost > most_if_late { continue }
     source = Source { rate, leaves, arrives, days_late }
     if best is some(rival) and not source.is_before(rival) { continue }
     best = source
   }
 
   best
+}
+
+// A location whose rates are all above the ceiling still ships, at its lowest price.
+fn most_to_pay(rates: [Rate], ceiling: Int) -> Int {
+  proved require rates.size >= 1
+
+  if ceiling <= 0 { return Int.max_value() }
+  cheapest = rates.min_by(rate => rate.cost) else panic("the location has a rate")
+  max(ceiling, cheapest.cost)
 }
 
 fn Source.is_before(self, other: Source) -> Bool {

@@ -70,3 +70,39 @@ test "a receipt is refused if any of its location's rates would arrive after the
   expect for_mugs([due_in_9999("leeds", "mug", 28)]).size == 2
   expect for_mugs([due_in_9999("leeds", "pot", 31), due_in_9999("york", "mug", 31)]).size == 1
 }
+
+fn leeds_rates() -> List<Rate> {
+  [rate("leeds", 600, 6), rate("leeds", 1200, 5), rate("leeds", 3600, 4)]
+}
+
+// The price that's chosen for the shipping date, and then for the day of each receipt.
+fn prices(rates: [Rate], ceiling: Int, receipts: [Receipt] = []) -> List<Int> {
+  rank(order_of([loose("mug", 1)]), rates, receipts, ceiling).map(source => source.rate.cost)
+}
+
+test "a late shipment takes the fastest service that costs no more than the ceiling" {
+  expect prices(leeds_rates(), each(0, 3600, Int.max_value())) == [3600]
+  expect prices(leeds_rates(), each(1200, 3599)) == [1200]
+  expect prices(leeds_rates(), each(600, 1199)) == [600]
+}
+
+test "a location whose rates are all above the ceiling takes the fastest at its lowest price" {
+  rates = leeds_rates() + [rate("leeds", 600, 5), rate("york", 100, 9)]
+  got = rank(order_of([]), each(rates, rates.reversed()), ceiling: each(1, 599))
+  expect got.map(source => source.rate) == rates[3..]
+}
+
+test "a rate above the ceiling is used on just the days when the promise needs it" {
+  rates = [rate("leeds", 600, 3), rate("leeds", 1200, 2), rate("leeds", 3600, 1)]
+  receipts = [2, 3, 4].map(day => due("leeds", "mug", 1, day))
+  expect prices(rates, 0, receipts) == [600, 1200, 3600, 3600]
+  expect prices(rates, each(1, 1000), receipts) == [600, 1200, 3600, 600]
+}
+
+test "a rate that's passed over is still checked" {
+  ground = rate("leeds", 600, 4)
+  expect prices([ground, rate("leeds", 3600, -1)], 1000) fails :bad_transit_days("leeds", "-1-day")
+  expect prices([ground, rate("leeds", 3600, 9)], 1000, [
+    due_in_9999("leeds", "mug", 25),
+  ]) fails :receipt_too_late("leeds", "mug")
+}

@@ -11,7 +11,8 @@ import ./shipments {
   Allocation, Shipment, are_in_order, could_spare, drawn, is_at_most_late, shipped,
 }
 import ./sources {
-  Source, are_usable, has_best_rate, has_every_day, is_quoted, is_shipping_day, lateness,
+  Source, are_usable, has_best_rate, has_every_day, is_passed_over, is_quoted, is_shipping_day,
+  lateness,
 }
 
 part proofs/sourcing
@@ -39,6 +40,7 @@ spec fn is_well_formed(
     and are_usable(order, rates, receipts)
     and options.split_cost >= 0
     and options.search_steps >= 0
+    and options.rate_ceiling >= 0
 }
 
 // The price of using each rate once, and once more for each receipt at its location.
@@ -191,10 +193,11 @@ export fn plan(
     }
   }
 
-  // Nothing is late while a location could send it less late, at any price.
+  // Nothing is late while a location could send it less late, at a rate that isn't passed over.
   claim if succeeds {
     every rate in rates, at in 0..order.lines.size, from: Departure {
       if can_leave(order, rate, from)
+          and not is_passed_over(order, rates, options.rate_ceiling, rate, from.day)
           and could_send(stock, receipts, result.shipments, from, order.lines, order.lines[at]) {
         is_at_most_late(result.shipments, at, lateness(order, rate, from.day))
       }
@@ -202,21 +205,24 @@ export fn plan(
   }
 
   // If one location has the whole order by some day, the customer gets all of it, and no later than
-  // from there.
+  // from there at a rate that isn't passed over.
   claim if succeeds {
     every rate in rates, from: Departure {
       if can_leave(order, rate, from) and holds_all(stock, receipts, from, order.lines) {
         result.waiting.is_empty() and every shipment in result.shipments {
           shipment.source.days_late <= lateness(order, rate, from.day)
+            or is_passed_over(order, rates, options.rate_ceiling, rate, from.day)
         }
       }
     }
   }
 
-  // Dates and prices come from the caller's rates, and no location ships late to save money.
+  // Dates and prices come from the caller's rates, and each is its location's best that isn't
+  // passed over.
   claim if succeeds {
     every shipment in result.shipments {
-      is_quoted(order, rates, shipment.source) and has_best_rate(order, rates, shipment.source)
+      is_quoted(order, rates, shipment.source)
+        and has_best_rate(order, rates, options.rate_ceiling, shipment.source)
     }
   }
 
@@ -233,7 +239,7 @@ export fn plan(
   request.check_options(options)
   request.check_lines(order.lines)
   inventory = Inventory(stock, order.lines, receipts)
-  ranked = sources.rank(order, rates, receipts)
+  ranked = sources.rank(order, rates, receipts, options.rate_ceiling)
   choice = route.choose(order.lines, inventory, ranked, options)
   first_day = order.ships_on.day_number()
   proof ranked_have_no_gaps(order, stock, rates, receipts, inventory, ranked)
@@ -245,7 +251,10 @@ export fn plan(
         and is_at_most_late(allocation.shipments, at, lateness(order, rate, from.day))
     }
   } by {
-    no_day_is_idle(order, stock, rates, receipts, inventory, ranked, allocation, rate, from, at)
+    no_day_is_idle(
+      order, stock, rates, receipts, inventory, ranked, options.rate_ceiling, allocation, rate,
+      from, at,
+    )
   }
 
   prove every rate in rates, from: Departure {

@@ -165,6 +165,7 @@ proof fn no_day_is_idle(
   receipts: [Receipt],
   inventory: Inventory,
   ranked: [Source],
+  ceiling: Int,
   got: Allocation,
   rate: Rate,
   from: Departure,
@@ -173,7 +174,7 @@ proof fn no_day_is_idle(
   require is_counted(inventory, order.lines, stock, receipts),
     has_every_day(order, rates, receipts, ranked)
   require every source in ranked {
-    is_quoted(order, rates, source) and has_best_rate(order, rates, source)
+    is_quoted(order, rates, source) and has_best_rate(order, rates, ceiling, source)
   }
 
   require got.is_feasible(order.lines, inventory, ranked),
