@@ -8,7 +8,13 @@ import ./search/route
 import ./sources
 import ./sourcing { Plan }
 
-data Request { order: Order, stock: List<Stock>, rates: List<Rate>, split_cost: Int }
+data Request {
+  order: Order,
+  stock: List<Stock>,
+  rates: List<Rate>,
+  split_cost: Int,
+  rate_ceiling: Int = 0,
+}
 
 // Less is better, and an earlier field outranks a later one.
 pub data Score {
@@ -24,8 +30,12 @@ pub Score is Ordered
 const locations: List<Text> = ["leeds", "york", "hull", "bath"]
 const skus: List<Text> = ["cup", "pot", "mug"]
 
+fn Request.days_allowed(self) -> Int {
+  @order.promised_by.day_number() - @order.ships_on.day_number()
+}
+
 fn Score.with_shipment(self, request: Request, rate: Rate, units: Int) -> Score {
-  allowed = request.order.promised_by.day_number() - request.order.ships_on.day_number()
+  allowed = request.days_allowed()
   is_late = rate.transit_days > allowed
   Score {
     waiting: @waiting,
@@ -93,11 +103,23 @@ fn best_score(
   best
 }
 
+// A location's rates that are within the ceiling, or else at its lowest price, along with any that
+// keep the promise by taking no more than `days_allowed`.
+pub fn rates_to_try(rates: [Rate], location: Text, ceiling: Int, days_allowed: Int) -> List<Rate> {
+  own = rates.filter(rate => rate.location == location)
+  var within = own.filter(rate => ceiling == 0 or rate.cost <= ceiling)
+  if within.is_empty() {
+    within = own.filter(rate => own.all(other => rate.cost <= other.cost))
+  }
+
+  within + own.filter(rate => rate.transit_days <= days_allowed)
+}
+
 fn priced(request: Request, boxes: [List<Text>], waiting: Int) -> Score {
   var score = Score { waiting }
   for at, box in boxes {
     if box.is_empty() { continue }
-    rates = request.rates.filter(rate => rate.location == locations[at])
+    rates = rates_to_try(request.rates, locations[at], request.rate_ceiling, request.days_allowed())
     scores = rates.map(rate => score.with_shipment(request, rate, box.size))
     score = scores.min() else panic("a box is only filled where there's a rate")
   }
@@ -159,7 +181,8 @@ fn request_of(kind: Kind, seed: u64) -> Request {
 }
 
 fn Request.plan(self, search_steps: Int = 1_000_000) -> Plan {
-  sourcing.plan(@order, @stock, @rates, Options { split_cost: @split_cost, search_steps })
+  options = Options { split_cost: @split_cost, search_steps, rate_ceiling: @rate_ceiling }
+  sourcing.plan(@order, @stock, @rates, options)
 }
 
 fn Request.best(self) -> Score {
@@ -176,6 +199,13 @@ fn expect_best_plan(kind: Kind, seed: u64) {
 
 test "no way to ship a small order beats its plan" (kind: Kind, seed: u64) {
   expect_best_plan(kind, seed)
+}
+
+test "no way to ship a small order under a ceiling beats its plan" (kind: Kind, seed: u64) {
+  request = Request { ..request_of(kind, seed), rate_ceiling: each(1, 3) }
+  plan = request.plan()
+  expect plan.outcome == :best
+  expect score_of(request, plan) == request.best()
 }
 
 test "orders that once went wrong" {

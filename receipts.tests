@@ -12,6 +12,7 @@ data Request {
   receipts: List<Receipt>,
   rates: List<Rate>,
   split_cost: Int,
+  rate_ceiling: Int = 0,
 }
 
 const locations: List<Text> = ["leeds", "york", "hull"]
@@ -70,7 +71,7 @@ fn Request.score_of(self, plan: Plan) -> Score {
 fn Request.priced(self, units: [Unit]) -> Score {
   var score = Score { waiting: @order.lines.sum(line => line.quantity) - units.size }
   for (location, day), box in units.group_by(unit => (unit.location, unit.day)) {
-    rates = @rates.filter(rate => rate.location == location)
+    rates = model.rates_to_try(@rates, location, @rate_ceiling, @order.promised_by.day - day)
     score = rates.map(rate => @with_shipment(score, rate, day, box.size)).min()
       else panic("each location has a rate")
   }
@@ -111,7 +112,7 @@ fn Request.best_after(self, sent: [Unit], pieces: [List<Text>]) -> Score {
 fn Request.best(self) -> Score { @best_after([], pieces_of(@order.lines)) }
 
 fn Request.plan(self, search_steps: Int = 10_000_000) -> Plan {
-  options = Options { split_cost: @split_cost, search_steps }
+  options = Options { split_cost: @split_cost, search_steps, rate_ceiling: @rate_ceiling }
   sourcing.plan(@order, @stock, @rates, options, @receipts)
 }
 
@@ -120,7 +121,7 @@ fn any_receipt(edit rng: Rng) -> Receipt {
 }
 
 // Stock is scarce, and receipts come both before and after the promise.
-fn request_of(seed: u64) -> Request {
+fn request_of(seed: u64, rate_ceiling: Int = 0) -> Request {
   var rng = random.new(seed)
   var lines = List<Line>(), stock = List<Stock>(), rates = List<Rate>(), receipts = List<Receipt>()
   for piece in 0..1 + rng.below(4) {
@@ -145,11 +146,14 @@ fn request_of(seed: u64) -> Request {
 
   for _ in 0..rng.below(12) { receipts.push(any_receipt(edit rng)) }
   order = Order { ships_on: march(first_day), promised_by: march(1 + rng.below(9)), lines }
-  Request { order, stock, receipts, rates, split_cost: rng.below(2) * rng.below(4) }
+  Request { order, stock, receipts, rates, split_cost: rng.below(2) * rng.below(4), rate_ceiling }
 }
 
+// Prices run from 0 to 5. A test that calls this runs with no ceiling, and with each of two.
+fn any_ceiling() -> Int { each(0, 1, 3) }
+
 test "no choice of places and days beats a small order's plan" (seed: u64) {
-  request = request_of(seed)
+  request = request_of(seed, any_ceiling())
   plan = request.plan()
   expect plan.outcome == :best
   expect request.score_of(plan) == request.best()
@@ -159,7 +163,7 @@ test "a search that's cut short claims no more than it found, with receipts" (
   seed: u64,
   steps: u16,
 ) {
-  request = request_of(seed)
+  request = request_of(seed, any_ceiling())
   plan = request.plan(steps % 1000)
   got = request.score_of(plan)
   best = request.best()
@@ -174,21 +178,32 @@ test "no one shipment beats a plan, on any day, even if the search is cut short"
   seed: u64,
   steps: u16,
 ) {
-  request = request_of(seed)
+  request = request_of(seed, any_ceiling())
   got = request.score_of(request.plan(steps % 1000))
   everything = pieces_of(request.order.lines).flat_map(piece => piece)
   for units in request.ways_to_add([], everything) { expect got <= request.priced(units) }
 }
 
 test "adding a receipt never makes the best plan worse" (seed: u64, other_seed: u64) {
-  var request = request_of(seed), rng = random.new(other_seed)
+  var request = request_of(seed, any_ceiling()), rng = random.new(other_seed)
   before = request.score_of(request.plan())
   request.receipts.push(any_receipt(edit rng))
   expect request.score_of(request.plan()) <= before
 }
 
-test "the order of the receipts makes no difference" (seed: u64, steps: u16) {
+test "a ceiling makes no more units wait, or miss the promise" (seed: u64) {
   request = request_of(seed)
+  free = request.score_of(request.plan())
+  capped = request.score_of(request_of(seed, each(1..5)).plan())
+  expect capped.waiting == free.waiting and capped.late == free.late
+}
+
+test "a ceiling that no rate is above changes nothing" (seed: u64, steps: u16) {
+  expect request_of(seed, each(5, Int.max_value())).plan(steps) == request_of(seed).plan(steps)
+}
+
+test "the order of the receipts makes no difference" (seed: u64, steps: u16) {
+  request = request_of(seed, any_ceiling())
   var shuffled = copy request, rng = random.new(seed)
   rng.shuffle(edit shuffled.receipts)
   rng.shuffle(edit shuffled.rates)
