@@ -52,6 +52,7 @@ func callLibrary(request Request) (Plan, error) {
 	options := C.sourcing_Options{
 		split_cost:   C.int64_t(request.SplitCost),
 		search_steps: C.int64_t(request.SearchSteps),
+		rate_ceiling: C.int64_t(request.RateCeiling),
 	}
 	var result C.sourcing_PlanOrProblem
 	if C.sourcing_try_plan(heap, &order, stock, rates, &options, receipts, &result) != C.sourcing_RETURNED {

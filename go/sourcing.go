@@ -21,6 +21,11 @@ type Request struct {
 	// It steers the choice, and isn't part of Plan.Cost.
 	SplitCost int64
 
+	// RateCeiling is the most to pay for one shipment that's late anyway, and 0 means no ceiling. A
+	// dearer rate is only used if it keeps the promise, or is its location's lowest price. It's in
+	// the unit of Rate.Cost, and doesn't limit SplitCost or Plan.Cost.
+	RateCeiling int64
+
 	// SearchSteps limits the work of a search, and 0 means DefaultSearchSteps. It's a count and
 	// not a time, so that a request always gets the same plan.
 	SearchSteps int64

@@ -77,6 +77,28 @@ func TestAFaultyReceiptPrintsNoPlan(t *testing.T) {
 	}
 }
 
+//go:embed ceiling.json
+var sampleCeiling string
+
+func TestABackOrderKeepsToTheCeiling(t *testing.T) {
+	want := ending{stdout: `leeds by ground for 600, arriving 2027-03-05, on time
+  line 0: 3 x mug
+leeds by express for 1200, leaving 2027-03-10, arriving 2027-03-12, 7 day(s) late
+  line 0: 1 x mug
+shipping costs 1800 (best)
+`}
+	if got := runCommand(t, sampleCeiling); got != want {
+		t.Errorf("got %#v", got)
+	}
+}
+
+func TestANegativeCeilingPrintsNoPlan(t *testing.T) {
+	want := ending{code: 1, stderr: "sourcing: invalid request: the rate ceiling is negative\n"}
+	if got := runCommand(t, strings.Replace(sampleCeiling, `"RateCeiling": 1200`, `"RateCeiling": -1`, 1)); got != want {
+		t.Errorf("got %#v", got)
+	}
+}
+
 func TestOnlyOneWholeJSONValueGetsAPlan(t *testing.T) {
 	for at := range len(sampleOrder) + 1 {
 		for _, stray := range []string{"{", "}", "]", "}}", ",", `"`, "x", "{}", sampleOrder} {
