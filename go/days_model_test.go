@@ -20,7 +20,7 @@ func schedules(request Request, spare supply, location string, pieces []piece) [
 			today.spare[line.SKU] = spare(location, line.SKU, day)
 		}
 		for _, rate := range request.Rates {
-			if rate.Location == location {
+			if rate.Location == location && !isPassedOver(request, rate, day) {
 				today.rates = append(today.rates, scoreOfShipment(request, rate, day, 1))
 			}
 		}
@@ -116,6 +116,38 @@ func TestOrdersWithReceiptsOverManyLocationsMatchTheModel(t *testing.T) {
 	}
 }
 
+func TestOrdersUnderACeilingOverManyLocationsMatchTheModel(t *testing.T) {
+	t.Parallel()
+	slowed := 0
+	for seed := range uint64(30) {
+		request := restock{shape{lines: 6, sets: 2, products: 4, stores: 20}, 60, 10, 50}.request(seed)
+		request.SplitCost = int64(seed%2) * 400
+		free := scoreOfPlan(request, checkedPlan(t, request))
+
+		// Ground costs from 500 to 1199, and express twice as much.
+		request.RateCeiling = 400 + 50*int64(seed)
+		best := bestOverDays(request)
+		if best.daysLate > free.daysLate {
+			slowed++
+		}
+		for _, steps := range []int64{0, 1, 1_000} {
+			request.SearchSteps = steps
+			plan := checkedPlan(t, request)
+			expectNothingIdle(t, request, plan)
+			got := scoreOfPlan(request, plan)
+			if !got.isAsGoodAs(plan.Outcome, best) || (steps == 0 && plan.Outcome != Best) {
+				t.Errorf("seed %d, %d steps: %s with %+v, and the best is %+v", seed, steps, plan.Outcome, got, best)
+			}
+			if plan.Outcome == Best && (got.waiting != free.waiting || got.late != free.late) {
+				t.Errorf("seed %d: %+v with the ceiling, and %+v without", seed, got, free)
+			}
+		}
+	}
+	if slowed < 10 {
+		t.Errorf("the orders are too easy: the ceiling slows %d", slowed)
+	}
+}
+
 // chainRestock has three jackets in stock at most of 65 stores. Each of three trousers reaches every
 // store on one day, which is too late for the promise. So very many plans tie on dates.
 func chainRestock(seed uint64, lines []Line) Request {
@@ -184,7 +216,7 @@ func expectNothingIdle(t *testing.T, request Request, plan Plan) {
 		for _, p := range piecesOf(lines) {
 			for _, rate := range request.Rates {
 				for day := lastDay; day >= firstDay && fits(p, from, rate.Location, day); day-- {
-					if scoreOfShipment(request, rate, day, 1).daysLate < from.DaysLate {
+					if scoreOfShipment(request, rate, day, 1).daysLate < from.DaysLate && !isPassedOver(request, rate, day) {
 						t.Errorf("%v could leave %s after %d days", p.needs, rate.Location, day-firstDay)
 					}
 				}

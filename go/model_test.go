@@ -66,6 +66,20 @@ func piecesOf(lines []Line) []piece {
 	return pieces
 }
 
+// isPassedOver says whether the ceiling rules out a rate on this day.
+func isPassedOver(request Request, rate Rate, leaves int64) bool {
+	if request.RateCeiling == 0 || rate.Cost <= request.RateCeiling || scoreOfShipment(request, rate, leaves, 1).late == 0 {
+		return false
+	}
+	lowest := rate.Cost
+	for _, other := range request.Rates {
+		if other.Location == rate.Location {
+			lowest = min(lowest, other.Cost)
+		}
+	}
+	return rate.Cost != lowest
+}
+
 // A place is a location that has a rate.
 type place struct {
 	name  string
@@ -78,6 +92,9 @@ func (p place) rate() score { return slices.MinFunc(p.rates, score.compare) }
 func placesOf(request Request) []place {
 	named := map[string]place{}
 	for _, rate := range request.Rates {
+		if isPassedOver(request, rate, dayOf(request.Order.ShipsOn)) {
+			continue
+		}
 		rates := append(named[rate.Location].rates, scoreOfShipment(request, rate, dayOf(request.Order.ShipsOn), 1))
 		named[rate.Location] = place{rate.Location, map[string]int64{}, rates}
 	}
