@@ -249,7 +249,9 @@ fn best_source(order: Order, rates: [Rate], ceiling: Int, leaves: Date) -> Sourc
         and not is_passed_over(order, rates, ceiling, source.rate, leaves.day_number())
         and every seen in rates[..at] { is_as_good_as(order, rates, ceiling, source, seen) }
     } else {
-      every seen in rates[..at] { seen.cost > most_if_late }
+      every seen in rates[..at] {
+        seen.cost > most_if_late and lateness(order, seen, leaves.day_number()) > 0
+      }
     }
 
     arrives = try leaves.plus_days(rate.transit_days)

@@ -204,6 +204,18 @@ export fn plan(
     }
   }
 
+  // No ceiling costs a promise: nothing is late while a location could send it on time, at any
+  // price.
+  claim if succeeds {
+    every rate in rates, at in 0..order.lines.size, from: Departure {
+      if can_leave(order, rate, from)
+          and lateness(order, rate, from.day) == 0
+          and could_send(stock, receipts, result.shipments, from, order.lines, order.lines[at]) {
+        is_at_most_late(result.shipments, at, 0)
+      }
+    }
+  }
+
   // If one location has the whole order by some day, the customer gets all of it, and no later than
   // from there at a rate that isn't passed over.
   claim if succeeds {
@@ -223,6 +235,21 @@ export fn plan(
     every shipment in result.shipments {
       is_quoted(order, rates, shipment.source)
         and has_best_rate(order, rates, options.rate_ceiling, shipment.source)
+    }
+  }
+
+  // A shipment is only late if all of its location's rates would be. It only costs more than the
+  // ceiling if any cheaper rate there would miss a promise that it keeps.
+  claim if succeeds {
+    every shipment in result.shipments, other in rates {
+      source = shipment.source
+      is_other_late = lateness(order, other, source.leaves.day_number()) > 0
+      if other.location == source.rate.location {
+        (source.days_late == 0 or is_other_late)
+          and if 0 < options.rate_ceiling < source.rate.cost and other.cost < source.rate.cost {
+            source.days_late == 0 and is_other_late
+          }
+      }
     }
   }
 
@@ -248,7 +275,8 @@ export fn plan(
     if can_leave(order, rate, from)
         and could_send(stock, receipts, allocation.shipments, from, order.lines, order.lines[at]) {
       units_of_line(allocation.waiting, at) == 0
-        and is_at_most_late(allocation.shipments, at, lateness(order, rate, from.day))
+        and (is_at_most_late(allocation.shipments, at, lateness(order, rate, from.day))
+          or is_passed_over(order, rates, options.rate_ceiling, rate, from.day))
     }
   } by {
     no_day_is_idle(
@@ -261,18 +289,20 @@ export fn plan(
     if can_leave(order, rate, from) and holds_all(stock, receipts, from, order.lines) {
       allocation.waiting.is_empty() and every shipment in allocation.shipments {
         shipment.source.days_late <= lateness(order, rate, from.day)
+          or is_passed_over(order, rates, options.rate_ceiling, rate, from.day)
       }
     }
   } by {
     nothing_leaves_later(stock, receipts, inventory, allocation, from, order.lines, first_day)
-    one_location_is_enough(
-      stock,
-      receipts,
-      allocation,
-      from,
-      lateness(order, rate, from.day),
-      order.lines,
-    )
+
+    // A rate that's passed over sets no limit on the days, but its location still ships.
+    days = if is_passed_over(order, rates, options.rate_ceiling, rate, from.day) {
+      Int.max_value()
+    } else {
+      lateness(order, rate, from.day)
+    }
+
+    one_location_is_enough(stock, receipts, allocation, from, days, order.lines)
   }
 
   proof costs_at_most_all(order, allocation.shipments, rates, rates, receipts)

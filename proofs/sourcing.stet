@@ -183,6 +183,7 @@ proof fn no_day_is_idle(
   require could_send(stock, receipts, got.shipments, from, order.lines, order.lines[at])
   claim units_of_line(got.waiting, at) == 0,
     is_at_most_late(got.shipments, at, lateness(order, rate, from.day))
+      or is_passed_over(order, rates, ceiling, rate, from.day)
 
   sooner = Departure {
     location: from.location,
@@ -201,6 +202,7 @@ proof fn no_day_is_idle(
   )
   source = ranked.first_where(each => each.departure() == sooner) else return
   prove source.days_late <= lateness(order, rate, from.day)
+    or is_passed_over(order, rates, ceiling, rate, from.day)
 }
 
 // Once a location has the whole order, it has nothing to wait for.
