@@ -47,6 +47,26 @@ shipping costs 1800 (best)
 ```
 If they were ready on 03-02, all four would leave together that day, and still keep the promise.
 
+A late shipment goes by the fastest service, at any price, unless the request has a `RateCeiling`. In
+[ceiling.json](go/cmd/planorder/ceiling.json), Leeds has ground (600, 4 days), express (1200, 2 days) and
+air (3600, 1 day):
+
+```json
+"RateCeiling": 1200
+```
+```sh
+go run ./cmd/planorder < cmd/planorder/ceiling.json
+```
+```text
+leeds by ground for 600, arriving 2027-03-05, on time
+  line 0: 3 x mug
+leeds by express for 1200, leaving 2027-03-10, arriving 2027-03-12, 7 day(s) late
+  line 0: 1 x mug
+shipping costs 1800 (best)
+```
+Without the ceiling, the last mug would go by air, and be six days late. [The rate ceiling](#the-rate-ceiling)
+has the rules.
+
 planorder is stricter about text than the library. It can't read input that isn't UTF-8, or that has an
 unpaired surrogate escape such as `\udce9`, or a date that doesn't exist, even in a row or a receipt for
 a product that wasn't ordered. It says so on standard error, prints no plan and exits with 1.
@@ -126,6 +146,21 @@ Some work isn't limited by `SearchSteps`, and can grow with the square of the nu
 location gets one product. That includes finding the dates for a set that shares a product with loose lines
 only. It took 22 s for a set so large that it needed 13,000 days' receipts.
 
+## The rate ceiling
+`RateCeiling` is in the same unit as a rate's cost. 0 means no ceiling, and a negative one is refused.
+A rate that costs more than the ceiling is *passed over*, with two exceptions:
+
+- **It keeps the promise on that day.** The promise comes before any saving, so the ceiling only slows
+  shipments that are late anyway. It isn't a hard cap: if the mugs above were ready on 03-04, all four would
+  go by air for 3600, and be on time.
+- **It's its location's lowest price.** So a location whose rates are all above the ceiling still ships.
+
+The plan is chosen from the other rates, in the usual way, and `Outcome` only compares it with plans that use
+those. So a back order may arrive later, or come from another location, and still be `Best`.
+
+The ceiling is for one shipment's rate. It doesn't limit the plan's total, and `SplitCost` doesn't count
+toward it. A rate that's passed over is still checked, and refused if it's faulty.
+
 ## What's proved, and what's tested
 **Proved** of every plan that the library returns, whatever its outcome ([sourcing.stet](sourcing.stet)):
 - On each line, what ships and what waits add up to what was ordered. The plan has nothing else in it,
@@ -137,15 +172,19 @@ only. It took 22 s for a set so large that it needed 13,000 days' receipts.
 - A matched set leaves whole in one shipment, or waits whole.
 - Nothing waits while a location with a rate has it left to spare on any day. For a set, that means all
   of it.
-- Nothing is late while a location has it left to spare and could send it less late, on any day and at
-  any price.
+- Nothing is late while a location has it left to spare and could send it on time, on any day and at any
+  price, whatever the ceiling. Nor is it later than such a location could send it, at a rate that isn't
+  passed over.
 - If one location with a rate can spare the whole order by some day, nothing waits, and nothing is more
-  days late than it would be from there. So if that location can keep the promise, the plan keeps it.
+  days late than it would be from there, at a rate that isn't passed over. So if that location can keep the
+  promise, the plan keeps it.
 - No location ships twice on one day, and the least late shipments come first.
 - Each shipment uses one of your rates, with the right arrival date and days late, and the plan's cost
   is the sum of their prices.
-- No other rate from a shipment's location is less late on that day, or as late and cheaper, or the
-  same on both and faster.
+- A shipment's rate isn't passed over. Of its location's other rates that aren't, none is less late on that
+  day, or as late and cheaper, or the same on both and faster.
+- A shipment is only late if all of its location's rates would be on that day. It only costs more than the
+  ceiling if that's its location's lowest price, or if it's on time and every cheaper rate there would be late.
 - A plan only says `Best` or `MaybeCheaper` if the search said so, and the plan passed a check that it
   followed the search. That the search and the check are right is only tested.
 
@@ -182,10 +221,15 @@ out, and has refused an invalid date, or text that isn't UTF-8 in the rest of th
   | 400 lines, with the search cut short | 98 | The dates | [go/size_test.go](go/size_test.go) |
   | A few lines or sets, with up to 11 receipts | 3 | Everything, with the search cut short too | [receipts.tests](receipts.tests) |
   | Up to 12 lines, with 40 to 200 receipts | 10 to 65 | Everything, with the search cut short too | [go/days_model_test.go](go/days_model_test.go) |
+  | A few lines or sets under a ceiling, with up to 11 receipts | 3 | Everything, with the search cut short too | [receipts.tests](receipts.tests) |
+  | Six lines under a ceiling, with 60 receipts | 20 | Everything, with the search cut short too | [go/days_model_test.go](go/days_model_test.go) |
 
 - That adding a receipt never makes the best plan worse.
-- That no unit or set in a late shipment could leave the same place less late, whatever the outcome.
-- That no plan costs more than one shipment of the whole order that's as soon, whatever its outcome.
+- That the best plan ships as many units with a ceiling as without one, and as many of them on time.
+- That no unit or set in a late shipment could leave the same place less late, at a rate that isn't passed
+  over, whatever the outcome.
+- That no plan costs more than one shipment of the whole order that's as soon, at a rate that isn't
+  passed over, whatever its outcome.
 - That `SearchSteps` bounds a search's time, and that a thread with 128 KB of stack is enough.
 - That the earlier of two loose lines gets the stock first, that the order of the stock, receipts and
   rates makes no difference, and that a refusal names the right fault.
