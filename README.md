@@ -162,12 +162,15 @@ The ceiling is for one shipment's rate. It doesn't limit the plan's total, and `
 toward it. A rate that's passed over is still checked, and refused if it's faulty.
 
 ## What's proved, and what's tested
-**Proved** of every plan that the library returns, whatever its outcome ([sourcing.stet](sourcing.stet)):
+The proofs are about the planner, in [sourcing.stet](sourcing.stet). The Go package, which copies your request
+in and the plan out, is only tested. So is planorder, which reads the JSON and prints the plan.
+
+**Proved** of every plan that the planner makes, whatever its outcome:
 - On each line, what ships and what waits add up to what was ordered. The plan has nothing else in it,
   and no empty shipment.
 - Nothing leaves before it's there. By the end of any day, a location has sent no more than it can spare
   by then, so it's never drawn below its protected stock.
-- No shipment leaves before the shipping date. It only leaves after it if its location couldn't spare its
+- No shipment leaves before the shipping date. It only leaves later if its location couldn't spare all of its
   items the day before, on top of its earlier shipments.
 - A matched set leaves whole in one shipment, or waits whole.
 - Nothing waits while a location with a rate has it left to spare on any day. For a set, that means all
@@ -181,23 +184,26 @@ toward it. A rate that's passed over is still checked, and refused if it's fault
 - No location ships twice on one day, and the least late shipments come first.
 - Each shipment uses one of your rates, with the right arrival date and days late, and the plan's cost
   is the sum of their prices.
-- A shipment's rate isn't passed over. Of its location's other rates that aren't, none is less late on that
-  day, or as late and cheaper, or the same on both and faster.
+- Each shipment uses its location's best rate for that day, of those that aren't passed over. That's the least
+  late, then the cheapest, then the fastest.
 - A shipment is only late if all of its location's rates would be on that day. It only costs more than the
   ceiling if that's its location's lowest price, or if it's on time and every cheaper rate there would be late.
 - A plan only says `Best` or `MaybeCheaper` if the search said so, and the plan passed a check that it
   followed the search. That the search and the check are right is only tested.
 
-It's also proved that a faulty request never gets a plan, and that a well-formed one isn't refused,
-whatever is wrong with the rows and receipts for products that weren't ordered. The one exception is that
-it may be refused as too costly if its rates come to more than 64 bits hold, counting each once, and again
-for each receipt at its location. Those proofs start after the Go package has left those rows and receipts
-out, and has refused an invalid date, or text that isn't UTF-8 in the rest of the request.
+It's also proved that a faulty request never gets a plan, and that any other isn't refused, whatever is wrong
+with the rows and receipts for products that weren't ordered. [NOTES.md](NOTES.md) lists the faults. There are
+two exceptions:
+- Invalid dates, and text that isn't UTF-8, are refused by the Go package, so that's only tested.
+- A request may be refused as too costly if its rates add up to more than 64 bits hold. That sum counts each
+  rate once, and again for each receipt at its location.
 
 **Where the proofs stop:**
 - "Left to spare" means above the protected stock, after the plan's own shipments, including those on later
   days. The proofs don't say whether more could ship, or sooner, if a set and another line or set traded
-  stock, or if part of a late shipment left the same place on an earlier day.
+  stock, or if part of a late shipment left the same place on an earlier day. So "nothing waits that could
+  have shipped" and "the promise comes before any saving" are only proved in part. A plan that says
+  `MaybeSooner` can leave a set waiting, or late, when another plan would have everything on time.
 - Nothing is proved about the search in search/, and no proof relies on it. It only proposes places and
   days, and [shipments.stet](shipments.stet) overrules a proposal that would break a rule above. The
   plan then says `MaybeSooner`. No test has seen that happen to a search that finished.
