@@ -1,15 +1,7 @@
 # Notes
 
 ## Open questions
-**May the rate ceiling make a shipment miss its promise?** The ceiling's ticket passes over a rate above the
-ceiling without exception, but SPEC.md and rule 4 put the promise before any saving. The ticket doesn't mention
-them, and in its cases only shipments that are late anyway are slowed. So the promise wins: a rate is never passed
-over on a day when it would arrive on time. If ground for 600 would be late, and only air for 3600 is on time, a
-ceiling of 1000 still pays 3600. For a hard cap, the owner would have to change SPEC.md and rule 4.
-
-Such a rate competes on price like any other, so one on-time shipment for 1500 beats two for 900 each, under a
-ceiling of 1000. Keeping it as a last resort would break rules 7 and 12: a receipt that made the two possible
-would raise the cost from 1500 to 1800.
+None.
 
 ## Rules that must always hold
 1. On every line, what ships and what waits add up to what was ordered.
@@ -30,6 +22,8 @@ would raise the cost from 1500 to 1800.
 13. No shipment uses a rate that's passed over. That's one that costs more than the ceiling, costs more than
     another of its location's rates, and would be late on that day.
 14. The best plan ships as many units with a ceiling as without one, and as many of them on time.
+15. The promise beats the ceiling. A rate above it that's on time competes on price like any other, so one
+    on-time shipment for 1500 beats two for 900 each, under a ceiling of 1000.
 
 Rules 4, 5 and 7 take a search, whose work is limited. A plan's `Outcome` has to say when the limit
 left one in doubt: `MaybeCheaper` for rule 7, and `MaybeSooner` for all three. Even then, nothing may
