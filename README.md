@@ -67,9 +67,13 @@ shipping costs 1800 (best)
 Without the ceiling, the last mug would go by air, and be six days late. [The rate ceiling](#the-rate-ceiling)
 has the rules.
 
-planorder is stricter about text than the library. It can't read input that isn't UTF-8, or that has an
-unpaired surrogate escape such as `\udce9`, or a date that doesn't exist, even in a row or a receipt for
-a product that wasn't ordered. It says so on standard error, prints no plan and exits with 1.
+planorder is stricter than the library. It can't read any of these, even in a row or a receipt for a product
+that wasn't ordered. It says what's wrong on standard error, prints no plan and exits with 1.
+
+- Input that isn't UTF-8, or that has an unpaired surrogate escape such as `\udce9`.
+- A date that doesn't exist.
+- An object that gives one field twice, even with equal values. Keys match in any case, and with or without
+  escapes, so `"Protected"`, `"protected"` and `"\u0050rotected"` are one field.
 
 ## Call it from Go
 Add the `go` folder to your module, with its real path in place of `../planner/go`:
@@ -242,5 +246,6 @@ two exceptions:
 - That rows and receipts for other products never change the plan or the error, and that the caller's
   aren't changed.
 - That planorder refuses badly encoded input, and never takes two different names for one.
+- That planorder refuses a field that's given twice.
 - The Go package, including its choice of rows, its checks of dates and text, and concurrent calls. Run
   `go test ./...` in `go`.

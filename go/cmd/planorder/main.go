@@ -25,7 +25,8 @@ func main() {
 }
 
 func run(in io.Reader, out io.Writer) error {
-	decoder := json.NewDecoder(&checkedReader{in: in})
+	var fields fieldChecker
+	decoder := json.NewDecoder(io.TeeReader(&checkedReader{in: in}, &fields))
 	decoder.DisallowUnknownFields() // A misspelled "Protected" would otherwise protect nothing.
 	var request sourcing.Request
 	if err := decoder.Decode(&request); err != nil {
@@ -34,6 +35,9 @@ func run(in io.Reader, out io.Writer) error {
 	// A stray "}" would otherwise end the request early, and drop the rest of it.
 	if _, err := decoder.Token(); err != io.EOF {
 		return errors.New("can't read the request: more text follows it")
+	}
+	if fields.fault != nil {
+		return fmt.Errorf("can't read the request: %w", fields.fault)
 	}
 
 	plan, err := sourcing.PlanOrder(request)
