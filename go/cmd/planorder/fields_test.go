@@ -168,3 +168,64 @@ func TestNoFieldCanBeGivenTwice(t *testing.T) {
 		}
 	}
 }
+
+func TestNoNumberCanBeNull(t *testing.T) {
+	for _, s := range everySpot(t) {
+		if _, isNumber := s.value.(float64); !isNumber {
+			continue
+		}
+		if got := answerTo(t, s.with(member{s.name, nil})); got != "can't read the request: "+s.path+" is null" {
+			t.Errorf("with %s null, got %q", s.path, got)
+		}
+	}
+}
+
+// A number may only be left out if 0 then means "none" or "the default", or is refused by the library.
+func TestNoCountPriceOrTransitTimeIsMadeUp(t *testing.T) {
+	mayBeLeftOut := []string{"Protected", "Quantity", "SplitCost", "RateCeiling", "SearchSteps"}
+	for _, s := range everySpot(t) {
+		if _, isNumber := s.value.(float64); !isNumber {
+			continue
+		}
+		withZero := answerTo(t, s.with(member{s.name, 0}))
+		if strings.Contains(withZero, "can't read") {
+			t.Errorf("with %s 0, got %q", s.path, withZero)
+		}
+		want := "can't read the request: " + s.path + " is missing"
+		if slices.Contains(mayBeLeftOut, s.name) {
+			want = withZero
+		}
+		if got := answerTo(t, s.with()); got != want {
+			t.Errorf("without %s, got %q, want %q", s.path, got, want)
+		}
+	}
+}
+
+func TestWhatIsNotANumberMayBeNullOrLeftOut(t *testing.T) {
+	for _, s := range everySpot(t) {
+		if _, isNumber := s.value.(float64); isNumber {
+			continue
+		}
+		leftOut, null := answerTo(t, s.with()), answerTo(t, s.with(member{s.name, nil}))
+		if null != leftOut || strings.Contains(leftOut, "can't read") {
+			t.Errorf("without %s, got %q, and with it null, %q", s.path, leftOut, null)
+		}
+	}
+}
+
+func TestANullRowIsARowWithNoFields(t *testing.T) {
+	for _, s := range everySpot(t) {
+		rows, isList := s.value.([]any)
+		if !isList {
+			continue
+		}
+		for at := range len(rows) + 1 {
+			answerWith := func(row any) string {
+				return answerTo(t, s.with(member{s.name, slices.Insert(slices.Clone(rows), at, row)}))
+			}
+			if null, empty := answerWith(nil), answerWith(object{}); null != empty {
+				t.Errorf("with %s[%d] null, got %q, want %q", s.path, at, null, empty)
+			}
+		}
+	}
+}
