@@ -74,6 +74,8 @@ that wasn't ordered. It says what's wrong on standard error, prints no plan and 
 - A date that doesn't exist.
 - An object that gives one field twice, even with equal values. Keys match in any case, and with or without
   escapes, so `"Protected"`, `"protected"` and `"\u0050rotected"` are one field.
+- A null in place of a number, a rate without `Cost` or `TransitDays`, or a stock row without `OnHand`. A null
+  row counts as one with no fields. A written 0 is fine, and so is a null list.
 
 ## Call it from Go
 Add the `go` folder to your module, with its real path in place of `../planner/go`:
@@ -246,6 +248,6 @@ two exceptions:
 - That rows and receipts for other products never change the plan or the error, and that the caller's
   aren't changed.
 - That planorder refuses badly encoded input, and never takes two different names for one.
-- That planorder refuses a field that's given twice.
+- That planorder refuses a field that's given twice, and a number that's null or missing.
 - The Go package, including its choice of rows, its checks of dates and text, and concurrent calls. Run
   `go test ./...` in `go`.

@@ -13,9 +13,13 @@ import (
 
 // A field is a key that an object may have. `inner` has the fields of its value, or of its rows.
 type field struct {
-	name  []byte
-	inner []field
+	name                 []byte
+	isNumber, isRequired bool
+	inner                []field
 }
+
+// The library can't tell that one of these was left out, since 0 is a real count, price or transit time.
+var required = []string{"OnHand", "Cost", "TransitDays"}
 
 var requestFields = fieldsOf(reflect.TypeFor[sourcing.Request]())
 
@@ -27,14 +31,20 @@ func fieldsOf(t reflect.Type) (fields []field) {
 		return nil
 	}
 	for _, f := range reflect.VisibleFields(t) {
-		fields = append(fields, field{name: []byte(f.Name), inner: fieldsOf(f.Type)})
+		fields = append(fields, field{
+			name:       []byte(f.Name),
+			isNumber:   reflect.Zero(f.Type).CanInt(),
+			isRequired: slices.Contains(required, f.Name),
+			inner:      fieldsOf(f.Type),
+		})
 	}
 	return fields
 }
 
-// A fieldChecker finds a fault that the JSON decoder lets through: a field that's given twice.
+// A fieldChecker finds the faults that the JSON decoder lets through: a field that's given twice,
+// and a number that's null or missing.
 //
-// It's written the request as that's read, so it keeps no copy of a large snapshot. It leaves the
+// The request is written to it as it's read, so it keeps no copy of a large snapshot. It leaves the
 // syntax to the decoder, and its fault only means anything once the decoder has found none.
 type fieldChecker struct {
 	fault error
@@ -70,6 +80,8 @@ func (c *fieldChecker) Write(text []byte) (int, error) {
 			c.top().at++
 		case b == ':':
 			c.beginField()
+		case b == 'n': // Outside a string, only null has this letter.
+			c.checkNull()
 		}
 	}
 	return len(text), nil
@@ -92,7 +104,27 @@ func (c *fieldChecker) enter(isList bool) {
 	c.open = append(c.open, next)
 }
 
-func (c *fieldChecker) leave() { c.open = c.open[:len(c.open)-1] }
+func (c *fieldChecker) leave() {
+	if object := c.top(); !object.isList {
+		for at, f := range object.fields {
+			if f.isRequired && object.given&(1<<at) == 0 {
+				object.at = at
+				c.refuse("is missing")
+			}
+		}
+	}
+	c.open = c.open[:len(c.open)-1]
+}
+
+func (c *fieldChecker) checkNull() {
+	if outer := c.top(); outer.isList {
+		// The decoder reads a null row as one with no fields.
+		c.enter(false)
+		c.leave()
+	} else if outer.at >= 0 && outer.fields[outer.at].isNumber {
+		c.refuse("is null")
+	}
+}
 
 // beginField matches a key to a field as the decoder does: by its text, in any case.
 func (c *fieldChecker) beginField() {
