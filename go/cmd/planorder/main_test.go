@@ -120,3 +120,12 @@ func TestALongPlanIsNotCopiedForEachLine(t *testing.T) {
 		t.Errorf("it took %d bytes to write %d", used, len(text))
 	}
 }
+
+func TestAnUnsetDatePrintsNoPlan(t *testing.T) {
+	for date, field := range map[string]string{
+		"2027-03-01": "ShipsOn", "2027-03-05": "PromisedBy", "2027-03-10": "ReadyOn for mug at leeds",
+	} {
+		want := ending{code: 1, stderr: "sourcing: invalid request: " + field + " is before the year 2000\n"}
+		expectEnding(t, strings.Replace(sampleReceipts, date, "0001-01-01", 1), want)
+	}
+}
