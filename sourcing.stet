@@ -38,9 +38,19 @@ spec fn is_well_formed(
     and is_sound(stock, order.lines)
     and are_positive(receipts, order.lines)
     and are_usable(order, rates, receipts)
+    and has_real_dates(order, receipts)
     and options.split_cost >= 0
     and options.search_steps >= 0
     and options.rate_ceiling >= 0
+}
+
+// Whether every date that a plan could depend on is from the year 2000 on, which is day 10,957.
+spec fn has_real_dates(order: Order, receipts: [Receipt]) -> Bool {
+  order.ships_on.day_number() >= 10_957
+    and order.promised_by.day_number() >= 10_957
+    and every each in receipts {
+      each.ready_on.day_number() >= 10_957 or not is_ordered(order.lines, each.sku)
+    }
 }
 
 // The price of using each rate once, and once more for each receipt at its location.
