@@ -62,5 +62,6 @@ Both comparisons leave out the rates that are passed over.
   with text that isn't UTF-8.
 - And it's refused if a receipt for an ordered product has a quantity below 1, an invalid date, text that isn't
   UTF-8, or a date from which one of its location's rates would arrive after the year 9999.
+- A date before the year 2000 is invalid. Any later receipt counts, however long overdue it is.
 - A rate that's passed over is checked like any other, also against its location's receipts.
 - Lines are numbered from 0, in plans and in errors.

@@ -107,6 +107,11 @@ none ships nothing. The error for a faulty request wraps `ErrInvalidRequest`.
 `Receipts` are on top of `Stock`. By any day, a location can spare its count, plus the receipts that are
 ready, less its protected stock. It may ship on several days, and each shipment says when it `Leaves`.
 
+**You must drop or redate receipts that never came, or are already in the count.** The planner can't know
+whether an overdue receipt came, so it counts those units as on the shelf, and may ship them.
+
+A date before the year 2000 is refused, since an unset time turns into one. The error names the field.
+
 Orders can share a snapshot and receipts, since a call never changes them. A stock row or a receipt only
 counts if its SKU matches a line's, byte for byte. The others are ignored whatever is wrong with them,
 even text that isn't UTF-8.
@@ -200,7 +205,8 @@ in and the plan out, is only tested. So is planorder, which reads the JSON and p
 It's also proved that a faulty request never gets a plan, and that any other isn't refused, whatever is wrong
 with the rows and receipts for products that weren't ordered. [NOTES.md](NOTES.md) lists the faults. There are
 two exceptions:
-- Invalid dates, and text that isn't UTF-8, are refused by the Go package, so that's only tested.
+- Dates that don't exist or are outside the years 0 to 9999, and text that isn't UTF-8, are refused by the Go
+  package, so that's only tested. Refusing the other dates before 2000 is proved.
 - A request may be refused as too costly if its rates add up to more than 64 bits hold. That sum counts each
   rate once, and again for each receipt at its location.
 

@@ -50,6 +50,9 @@ pub type Problem =
   | receipt_not_positive(location: Text, sku: Text)
   | receipt_too_late(location: Text, sku: Text)
   | negative_rate_ceiling
+  | early_shipping_date
+  | early_promised_date
+  | receipt_too_early(location: Text, sku: Text)
 
 pub Problem is Shown {
   fn text(self) -> Text {
@@ -69,6 +72,9 @@ pub Problem is Shown {
       :receipt_too_late(location, sku) =>
         "a receipt of {sku} at {location} could arrive after the year 9999"
       :negative_rate_ceiling => "the rate ceiling is negative"
+      :early_shipping_date => "ShipsOn is before the year 2000"
+      :early_promised_date => "PromisedBy is before the year 2000"
+      :receipt_too_early(location, sku) => "ReadyOn for {sku} at {location} is before the year 2000"
     }
   }
 }
@@ -93,4 +99,27 @@ pub fn check_options(options: Options) {
   if options.split_cost < 0 { fail Problem.negative_split_cost }
   if options.search_steps < 0 { fail Problem.negative_search_steps }
   if options.rate_ceiling < 0 { fail Problem.negative_rate_ceiling }
+}
+
+// A time that was never set turns into a date such as 0001-01-01 or 1970-01-01.
+fn is_unset(date: Date) -> Bool { date.day_number() < first_real_day }
+
+const first_real_day = Date { year: 2000, month: 1, day: 1 }.day_number()
+
+pub fn check_dates(order: Order, receipts: [Receipt]) {
+  claim never panics
+  claim fails
+    == (is_unset(order.ships_on) or is_unset(order.promised_by) or any each in receipts {
+      is_unset(each.ready_on) and order.lines.any(line => line.sku == each.sku)
+    })
+
+  if is_unset(order.ships_on) { fail Problem.early_shipping_date }
+  if is_unset(order.promised_by) { fail Problem.early_promised_date }
+
+  ordered = Set.of(order.lines.map(line => line.sku))
+  for each in receipts {
+    if is_unset(each.ready_on) and ordered.has(each.sku) {
+      fail Problem.receipt_too_early(each.location, each.sku)
+    }
+  }
 }

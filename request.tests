@@ -17,3 +17,16 @@ test "a negative ceiling is refused" {
     rate_ceiling: each(-1, Int.min_value()),
   }) fails :negative_rate_ceiling
 }
+
+test "a date before the year 2000 is refused, unless it's for a product that wasn't ordered" {
+  first = Date { year: 2000, month: 1, day: 1 }
+  early = Date { year: each(0, 1, 1970, 1999), month: 12, day: 31 }
+  order = Order { ships_on: first, promised_by: first, lines: lines_of([1]) }
+  mugs = Receipt { location: "leeds", sku: "mug", quantity: 1, ready_on: first }
+  check_dates(order, [mugs, Receipt { ..mugs, sku: "pot", ready_on: early }])
+  expect check_dates(Order { ..order, ships_on: early }, []) fails :early_shipping_date
+  expect check_dates(Order { ..order, promised_by: early }, []) fails :early_promised_date
+
+  undated = Receipt { ..mugs, ready_on: early }
+  expect check_dates(order, [mugs, undated]) fails :receipt_too_early("leeds", "mug")
+}

@@ -275,6 +275,7 @@ export fn plan(
 
   request.check_options(options)
   request.check_lines(order.lines)
+  request.check_dates(order, receipts)
   inventory = Inventory(stock, order.lines, receipts)
   ranked = sources.rank(order, rates, receipts, options.rate_ceiling)
   choice = route.choose(order.lines, inventory, ranked, options)

@@ -5,7 +5,8 @@ import (
 	"time"
 )
 
-// Date is a calendar day, with no time zone. The zero Date isn't valid.
+// Date is a calendar day, with no time zone. A request can't have the zero Date, or any other before
+// the year 2000, since that's what an unset time.Time turns into.
 type Date struct {
 	Year  int
 	Month time.Month

@@ -55,6 +55,7 @@ type Stock struct {
 
 // Receipt is stock that's on its way to a location. It first makes good a negative count there, and
 // refills the protected stock. It needs no Stock row, and several for one product add up.
+// An overdue one counts as being there, so drop or redate any that never came, or are already in OnHand.
 type Receipt struct {
 	Location string
 	SKU      string

@@ -137,12 +137,12 @@ func TestASearchForDatesThatIsCutShortSaysMaybeSooner(t *testing.T) {
 }
 
 func TestTheFirstAndLastDatesAreAccepted(t *testing.T) {
-	first, last := Date{0, time.January, 1}, Date{9999, time.December, 31}
+	first, last := Date{2000, time.January, 1}, Date{9999, time.December, 31}
 	request := mugAndPot()
 	request.Order.ShipsOn, request.Order.PromisedBy = last, first
 	request.Rates = []Rate{{"depot", "same day", 800, 0}}
 	got := checkedPlan(t, request).Shipments
-	if len(got) != 1 || got[0].Arrives != last || got[0].DaysLate != 3_652_424 {
+	if len(got) != 1 || got[0].Arrives != last || got[0].DaysLate != 2_921_939 {
 		t.Errorf("got %+v", got)
 	}
 }
