@@ -8,6 +8,7 @@ import (
 	"regexp"
 	"runtime"
 	"strconv"
+	"sync"
 	"testing"
 )
 
@@ -73,6 +74,44 @@ func TestThirtyLargeCallsLeaveLittleResident(t *testing.T) {
 				t.Fatalf("the plan changed: %v", err)
 			}
 		}
+		expectLittleResident(t)
+	})
+}
+
+// These take from 25 to 200 MB each, in blocks of many sizes. The callers keep their threads afterwards,
+// since an allocator may hold on to memory for each.
+func TestLargeCallsOfAnyKindOnManyThreadsLeaveLittleResident(t *testing.T) {
+	inNewProcess(t, func() {
+		tooCostly := mugADay(2000, 65, 60)
+		for i := range tooCostly.Rates {
+			tooCostly.Rates[i].Cost <<= 50
+		}
+		requests := []Request{
+			mugADay(2000, 65, 60),
+			tooCostly,
+			restock{shape{lines: 100, sets: 3, extraUnits: 200, stores: 65}, 20_000, 365, 0}.request(1),
+			shape{lines: 1000, sets: 100, warehouses: 20, stores: 500}.request(1),
+			shape{lines: 4000, sets: 2000, products: 2, stores: 60}.request(1),
+			endlessTrades(300, 1000, 1000),
+		}
+
+		var callers sync.WaitGroup
+		turns, measured := make(chan bool, 4), make(chan bool)
+		defer close(measured)
+		for i := range 6 * len(requests) {
+			callers.Add(1)
+			go func() {
+				runtime.LockOSThread()
+				turns <- true
+				if _, err := PlanOrder(requests[i%len(requests)]); (err != nil) != (i%len(requests) == 1) {
+					t.Errorf("call %d got %v", i, err)
+				}
+				<-turns
+				callers.Done()
+				<-measured
+			}()
+		}
+		callers.Wait()
 		expectLittleResident(t)
 	})
 }
