@@ -11,7 +11,7 @@ GOEXPERIMENT=cgocheck2 go test -count=1 ./...
 package=$PWD
 service=$(mktemp -d)
 trap 'rm -rf "$service"' EXIT
-cp cmd/planorder/main.go "$service"
+cp cmd/planorder/main.go cmd/planorder/fields.go "$service"
 cd "$service"
 go mod init service
 go mod edit -require sourcing@v0.0.0 -replace "sourcing=$package"
