@@ -25,6 +25,7 @@ None.
 15. The promise beats the ceiling. A rate above it that's on time competes on price like any other, so one
     on-time shipment for 1500 beats two for 900 each, under a ceiling of 1000.
 16. planorder never chooses between two values for one field, and never makes up a count, a price or a transit time.
+17. A call gives its memory back. Once calls have returned, a process that holds little else is under 200 MB.
 
 Rules 4, 5 and 7 take a search, whose work is limited. A plan's `Outcome` has to say when the limit
 left one in doubt: `MaybeCheaper` for rule 7, and `MaybeSooner` for all three. Even then, nothing may

@@ -150,12 +150,29 @@ come out `Best`. That can rise to 50 ms if two or three sets wait for parts that
 
 Short orders can be hard too, if different sets share a product that each store has little of. Of 1,000
 such orders of twelve sets, 113 cost more than they had to, by up to 22%, and 2 could have shipped more
-or sooner. Their `Outcome` said so. Using up the default limit takes from 0.1 s to about 2 s, and with
-thousands of sets up to 200 MB. Both grow with `SearchSteps`, and a call can't be canceled.
+or sooner. Their `Outcome` said so. Using up the default limit takes from 0.1 s to about 2 s. That grows with
+`SearchSteps`, and a call can't be canceled.
 
 Some work isn't limited by `SearchSteps`, and can grow with the square of the number of days on which a
 location gets one product. That includes finding the dates for a set that shares a product with loose lines
 only. It took 22 s for a set so large that it needed 13,000 days' receipts.
+
+## Memory
+A basket takes less than 1 MB, but an order that goes in thousands of parcels takes hundreds. These are the
+peaks of a process that makes one call, at the default `SearchSteps`:
+
+| Order | Peak |
+|-|-:|
+| 1,000 lines, over 520 locations | 110 MB |
+| 4,000 sets of two products, over 60 stores | 160 MB |
+| 10,000 mugs, from 65 stores that each get one a day for a year | 480 MB |
+| 20,000 mugs, from the same stores | 820 MB |
+
+There's no cap. A review measured 1.3 GB for a hundred bulk lines with 20,000 receipts, and calls that run at
+the same time add up. A lower `SearchSteps` lowers the peak.
+
+A call gives its memory back to the system as it returns, with no setting or step of yours. After 30 calls for
+the 10,000 mugs, the idle process holds about 25 MB. The copy of your request and the plan are Go's to collect.
 
 ## The rate ceiling
 `RateCeiling` is in the same unit as a rate's cost. 0 means no ceiling, and a negative one is refused.
@@ -249,6 +266,7 @@ two exceptions:
 - That no plan costs more than one shipment of the whole order that's as soon, at a rate that isn't
   passed over, whatever its outcome.
 - That `SearchSteps` bounds a search's time, and that a thread with 128 KB of stack is enough.
+- That large calls leave less than 200 MB resident, on one thread or many. That's tested on Linux.
 - That the earlier of two loose lines gets the stock first, that the order of the stock, receipts and
   rates makes no difference, and that a refusal names the right fault.
 - That rows and receipts for other products never change the plan or the error, and that the caller's

@@ -1,12 +1,12 @@
 package sourcing
 
 // #cgo LDFLAGS: ${SRCDIR}/lib/libsourcing.a -lm
-// #include <stdlib.h>
-// #include "lib/sourcing.h"
+// #include "arena.h"
 import "C"
 
 import (
 	"embed"
+	"errors"
 	"fmt"
 	"runtime"
 	"time"
@@ -45,9 +45,11 @@ func callLibrary(request Request) (Plan, error) {
 	defer runtime.UnlockOSThread()
 
 	// The result lives in this heap, so it has to be copied out before we return.
-	heap := (*C.sourcing_Heap)(C.calloc(1, C.sizeof_sourcing_Heap))
-	defer C.free(unsafe.Pointer(heap))
-	defer C.sourcing_free_heap(heap)
+	heap := C.sourcing_arena_open()
+	if heap == nil {
+		return Plan{}, errors.New("sourcing: out of memory")
+	}
+	defer C.sourcing_arena_close(heap)
 
 	options := C.sourcing_Options{
 		split_cost:   C.int64_t(request.SplitCost),
