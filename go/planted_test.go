@@ -1,0 +1,107 @@
+package sourcing
+
+// These orders are too large for an exact model. So each is built from a plan that's known to work,
+// in which a few depots send everything on time, and the planner should do at least as well.
+
+import (
+	"fmt"
+	"math/rand/v2"
+	"testing"
+)
+
+// A planted describes orders whose depots have just the stock for their share, among stores that are
+// cheaper but have little.
+type planted struct {
+	depots, stores int
+	sets, parts    int // Each set has this many parts, and each part comes in five styles.
+	looseLines     int // Each has 11 to 32 units.
+	mostAtStore    int
+	isVaried       bool // The stores' prices differ, and some are late.
+}
+
+func (p planted) request(seed uint64) (Request, score) {
+	rng := rand.New(rand.NewPCG(seed, 4))
+	request := Request{Order: Order{ShipsOn: march(1), PromisedBy: march(5)}}
+	var skus []string
+	shares := map[string][]int64{}
+	share := func(sku string, depot int) {
+		if shares[sku] == nil {
+			skus, shares[sku] = append(skus, sku), make([]int64, p.depots)
+		}
+		shares[sku][depot]++
+	}
+	for set := range p.sets {
+		for part := range p.parts {
+			sku := fmt.Sprint("part", part, "style", rng.IntN(5))
+			request.Order.Lines = append(request.Order.Lines, Line{sku, 1, fmt.Sprint("set", set)})
+			share(sku, set%p.depots)
+		}
+	}
+	for i := range p.looseLines {
+		line := Line{SKU: fmt.Sprint("sku", i), Quantity: 11 + rng.Int64N(22)}
+		request.Order.Lines = append(request.Order.Lines, line)
+		for range line.Quantity {
+			share(line.SKU, rng.IntN(p.depots))
+		}
+	}
+
+	for i := range p.depots + p.stores {
+		rate := Rate{fmt.Sprint("store", i), "ground", 600, 4}
+		if i < p.depots {
+			rate = Rate{fmt.Sprint("depot", i), "ground", 1500, 4}
+		} else if p.isVaried {
+			rate.Cost, rate.TransitDays = 500+rng.Int64N(300), 1+rng.Int64N(6)
+		}
+		request.Rates = append(request.Rates, rate)
+		for _, sku := range skus {
+			count := int64(rng.IntN(p.mostAtStore + 1))
+			if i < p.depots {
+				count = shares[sku][i]
+			}
+			request.Stock = append(request.Stock, Stock{rate.Location, sku, count, 0})
+		}
+	}
+	return request, score{cost: 1500 * int64(p.depots), shipments: int64(p.depots)}
+}
+
+// expectNearlyAllAsGood plans a hundred orders. Two may miss the known plan if they say so, but not by much.
+func expectNearlyAllAsGood(t *testing.T, order func(seed uint64) (Request, score)) {
+	t.Parallel()
+	missed := 0
+	for seed := range uint64(100) {
+		request, known := order(seed)
+		plan := checkedPlan(t, request)
+		got := scoreOfPlan(request, plan)
+		if got.compare(known) <= 0 {
+			continue
+		}
+		missed++
+		if !got.isAsGoodAs(plan.Outcome, known) || 2*got.cost > 3*known.cost {
+			t.Errorf("seed %d: %s with %+v, and the depots score %+v", seed, plan.Outcome, got, known)
+		}
+	}
+	if missed > 2 {
+		t.Errorf("%d orders did worse than the depots", missed)
+	}
+}
+
+func TestFiftySuitsDoAsWellAsTheDepotsWhateverTheStoresHave(t *testing.T) {
+	for _, most := range []int{3, 4} {
+		t.Run(fmt.Sprint(most), func(t *testing.T) {
+			expectNearlyAllAsGood(t, func(seed uint64) (Request, score) {
+				rng := rand.New(rand.NewPCG(seed, 5))
+				return fiftySuits(func(int, int) int { return rng.IntN(most + 1) }), score{cost: 3000, shipments: 2}
+			})
+		})
+	}
+}
+
+func TestLargeOrdersDoAsWellAsAKnownPlan(t *testing.T) {
+	for _, p := range []planted{
+		{depots: 2, stores: 60, sets: 50, parts: 2, mostAtStore: 3, isVaried: true},
+		{depots: 3, stores: 24, sets: 75, parts: 2, mostAtStore: 3},
+		{depots: 3, stores: 60, sets: 40, parts: 2, looseLines: 4, mostAtStore: 3, isVaried: true},
+	} {
+		t.Run(fmt.Sprint(p), func(t *testing.T) { expectNearlyAllAsGood(t, p.request) })
+	}
+}
