@@ -128,7 +128,8 @@ Each of these only breaks ties in the ones before it:
 5. The fewest shipments.
 
 It settles the dates first, and then looks for the cheapest places and days that keep them. Each of the
-two searches stops after `SearchSteps`, and `plan.Outcome` says whether one was cut short:
+two searches stops after `SearchSteps`. If the one for savings is cut short, it gets a quarter as many again for
+a second look, which starts from far cheaper plans and works up. `plan.Outcome` says whether either was cut short:
 
 | Outcome | Meaning |
 |-|-|

@@ -14,3 +14,11 @@ pub fn Budget.spend(edit self, steps: Int) fails OutOfSteps {
 
   @steps_left -= steps
 }
+
+// Lets some work use up to a third of the steps that are left, and stops it there.
+pub fn Budget.lend_a_third(edit self, work: fn(edit Budget) fails OutOfSteps) {
+  lent = @steps_left / 3
+  var loan = Budget(lent)
+  work(edit loan) catch OutOfSteps(_) {}
+  @steps_left -= lent - loan.steps_left
+}

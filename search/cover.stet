@@ -8,7 +8,7 @@ import ./dates
 import ./groups { Group, Homes }
 import ./holds { Placement }
 import ./needs { Need, size_of }
-import ./packing
+import ./packing { Effort }
 import ./timetable { Timetable }
 
 // A complete answer: the sources to use, their total weight, and each group's homes among them.
@@ -44,8 +44,26 @@ pub fn improve(task: Task, edit best: Cover, edit budget: Budget) {
   holds_back = task.placements.any(placed => not placed.holds.kept.is_empty())
   if holds_back and task.one_source_per_wave(all) >= best.weight { return }
 
-  search = Search { task, all, float_weights: task.weights.map(weight => F64(weight)) }
-  search.run(edit best, edit budget)
+  Search(task, all, :thorough).run(edit best, edit budget)
+}
+
+// Looks again for a lighter cover, once `improve` has run out of steps. It may miss one.
+//
+// While `best` is heavy the bound rules out little, so `improve` can spend all its steps on the
+// wrong first choices. This pretends that a far lighter cover is known, which rules out most of
+// them, and raises that target by an eighth at a time.
+pub fn aim_low(task: Task, edit best: Cover, edit budget: Budget) {
+  budget.spend(task.groups.sum(group => group.steps_over(task.weights.size)))
+  all = task.needs()
+  search = Search(task, all, :hasty)
+  var target = task.one_source_per_wave(all)
+  while target < best.weight {
+    budget.spend(size_of(all) + task.weights.size)
+    target = min(target + target / 8 + 1, best.weight)
+    var found = Cover { is_used: [], weight: target, placements: [] }
+    budget.lend_a_third(loan => search.run(edit found, edit loan))
+    if found.weight < target { best = found }
+  }
 }
 
 fn Task.needs(self) -> List<Need> {
@@ -89,7 +107,11 @@ const first_rounds = 100
 const later_rounds = 8
 
 type Decision = undecided | used | unused
-type Search { task: Task, all: [Need], float_weights: List<F64> }
+type Search { task: Task, all: [Need], float_weights: List<F64>, effort: Effort }
+
+fn Search.new(task: Task, all: [Need], effort: Effort) -> Search {
+  Search { task, all, float_weights: task.weights.map(weight => F64(weight)), effort }
+}
 
 // Part of a cover. The sources in use weigh `weight`, and leave these needs unmet.
 type Draft { decisions: List<Decision>, weight: i128, unmet: List<Need> }
@@ -159,8 +181,17 @@ fn Search.visit(self, take draft: Draft, edit best: Cover, edit budget: Budget) 
     }
   }
 
-  untried = draft.next_sources().sorted_by(source => floor.losses[source]).reversed()
+  untried = draft.next_sources().sorted_by(source => @turn_of(source, floor)).reversed()
   Branch { draft, floor, untried }
+}
+
+// A hasty search tries the sources that offer the most first, whatever they weigh. The target
+// already keeps the weight down, and sets are easier to fit into a few large sources.
+fn Search.turn_of(self, source: Size, floor: Bound) -> F64 {
+  match @effort {
+    :thorough => floor.losses[source]
+    :hasty => floor.losses[source] - @float_weights[source]
+  }
 }
 
 // Returns none if the sources that are still undecided couldn't then meet the needs.
@@ -205,6 +236,7 @@ fn Search.finish(self, draft: Draft, edit best: Cover, edit budget: Budget) -> N
         wave,
         is_used,
         edit budget,
+        @effort,
       ) {
         :packed(homes) => placements[at] = homes
         :stuck(sets) => {

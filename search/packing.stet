@@ -100,6 +100,12 @@ pub fn leaving_in(wave: Wave, homes: Homes) -> List<Size> {
 // Either homes where every set fits, or the positions of some sets that can't all fit.
 pub type Packing = packed(Homes) | stuck(List<Size>)
 
+// Showing that sets don't fit can take all of a search's steps. A hasty packing gives up after a
+// few dead ends for each set, so it may be stuck where they would have fitted.
+pub type Effort = thorough | hasty
+
+const dead_ends_per_set = 20
+
 // Moves the sets that leave in this wave among its usable sources, so that they all fit.
 pub fn repack(
   group: Group,
@@ -108,6 +114,7 @@ pub fn repack(
   wave: Wave,
   is_usable: [Bool],
   edit budget: Budget,
+  effort: Effort = :thorough,
 ) -> Packing {
   leaving = leaving_in(wave, homes)
   if leaving.is_empty() { return :packed(homes) }
@@ -120,7 +127,7 @@ pub fn repack(
 
   // The members before `next` are placed, and it's to be tried at the sources from `first` on.
   // Those from `stuck_end` on have had no part in any dead end.
-  var next = 0, first = wave.first, stuck_end = 0
+  var next = 0, first = wave.first, stuck_end = 0, dead_ends = 0
   while next < members.size {
     set = group.sets[members[next]]
     budget.spend(set.holders.size * set.parts.size)
@@ -132,7 +139,9 @@ pub fn repack(
       next += 1
     } else {
       stuck_end = max(stuck_end, next + in_a_row[next])
-      if next == 0 { return :stuck(members[..stuck_end]) }
+      dead_ends += 1
+      gives_up = effort is :hasty and dead_ends > dead_ends_per_set * members.size
+      if next == 0 or gives_up { return :stuck(members[..stuck_end]) }
       next -= 1
       source = packed[members[next]] else panic("the members before `next` are placed")
       shelves.put_back(group.sets[members[next]], source)

@@ -45,7 +45,11 @@ pub fn choose(lines: [Line], inventory: Inventory, sources: [Source], options: O
   {
     cover.improve(task, edit best, edit for_cost)
     if not for_dates.has_run_out { try_ties(task, edit best, edit for_cost) }
-  } catch OutOfSteps(_) {}
+  } catch OutOfSteps(_) {
+    // Its steps are extra, so that the first search still finishes whenever it can.
+    var for_second_look = Budget(options.search_steps / 4)
+    cover.aim_low(task, edit best, edit for_second_look) catch OutOfSteps(_) {}
+  }
 
   hasten.to_first_days(edit best, all, days.value)
   outcome: Outcome = if for_dates.has_run_out {
