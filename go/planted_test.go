@@ -101,6 +101,7 @@ func TestLargeOrdersDoAsWellAsAKnownPlan(t *testing.T) {
 		{depots: 2, stores: 60, sets: 50, parts: 2, mostAtStore: 3, isVaried: true},
 		{depots: 3, stores: 24, sets: 75, parts: 2, mostAtStore: 3},
 		{depots: 3, stores: 60, sets: 40, parts: 2, looseLines: 4, mostAtStore: 3, isVaried: true},
+		{depots: 2, stores: 40, sets: 40, parts: 3, mostAtStore: 3},
 	} {
 		t.Run(fmt.Sprint(p), func(t *testing.T) { expectNearlyAllAsGood(t, p.request) })
 	}

@@ -8,7 +8,8 @@ import ./dates
 import ./groups { Group, Homes }
 import ./holds { Placement }
 import ./needs { Need, size_of }
-import ./packing { Effort }
+import ./juggling
+import ./packing
 import ./timetable { Timetable }
 
 // A complete answer: the sources to use, their total weight, and each group's homes among them.
@@ -107,6 +108,9 @@ const first_rounds = 100
 const later_rounds = 8
 
 type Decision = undecided | used | unused
+
+// A hasty search may miss a cover, but doesn't spend its steps on showing that sets don't fit.
+type Effort = thorough | hasty
 type Search { task: Task, all: [Need], float_weights: List<F64>, effort: Effort }
 
 fn Search.new(task: Task, all: [Need], effort: Effort) -> Search {
@@ -229,15 +233,13 @@ fn Search.finish(self, draft: Draft, edit best: Cover, edit budget: Budget) -> N
   var placements = @task.placements.map(placed => placed.homes)
   for at, group in @task.groups {
     for wave in group.waves {
-      match packing.repack(
-        group,
-        placements[at],
-        @task.placements[at].holds,
-        wave,
-        is_used,
-        edit budget,
-        @effort,
-      ) {
+      holds = @task.placements[at].holds
+      packed = match @effort {
+        :thorough => packing.repack(group, placements[at], holds, wave, is_used, edit budget)
+        :hasty => juggling.repack(group, placements[at], holds, wave, is_used, edit budget)
+      }
+
+      match packed {
         :packed(homes) => placements[at] = homes
         :stuck(sets) => {
           holders = Set.of(sets.flat_map(set => group.sets[set].holders)).keys()

@@ -50,15 +50,15 @@ fn limit_earlier_days(edit units: [Int], days: Timetable, source: Size) {
   }
 }
 
-fn Shelves.holds(self, set: MatchedSet, source: Size) -> Bool {
+pub fn Shelves.holds(self, set: MatchedSet, source: Size) -> Bool {
   set.parts.all(part => @units[part.product][source] >= part.quantity)
 }
 
-fn Shelves.remove(edit self, set: MatchedSet, source: Size) {
+pub fn Shelves.remove(edit self, set: MatchedSet, source: Size) {
   for part in set.parts { @units[part.product][source] -= part.quantity }
 }
 
-fn Shelves.put_back(edit self, set: MatchedSet, source: Size) {
+pub fn Shelves.put_back(edit self, set: MatchedSet, source: Size) {
   for part in set.parts { @units[part.product][source] += part.quantity }
 }
 
@@ -97,14 +97,8 @@ pub fn leaving_in(wave: Wave, homes: Homes) -> List<Size> {
   members
 }
 
-// Either homes where every set fits, or the positions of some sets that can't all fit.
+// Either homes where every set fits, or the positions of some sets that couldn't all be fitted.
 pub type Packing = packed(Homes) | stuck(List<Size>)
-
-// Showing that sets don't fit can take all of a search's steps. A hasty packing gives up after a
-// few dead ends for each set, so it may be stuck where they would have fitted.
-pub type Effort = thorough | hasty
-
-const dead_ends_per_set = 20
 
 // Moves the sets that leave in this wave among its usable sources, so that they all fit.
 pub fn repack(
@@ -114,7 +108,6 @@ pub fn repack(
   wave: Wave,
   is_usable: [Bool],
   edit budget: Budget,
-  effort: Effort = :thorough,
 ) -> Packing {
   leaving = leaving_in(wave, homes)
   if leaving.is_empty() { return :packed(homes) }
@@ -127,7 +120,7 @@ pub fn repack(
 
   // The members before `next` are placed, and it's to be tried at the sources from `first` on.
   // Those from `stuck_end` on have had no part in any dead end.
-  var next = 0, first = wave.first, stuck_end = 0, dead_ends = 0
+  var next = 0, first = wave.first, stuck_end = 0
   while next < members.size {
     set = group.sets[members[next]]
     budget.spend(set.holders.size * set.parts.size)
@@ -139,9 +132,7 @@ pub fn repack(
       next += 1
     } else {
       stuck_end = max(stuck_end, next + in_a_row[next])
-      dead_ends += 1
-      gives_up = effort is :hasty and dead_ends > dead_ends_per_set * members.size
-      if next == 0 or gives_up { return :stuck(members[..stuck_end]) }
+      if next == 0 { return :stuck(members[..stuck_end]) }
       next -= 1
       source = packed[members[next]] else panic("the members before `next` are placed")
       shelves.put_back(group.sets[members[next]], source)

@@ -5,7 +5,7 @@ set -e
 stet build --lib c sourcing.stet -o go/lib
 cd go
 go vet ./...
-GOEXPERIMENT=cgocheck2 go test -count=1 -skip Resident ./...  # memory.sh runs those.
+GOEXPERIMENT=cgocheck2 go test -count=1 -skip 'Resident|AsWell' ./...  # large.sh runs those.
 
 # A service that adds the package as README.md says can still be built once it's vendored.
 package=$PWD
