@@ -34,6 +34,8 @@ Nor may the plan be worse than sending the whole order from one location, on any
 Both comparisons leave out the rates that are passed over.
 
 ## Other rules
+- At the default limit, nearly every order of some fifty suits that two depots could send does at least as well
+  as that. A harder order may miss by any amount, if its `Outcome` says so.
 - A late delivery beats a wait, also where matched sets compete for stock. As many units ship as can, even
   if leaving one set to wait would get a larger one there on time.
 - A late receipt beats a wait, however far off it is, and stock on hand isn't preferred to a receipt.

@@ -144,15 +144,29 @@ These are mean times for random orders, from `go test -bench .` on one core:
 | 5 | 65 | 0.2 ms | `Best` |
 | 50 | 104 | 3 ms | `Best` |
 | 200 | 104 | 13 ms | `Best` |
-| 1,000 | 520 | 250 ms | `MaybeCheaper` |
+| 1,000 | 520 | 300 ms | `MaybeCheaper` |
 
 Those have no receipts. Six lines, with 65 locations and 200 receipts over a month, take about 1 ms and
 come out `Best`. That can rise to 50 ms if two or three sets wait for parts that every store gets at once.
 
-Short orders can be hard too, if different sets share a product that each store has little of. Of 1,000
-such orders of twelve sets, 113 cost more than they had to, by up to 22%, and 2 could have shipped more
-or sooner. Their `Outcome` said so. Using up the default limit takes from 0.1 s to about 2 s. That grows with
-`SearchSteps`, and a call can't be canceled.
+**A plan that isn't `Best` can cost many times too much, and nothing bounds the excess.** The worst that was
+measured is 100 times: 5,000 suits went in 501 parcels for 301,500, where two depots could send them for 3000.
+Orders are hard if many sets share products that each store has little of. These were measured at the default
+limit, and each `Outcome` said that the plan might not be the best:
+
+| Orders | Tried | Cost more | Worst cost | Later, or waited |
+|-|-:|-:|-|-:|
+| Fifty suits that two depots could send, among 24 stores | 1,000 | 0 | | 0 |
+| Twelve sets that share a part, over 12 to 60 stores | 500 | 44 | 7% more | 2 |
+| 12 to 200 sets of 2 to 4 parts, which 2 to 4 depots could send, among 6 to 100 stores | 2,000 | 73 | 7.6 times | 47 |
+| 500 sets of four parts that two depots could send, among 100 stores | 20 | 12 | 20 times | 0 |
+| 5,000 suits that two depots could send, among 500 stores | 20 | 10 | 100 times | 0 |
+
+The twelve sets are compared with the best plan, and the others with the depots', which may not be the best.
+`go test -run - -bench Excess -benchtime 2000x` repeats the third row.
+
+Using up the default limit takes from 0.1 s to about 2 s. That grows with `SearchSteps`, and a call can't be
+canceled.
 
 Some work isn't limited by `SearchSteps`, and can grow with the square of the number of days on which a
 location gets one product. That includes finding the dates for a set that shares a product with loose lines
@@ -260,6 +274,8 @@ two exceptions:
   | A few lines or sets under a ceiling, with up to 11 receipts | 3 | Everything, with the search cut short too | [receipts.tests](receipts.tests) |
   | Six lines under a ceiling, with 60 receipts | 20 | Everything, with the search cut short too | [go/days_model_test.go](go/days_model_test.go) |
 
+- That nearly all orders of 40 to 75 sets, which a few depots could send, cost no more than that. They're too
+  large for a model, so [go/planted_test.go](go/planted_test.go) builds each from a known plan.
 - That adding a receipt never makes the best plan worse.
 - That the best plan ships as many units with a ceiling as without one, and as many of them on time.
 - That no unit or set in a late shipment could leave the same place less late, at a rate that isn't passed

@@ -106,3 +106,32 @@ func TestLargeOrdersDoAsWellAsAKnownPlan(t *testing.T) {
 		t.Run(fmt.Sprint(p), func(t *testing.T) { expectNearlyAllAsGood(t, p.request) })
 	}
 }
+
+// BenchmarkExcess measures how far plans fall short of a known one. README.md quotes it, with -benchtime 2000x.
+func BenchmarkExcess(b *testing.B) {
+	var dearer, later, worst float64
+	for seed := uint64(0); b.Loop(); seed++ {
+		rng := rand.New(rand.NewPCG(seed, 6))
+		p := planted{
+			depots: 2 + rng.IntN(3), stores: oneOf(rng, 6, 24, 60, 100), sets: oneOf(rng, 12, 25, 50, 100, 200),
+			parts: 2 + rng.IntN(3), looseLines: oneOf(rng, 0, 0, 6), mostAtStore: 2 + rng.IntN(3), isVaried: rng.IntN(2) == 0,
+		}
+		request, known := p.request(seed)
+		plan, err := PlanOrder(request)
+		if err != nil {
+			b.Fatal(err)
+		}
+		if got := scoreOfPlan(request, plan); got.dates() != known.dates() {
+			later++
+		} else if got.cost > known.cost {
+			dearer++
+			if ratio := float64(got.cost) / float64(known.cost); ratio > worst {
+				worst = ratio
+				b.Logf("%+v, seed %d: %d for %d", p, seed, got.cost, known.cost)
+			}
+		}
+	}
+	b.ReportMetric(dearer, "dearer")
+	b.ReportMetric(later, "later")
+	b.ReportMetric(worst, "worst/known")
+}
