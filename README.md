@@ -156,7 +156,7 @@ limit, and each `Outcome` said that the plan might not be the best:
 
 | Orders | Tried | Cost more | Worst cost | Later, or waited |
 |-|-:|-:|-|-:|
-| Fifty suits that two depots could send, among 24 stores | 1,000 | 0 | | 0 |
+| Fifty suits that two depots could send, among 24 stores with up to three of each part | 1,000 | 0 | | 0 |
 | Twelve sets that share a part, over 12 to 60 stores | 500 | 44 | 7% more | 2 |
 | 12 to 200 sets of 2 to 4 parts, which 2 to 4 depots could send, among 6 to 100 stores | 2,000 | 73 | 7.6 times | 47 |
 | 500 sets of four parts that two depots could send, among 100 stores | 20 | 12 | 20 times | 0 |
@@ -274,8 +274,8 @@ two exceptions:
   | A few lines or sets under a ceiling, with up to 11 receipts | 3 | Everything, with the search cut short too | [receipts.tests](receipts.tests) |
   | Six lines under a ceiling, with 60 receipts | 20 | Everything, with the search cut short too | [go/days_model_test.go](go/days_model_test.go) |
 
-- That nearly all orders of 40 to 75 sets, which a few depots could send, cost no more than that. They're too
-  large for a model, so [go/planted_test.go](go/planted_test.go) builds each from a known plan.
+- That nearly all orders of 40 to 75 two- or three-piece suits do as well as the few depots that could send them.
+  They're too large for a model, so [go/planted_test.go](go/planted_test.go) builds some kinds from a known plan.
 - That adding a receipt never makes the best plan worse.
 - That the best plan ships as many units with a ceiling as without one, and as many of them on time.
 - That no unit or set in a late shipment could leave the same place less late, at a rate that isn't passed

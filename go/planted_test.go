@@ -121,7 +121,11 @@ func BenchmarkExcess(b *testing.B) {
 		if err != nil {
 			b.Fatal(err)
 		}
-		if got := scoreOfPlan(request, plan); got.dates() != known.dates() {
+		got := scoreOfPlan(request, plan)
+		if got.compare(known) > 0 && !got.isAsGoodAs(plan.Outcome, known) {
+			b.Errorf("seed %d: %s with %+v, and the depots score %+v", seed, plan.Outcome, got, known)
+		}
+		if got.dates() != known.dates() {
 			later++
 		} else if got.cost > known.cost {
 			dearer++
