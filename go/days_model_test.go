@@ -5,7 +5,6 @@ package sourcing
 import (
 	"fmt"
 	"maps"
-	"math"
 	"math/rand/v2"
 	"slices"
 	"testing"
@@ -44,14 +43,6 @@ func schedules(request Request, spare supply, location string, pieces []piece) [
 	return slices.Collect(maps.Values(best))
 }
 
-func lastDayOf(request Request) int64 {
-	last := dayOf(request.Order.ShipsOn)
-	for _, receipt := range request.Receipts {
-		last = max(last, dayOf(receipt.ReadyOn))
-	}
-	return last
-}
-
 func bestOverDays(request Request) score {
 	pieces, spare := piecesOf(request.Order.Lines), supplyOf(request)
 	var choices [][]box
@@ -59,30 +50,6 @@ func bestOverDays(request Request) score {
 		choices = append(choices, schedules(request, spare, place.name, pieces))
 	}
 	return bestOfChoices(pieces, choices)
-}
-
-// A restock describes random orders with receipts.
-type restock struct {
-	shape
-	receipts, days int
-	soldOut        int // The chance, in percent, that a product is on hand nowhere and can't be on time.
-}
-
-func (r restock) request(seed uint64) Request {
-	request, rng := r.shape.request(seed), rand.New(rand.NewPCG(seed, 2))
-	isSoldOut := map[string]bool{}
-	for _, line := range request.Order.Lines {
-		isSoldOut[line.SKU] = rng.IntN(100) < r.soldOut
-	}
-	request.Stock = slices.DeleteFunc(request.Stock, func(row Stock) bool { return isSoldOut[row.SKU] })
-	for range r.receipts {
-		sku, day := oneOf(rng, request.Order.Lines...).SKU, 1+rng.IntN(r.days)
-		if isSoldOut[sku] {
-			day += request.Order.PromisedBy.Day
-		}
-		request.Receipts = append(request.Receipts, Receipt{oneOf(rng, request.Rates...).Location, sku, 1 + rng.Int64N(5), march(day)})
-	}
-	return request
 }
 
 func TestOrdersWithReceiptsOverManyLocationsMatchTheModel(t *testing.T) {
@@ -180,46 +147,6 @@ func TestSuitsThatWaitForAChainWideDeliveryGetTheBestPlan(t *testing.T) {
 			plan := checkedPlan(t, request)
 			if got, best := scoreOfPlan(request, plan), bestOverDays(request); got != best || plan.Outcome != Best {
 				t.Errorf("%v, seed %d: %s with %+v, and the best is %+v", lines, seed, plan.Outcome, got, best)
-			}
-		}
-	}
-}
-
-// expectNothingIdle tries to move each piece that's late, or waits, to each place and day that's better.
-func expectNothingIdle(t *testing.T, request Request, plan Plan) {
-	t.Helper()
-	spare, firstDay, lastDay := supplyOf(request), dayOf(request.Order.ShipsOn), lastDayOf(request)
-	fits := func(p piece, from Shipment, location string, day int64) bool {
-		for sku, units := range p.needs {
-			if from.Location == location && dayOf(from.Leaves) <= day {
-				units = 0 // The plan already counts it.
-			}
-			for _, shipment := range plan.Shipments {
-				for _, item := range shipment.Items {
-					if shipment.Location == location && item.SKU == sku && dayOf(shipment.Leaves) <= day {
-						units += item.Quantity
-					}
-				}
-			}
-			if units > spare(location, sku, day) {
-				return false
-			}
-		}
-		return true
-	}
-
-	for _, from := range slices.Concat(plan.Shipments, []Shipment{{DaysLate: math.MaxInt64, Items: plan.Waiting}}) {
-		var lines []Line
-		for _, item := range from.Items {
-			lines = append(lines, request.Order.Lines[item.Line])
-		}
-		for _, p := range piecesOf(lines) {
-			for _, rate := range request.Rates {
-				for day := lastDay; day >= firstDay && fits(p, from, rate.Location, day); day-- {
-					if scoreOfShipment(request, rate, day, 1).daysLate < from.DaysLate && !isPassedOver(request, rate, day) {
-						t.Errorf("%v could leave %s after %d days", p.needs, rate.Location, day-firstDay)
-					}
-				}
 			}
 		}
 	}

@@ -38,44 +38,8 @@ func expectUsualPace(t *testing.T, request Request) {
 	}
 }
 
-// endlessTies has 24 products for which a set and a loose line want the last two units, so 2^24
-// plans tie on dates. One store has all the stock. The others' lateness takes `waves` values.
-func endlessTies(otherLines, otherStores, waves int) Request {
-	request := Request{Order: orderOf(), Rates: []Rate{{"leeds", "ground", 500, 1}}}
-	for i := range 24 + otherLines {
-		sku := fmt.Sprint("sku", i)
-		request.Stock = append(request.Stock, Stock{"leeds", sku, 2, 0})
-		request.Order.Lines = append(request.Order.Lines, Line{sku, 2, ""})
-		if i < 24 {
-			request.Order.Lines = append(request.Order.Lines, Line{sku, 2, sku})
-		}
-	}
-	for i := range otherStores {
-		request.Rates = append(request.Rates, Rate{fmt.Sprint("store", i), "ground", 500, int64(3 + i%waves)})
-	}
-	return request
-}
-
 func TestStoresWithNoStockCountTowardTheLimit(t *testing.T) {
 	expectUsualPace(t, endlessTies(1000, 500, 1))
-}
-
-// endlessTrades adds 40 sets that each want a lamp, where no store has more than 20 and only one
-// is on time. That uses up the steps of the search for dates too.
-func endlessTrades(otherLines, otherStores, waves int) Request {
-	request := endlessTies(otherLines, otherStores, waves)
-	request.Order.PromisedBy.Day--
-	for _, rate := range request.Rates {
-		request.Stock = append(request.Stock, Stock{rate.Location, "lamp", 20, 0})
-	}
-	for i := range 40 {
-		shade := fmt.Sprint("shade", i)
-		request.Order.Lines = append(request.Order.Lines, Line{"lamp", 1, shade}, Line{shade, 1, shade})
-		for _, rate := range request.Rates {
-			request.Stock = append(request.Stock, Stock{rate.Location, shade, 1, 0})
-		}
-	}
-	return request
 }
 
 func TestAStepTakesAboutAsLongWhateverTheOrder(t *testing.T) {

@@ -8,9 +8,6 @@ import (
 	"time"
 )
 
-// march counts on into later months, and back into earlier ones.
-func march(day int) Date { return DateOf(time.Date(2027, time.March, day, 0, 0, 0, 0, time.UTC)) }
-
 // mugsWith orders four mugs by March 5, and Leeds can spare three of them now.
 func mugsWith(receipts ...Receipt) Request {
 	return Request{

@@ -7,144 +7,7 @@ import (
 	"slices"
 	"sync"
 	"testing"
-	"time"
 )
-
-// A shape describes random orders for a retailer whose locations each stock part of the range.
-type shape struct {
-	lines, sets, warehouses, stores int
-	extraUnits                      int64 // Added to each line, so that it takes many stores to fill.
-	flatRate                        bool  // Every location charges the same, so many plans tie.
-	isRushed                        bool  // The promise allows one day, so most locations are late.
-	products                        int   // If it isn't 0, the lines share this many products, so that sets compete.
-}
-
-func (s shape) request(seed uint64) Request {
-	rng := rand.New(rand.NewPCG(seed, 0))
-	request := Request{Order: Order{ShipsOn: Date{2027, time.March, 1}, PromisedBy: Date{2027, time.March, 5}}}
-	if s.isRushed {
-		request.Order.PromisedBy.Day = 2
-	}
-	for i := range s.lines {
-		line := Line{SKU: fmt.Sprint("sku", i), Quantity: 1 + s.extraUnits + rng.Int64N(2)*rng.Int64N(4)}
-		if i < 2*s.sets {
-			line.Set = fmt.Sprint("set", i/2)
-		}
-		if i > 0 && rng.IntN(10) == 0 {
-			line.SKU = fmt.Sprint("sku", rng.IntN(i))
-		}
-		if s.products > 0 {
-			line.SKU = fmt.Sprint("sku", rng.IntN(s.products))
-		}
-		request.Order.Lines = append(request.Order.Lines, line)
-	}
-
-	for i := range s.warehouses + s.stores {
-		location, percentStocked, most := fmt.Sprint("store", i), 30, int64(7)
-		if i < s.warehouses {
-			location, percentStocked, most = fmt.Sprint("warehouse", i), 50, 40
-		}
-		for sku := range s.lines {
-			if rng.IntN(100) < percentStocked {
-				row := Stock{location, fmt.Sprint("sku", sku), 1 + rng.Int64N(most), rng.Int64N(3)}
-				request.Stock = append(request.Stock, row)
-			}
-		}
-		cost, days := 500+rng.Int64N(700), 1+rng.Int64N(6)
-		if s.flatRate {
-			request.Rates = append(request.Rates, Rate{location, "flat", 800, days})
-		} else {
-			request.Rates = append(request.Rates,
-				Rate{location, "ground", cost, days}, Rate{location, "express", 2 * cost, max(days-1, 1)})
-		}
-	}
-	return request
-}
-
-// checkedPlan plans an order, and checks the spec's rules on what reaches Go.
-func checkedPlan(t *testing.T, request Request) Plan {
-	t.Helper()
-	plan, err := PlanOrder(request)
-	if err != nil {
-		t.Fatal(err)
-	}
-
-	lines := request.Order.Lines
-	totals, homes := make([]int64, len(lines)), map[string]string{}
-	count := func(item Item, location string) {
-		totals[item.Line] += item.Quantity
-		set := lines[item.Line].Set
-		if home, ok := homes[set]; ok && set != "" && home != location {
-			t.Errorf("%s is split between %q and %q", set, home, location)
-		}
-		homes[set] = location
-	}
-	for _, item := range plan.Waiting {
-		count(item, "")
-	}
-	for _, shipment := range plan.Shipments {
-		for _, item := range shipment.Items {
-			count(item, fmt.Sprint(shipment.Location, " on ", shipment.Leaves))
-		}
-	}
-	checkDays(t, request, plan)
-	if !slices.EqualFunc(totals, lines, func(total int64, line Line) bool { return total == line.Quantity }) {
-		t.Errorf("the totals are %v, for %v", totals, lines)
-	}
-	return plan
-}
-
-func dayOf(d Date) int64 {
-	return time.Date(d.Year, d.Month, d.Day, 0, 0, 0, 0, time.UTC).Unix() / 86400
-}
-
-// A supply says what a location can spare of a product by a day, if it sends none before.
-type supply func(location, sku string, day int64) int64
-
-func supplyOf(request Request) supply {
-	counts, receipts := map[[2]string]int64{}, map[[2]string][]Receipt{}
-	for _, row := range request.Stock {
-		counts[[2]string{row.Location, row.SKU}] = row.OnHand - row.Protected
-	}
-	for _, receipt := range request.Receipts {
-		shelf := [2]string{receipt.Location, receipt.SKU}
-		receipts[shelf] = append(receipts[shelf], receipt)
-	}
-	return func(location, sku string, day int64) int64 {
-		count := counts[[2]string{location, sku}]
-		for _, receipt := range receipts[[2]string{location, sku}] {
-			if dayOf(receipt.ReadyOn) <= day {
-				count += receipt.Quantity
-			}
-		}
-		return max(count, 0)
-	}
-}
-
-// checkDays checks that each shipment leaves on the first day that its items are there, and no sooner.
-func checkDays(t *testing.T, request Request, plan Plan) {
-	t.Helper()
-	spare, sent, lastDay := supplyOf(request), map[[2]string]int64{}, map[string]int64{}
-	for _, shipment := range plan.Shipments {
-		day, firstDay := dayOf(shipment.Leaves), dayOf(request.Order.ShipsOn)
-		if last, ok := lastDay[shipment.Location]; day < firstDay || (ok && day <= last) {
-			t.Errorf("%s ships twice or out of turn on %s", shipment.Location, shipment.Leaves)
-		}
-		lastDay[shipment.Location] = day
-
-		couldBeSooner := day > firstDay
-		for _, item := range shipment.Items {
-			shelf := [2]string{shipment.Location, item.SKU}
-			if sent[shelf] += item.Quantity; sent[shelf] > spare(shipment.Location, item.SKU, day) {
-				t.Errorf("%v is overdrawn", shelf)
-			}
-			couldBeSooner = couldBeSooner && sent[shelf] <= spare(shipment.Location, item.SKU, day-1)
-		}
-		if couldBeSooner {
-			t.Errorf("%s could ship before %s", shipment.Location, shipment.Leaves)
-		}
-	}
-}
 
 func TestGoroutinesDoNotDisturbEachOther(t *testing.T) {
 	requests, plans := make([]Request, 20), make([]Plan, 20)

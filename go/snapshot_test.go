@@ -10,8 +10,6 @@ import (
 	"testing"
 )
 
-func oneOf[T any](rng *rand.Rand, values ...T) T { return values[rng.IntN(len(values))] }
-
 // nearMiss returns a name that careless code might take for this one. It often isn't UTF-8.
 func nearMiss(rng *rand.Rand, name string) string {
 	at := rng.IntN(len(name) + 1)

@@ -1,7 +1,6 @@
 package sourcing
 
 import (
-	"errors"
 	"fmt"
 	"math"
 	"reflect"
@@ -74,19 +73,6 @@ func expectPlan(t *testing.T, request Request, want string) {
 	if got := summary(checkedPlan(t, request)); got != want {
 		t.Errorf("got  %s\nwant %s", got, want)
 	}
-}
-
-func expectRefusal(t *testing.T, request Request, want string) {
-	t.Helper()
-	_, err := PlanOrder(request)
-	if !errors.Is(err, ErrInvalidRequest) || err.Error() != "sourcing: invalid request: "+want {
-		t.Errorf("got %v, want %s", err, want)
-	}
-}
-
-// Three days in transit keep this order's promise, and four don't.
-func orderOf(lines ...Line) Order {
-	return Order{ShipsOn: Date{2027, time.March, 1}, PromisedBy: Date{2027, time.March, 4}, Lines: lines}
 }
 
 // Two stores can send one item each for 600 in all, and the depot can send both for 800.
