@@ -9,14 +9,19 @@ import (
 	"testing"
 )
 
-// checkedPlan plans an order, and checks the spec's rules on what reaches Go.
-func checkedPlan(t *testing.T, request Request) Plan {
+func uncheckedPlan(t *testing.T, request Request) Plan {
 	t.Helper()
 	plan, err := PlanOrder(request)
 	if err != nil {
 		t.Fatal(err)
 	}
+	return plan
+}
 
+// checkedPlan plans an order, and checks the spec's rules on what reaches Go.
+func checkedPlan(t *testing.T, request Request) Plan {
+	t.Helper()
+	plan := uncheckedPlan(t, request)
 	lines := request.Order.Lines
 	totals, homes := make([]int64, len(lines)), map[string]string{}
 	count := func(item Item, location string) {
@@ -31,6 +36,9 @@ func checkedPlan(t *testing.T, request Request) Plan {
 		count(item, "")
 	}
 	for _, shipment := range plan.Shipments {
+		if !slices.Contains(request.Rates, shipment.Rate) {
+			t.Errorf("%+v isn't one of the rates", shipment.Rate)
+		}
 		for _, item := range shipment.Items {
 			count(item, fmt.Sprint(shipment.Location, " on ", shipment.Leaves))
 		}

@@ -4,7 +4,9 @@ package sourcing
 
 import (
 	"errors"
+	"fmt"
 	"math/rand/v2"
+	"slices"
 	"testing"
 	"time"
 )
@@ -21,6 +23,66 @@ func orderOf(lines ...Line) Order {
 	return Order{ShipsOn: Date{2027, time.March, 1}, PromisedBy: Date{2027, time.March, 4}, Lines: lines}
 }
 
+func oneOf[T any](rng *rand.Rand, values ...T) T { return values[rng.IntN(len(values))] }
+
+// fourMugs orders four mugs, to ship on March 1 and arrive by March 5. The request has just these rows.
+func fourMugs(rows ...row) Request {
+	request := Request{Order: Order{march(1), march(5), []Line{{"mug", 4, ""}}}}
+	for _, row := range rows {
+		row.addTo(&request)
+	}
+	return request
+}
+
+type row interface{ addTo(*Request) }
+
+func (s Stock) addTo(request *Request)   { request.Stock = append(request.Stock, s) }
+func (r Rate) addTo(request *Request)    { request.Rates = append(request.Rates, r) }
+func (r Receipt) addTo(request *Request) { request.Receipts = append(request.Receipts, r) }
+
+// Leeds's usual rows. The number in a rate's name is its days in transit.
+var (
+	threeSpare = Stock{"leeds", "mug", 5, 2}
+	ground3    = Rate{"leeds", "ground", 600, 3}
+	ground4    = Rate{"leeds", "ground", 600, 4}
+	express1   = Rate{"leeds", "express", 1200, 1}
+	express2   = Rate{"leeds", "express", 1200, 2}
+	air1       = Rate{"leeds", "air", 3600, 1}
+)
+
+// mugsDue is a receipt that's ready on this day of March.
+func mugsDue(location string, quantity int64, day int) Receipt {
+	return Receipt{location, "mug", quantity, march(day)}
+}
+
+func (r Request) withCeiling(ceiling int64) Request {
+	r.RateCeiling = ceiling
+	return r
+}
+
+// expectPlan plans an order, checks the rules and compares the plan, as expectContents does.
+func expectPlan(t *testing.T, request Request, outcome Outcome, cost int64, want ...string) {
+	t.Helper()
+	expectContents(t, checkedPlan(t, request), outcome, cost, want...)
+}
+
+// expectContents compares each shipment, written with the days of March that it leaves and arrives, and
+// then any items that wait.
+func expectContents(t *testing.T, plan Plan, outcome Outcome, cost int64, want ...string) {
+	t.Helper()
+	var got []string
+	for _, s := range plan.Shipments {
+		leaves, arrives := dayOf(s.Leaves)-dayOf(march(0)), dayOf(s.Arrives)-dayOf(march(0))
+		got = append(got, fmt.Sprintf("%s %s %d to %d, %d late: %v", s.Location, s.Service, leaves, arrives, s.DaysLate, s.Items))
+	}
+	if len(plan.Waiting) > 0 {
+		got = append(got, fmt.Sprint("waiting: ", plan.Waiting))
+	}
+	if plan.Outcome != outcome || plan.Cost != cost || !slices.Equal(got, want) {
+		t.Errorf("got  %q for %d (%s)\nwant %q for %d (%s)", got, plan.Cost, plan.Outcome, want, cost, outcome)
+	}
+}
+
 func expectRefusal(t *testing.T, request Request, want string) {
 	t.Helper()
 	_, err := PlanOrder(request)
@@ -28,5 +90,3 @@ func expectRefusal(t *testing.T, request Request, want string) {
 		t.Errorf("got %v, want %s", err, want)
 	}
 }
-
-func oneOf[T any](rng *rand.Rand, values ...T) T { return values[rng.IntN(len(values))] }

@@ -1,10 +1,8 @@
 package sourcing
 
 import (
-	"fmt"
 	"math"
 	"reflect"
-	"strings"
 	"testing"
 	"time"
 )
@@ -50,31 +48,6 @@ func TestNilSlicesAreEmpty(t *testing.T) {
 	}
 }
 
-// summary writes a plan as "leeds [0 1], waiting [2], for 500: best", where the numbers are lines.
-func summary(plan Plan) string {
-	lines := func(items []Item) (lines []int) {
-		for _, item := range items {
-			lines = append(lines, item.Line)
-		}
-		return lines
-	}
-	var parts []string
-	for _, shipment := range plan.Shipments {
-		parts = append(parts, fmt.Sprint(shipment.Location, " ", lines(shipment.Items)))
-	}
-	if len(plan.Waiting) > 0 {
-		parts = append(parts, fmt.Sprint("waiting ", lines(plan.Waiting)))
-	}
-	return fmt.Sprintf("%s, for %d: %s", strings.Join(parts, ", "), plan.Cost, plan.Outcome)
-}
-
-func expectPlan(t *testing.T, request Request, want string) {
-	t.Helper()
-	if got := summary(checkedPlan(t, request)); got != want {
-		t.Errorf("got  %s\nwant %s", got, want)
-	}
-}
-
 // Two stores can send one item each for 600 in all, and the depot can send both for 800.
 func mugAndPot() Request {
 	return Request{
@@ -87,24 +60,24 @@ func mugAndPot() Request {
 func TestASplitHasToSaveMoreThanSplitCost(t *testing.T) {
 	request := mugAndPot()
 	request.SplitCost = 199
-	expectPlan(t, request, "leeds [0], york [1], for 600: best")
+	expectPlan(t, request, Best, 600, "leeds ground 1 to 2, 0 late: [{0 mug 1}]", "york ground 1 to 2, 0 late: [{1 pot 1}]")
 	request.SplitCost = 200
-	expectPlan(t, request, "depot [0 1], for 800: best")
+	expectPlan(t, request, Best, 800, "depot ground 1 to 4, 0 late: [{0 mug 1} {1 pot 1}]")
 }
 
 func TestNoSplitCostIsWorthALateDelivery(t *testing.T) {
 	request := mugAndPot()
 	request.SplitCost = math.MaxInt64
 	request.Rates[2].TransitDays = 4
-	expectPlan(t, request, "leeds [0], york [1], for 600: best")
+	expectPlan(t, request, Best, 600, "leeds ground 1 to 2, 0 late: [{0 mug 1}]", "york ground 1 to 2, 0 late: [{1 pot 1}]")
 }
 
 func TestASearchForSavingsThatIsCutShortSaysMaybeCheaper(t *testing.T) {
 	request := mugAndPot()
 	request.Rates[2].Cost = 599
-	expectPlan(t, request, "depot [0 1], for 599: best")
+	expectPlan(t, request, Best, 599, "depot ground 1 to 4, 0 late: [{0 mug 1} {1 pot 1}]")
 	request.SearchSteps = 1
-	expectPlan(t, request, "depot [0 1], for 599: maybe cheaper")
+	expectPlan(t, request, MaybeCheaper, 599, "depot ground 1 to 4, 0 late: [{0 mug 1} {1 pot 1}]")
 }
 
 // The desk set fits at either store, but the bed set needs the only lamp in Leeds.
@@ -117,9 +90,11 @@ func TestASearchForDatesThatIsCutShortSaysMaybeSooner(t *testing.T) {
 		},
 		Rates: []Rate{{"leeds", "ground", 100, 1}, {"york", "ground", 900, 1}},
 	}
-	expectPlan(t, request, "leeds [2 3], york [0 1], for 1000: best")
+	expectPlan(t, request, Best, 1000,
+		"leeds ground 1 to 2, 0 late: [{2 lamp 1} {3 bed 1}]", "york ground 1 to 2, 0 late: [{0 lamp 1} {1 desk 2}]")
 	request.SearchSteps = 1
-	expectPlan(t, request, "leeds [0 1], waiting [2 3], for 100: maybe sooner")
+	expectPlan(t, request, MaybeSooner, 100,
+		"leeds ground 1 to 2, 0 late: [{0 lamp 1} {1 desk 2}]", "waiting: [{2 lamp 1} {3 bed 1}]")
 }
 
 func TestTheFirstAndLastDatesAreAccepted(t *testing.T) {
