@@ -67,14 +67,9 @@ func TestOrdersWithReceiptsOverManyLocationsMatchTheModel(t *testing.T) {
 			request.SplitCost = int64(seed%2) * 400
 			best := bestOverDays(request)
 			late += int(min(best.late, 1))
-			for _, steps := range []int64{0, 1, 100, 1_000, 10_000, 100_000} {
-				request.SearchSteps = steps
-				plan := checkedPlan(t, request)
+			label := fmt.Sprintf("%+v, seed %d", r, seed)
+			for _, plan := range compareAtLimits(t, label, request, best, 1, 100, 1_000, 10_000, 100_000) {
 				outcomes[plan.Outcome]++
-				got := scoreOfPlan(request, plan)
-				if !got.isAsGoodAs(plan.Outcome, best) || (steps == 0 && plan.Outcome != Best) {
-					t.Errorf("%+v, seed %d, %d steps: %s with %+v, and the best is %+v", r, seed, steps, plan.Outcome, got, best)
-				}
 			}
 		}
 	}
@@ -97,14 +92,9 @@ func TestOrdersUnderACeilingOverManyLocationsMatchTheModel(t *testing.T) {
 		if best.daysLate > free.daysLate {
 			slowed++
 		}
-		for _, steps := range []int64{0, 1, 1_000} {
-			request.SearchSteps = steps
-			plan := checkedPlan(t, request)
+		for _, plan := range compareAtLimits(t, fmt.Sprint("seed ", seed), request, best, 1, 1_000) {
 			expectNothingIdle(t, request, plan)
 			got := scoreOfPlan(request, plan)
-			if !got.isAsGoodAs(plan.Outcome, best) || (steps == 0 && plan.Outcome != Best) {
-				t.Errorf("seed %d, %d steps: %s with %+v, and the best is %+v", seed, steps, plan.Outcome, got, best)
-			}
 			if plan.Outcome == Best && (got.waiting != free.waiting || got.late != free.late) {
 				t.Errorf("seed %d: %+v with the ceiling, and %+v without", seed, got, free)
 			}

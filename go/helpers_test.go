@@ -6,6 +6,8 @@ import (
 	"errors"
 	"fmt"
 	"math/rand/v2"
+	"os"
+	"os/exec"
 	"slices"
 	"testing"
 	"time"
@@ -88,5 +90,19 @@ func expectRefusal(t *testing.T, request Request, want string) {
 	_, err := PlanOrder(request)
 	if !errors.Is(err, ErrInvalidRequest) || err.Error() != "sourcing: invalid request: "+want {
 		t.Errorf("got %v, want %s", err, want)
+	}
+}
+
+// inNewProcess runs the body in a process of its own, once a shell has run the `setup` command, if there is one.
+func inNewProcess(t *testing.T, setup string, body func()) {
+	t.Parallel()
+	if os.Getenv("IS_ALONE") != "" {
+		body()
+		return
+	}
+	script := setup + "\n" + `IS_ALONE=1 exec "$0" -test.v -test.run "^$1\$"`
+	out, err := exec.Command("sh", "-ec", script, os.Args[0], t.Name()).CombinedOutput()
+	if t.Logf("%s", out); err != nil {
+		t.Fatal(err)
 	}
 }

@@ -1,9 +1,10 @@
 package sourcing
 
+// Each of these tests has a process of its own, so that no other test's memory is counted.
+
 import (
 	"fmt"
 	"os"
-	"os/exec"
 	"reflect"
 	"regexp"
 	"runtime"
@@ -12,21 +13,9 @@ import (
 	"testing"
 )
 
-// inNewProcess runs the body in a process of its own, so that no other test's memory is counted.
-func inNewProcess(t *testing.T, body func()) {
+func skipUnlessLinux(t *testing.T) {
 	if runtime.GOOS != "linux" {
 		t.Skip("it reads /proc")
-	}
-	t.Parallel()
-	if os.Getenv("IS_ALONE") != "" {
-		body()
-		return
-	}
-	command := exec.Command(os.Args[0], "-test.v", "-test.run", "^"+t.Name()+"$")
-	command.Env = append(os.Environ(), "IS_ALONE=1")
-	out, err := command.CombinedOutput()
-	if t.Logf("%s", out); err != nil {
-		t.Fatal(err)
 	}
 }
 
@@ -63,7 +52,8 @@ func mugADay(mugs int64, stores, days int) Request {
 }
 
 func TestThirtyLargeCallsLeaveLittleResident(t *testing.T) {
-	inNewProcess(t, func() {
+	skipUnlessLinux(t)
+	inNewProcess(t, "", func() {
 		request := mugADay(10_000, 65, 365)
 		first := checkedPlan(t, request)
 		if len(first.Waiting) > 0 {
@@ -81,7 +71,8 @@ func TestThirtyLargeCallsLeaveLittleResident(t *testing.T) {
 // These take from 25 to 200 MB each, in blocks of many sizes. The callers keep their threads afterwards,
 // since an allocator may hold on to memory for each.
 func TestLargeCallsOfAnyKindOnManyThreadsLeaveLittleResident(t *testing.T) {
-	inNewProcess(t, func() {
+	skipUnlessLinux(t)
+	inNewProcess(t, "", func() {
 		tooCostly := mugADay(2000, 65, 60)
 		for i := range tooCostly.Rates {
 			tooCostly.Rates[i].Cost <<= 50

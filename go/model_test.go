@@ -4,6 +4,7 @@ package sourcing
 // itself is short. It's written from NOTES.md, and shares no code or method with the planner.
 
 import (
+	"fmt"
 	"maps"
 	"slices"
 	"testing"
@@ -204,6 +205,21 @@ func (a score) isAsGoodAs(outcome Outcome, best score) bool {
 	}
 }
 
+// compareAtLimits plans an order at the default limit, which has to be enough, and at these others.
+// Each plan has to be as near the model's best as its Outcome says. It returns them all.
+func compareAtLimits(t *testing.T, label string, request Request, best score, limits ...int64) (plans []Plan) {
+	t.Helper()
+	for _, steps := range slices.Concat([]int64{0}, limits) {
+		request.SearchSteps = steps
+		plan := checkedPlan(t, request)
+		if got := scoreOfPlan(request, plan); !got.isAsGoodAs(plan.Outcome, best) || (steps == 0 && plan.Outcome != Best) {
+			t.Errorf("%s, %d steps: %s with %+v, and the best is %+v", label, steps, plan.Outcome, got, best)
+		}
+		plans = append(plans, plan)
+	}
+	return plans
+}
+
 func TestShortOrdersOverManyLocationsMatchTheModel(t *testing.T) {
 	t.Parallel()
 	outcomes, late, waiting := map[Outcome]int{}, 0, 0
@@ -222,15 +238,10 @@ func TestShortOrdersOverManyLocationsMatchTheModel(t *testing.T) {
 			late += int(min(best.late, 1))
 			waiting += int(min(best.waiting, 1))
 
-			// The default limit has to be enough, and the others cut the search short at each stage.
-			for _, steps := range []int64{0, 1, 100, 1_000, 10_000, 100_000, 1_000_000} {
-				request.SearchSteps = steps
-				plan := checkedPlan(t, request)
+			// These limits cut the search short at each stage.
+			label := fmt.Sprintf("%+v, seed %d", s, seed)
+			for _, plan := range compareAtLimits(t, label, request, best, 1, 100, 1_000, 10_000, 100_000, 1_000_000) {
 				outcomes[plan.Outcome]++
-				got := scoreOfPlan(request, plan)
-				if !got.isAsGoodAs(plan.Outcome, best) || (steps == 0 && plan.Outcome != Best) {
-					t.Errorf("%+v, seed %d, %d steps: %s with %+v, and the best is %+v", s, seed, steps, plan.Outcome, got, best)
-				}
 			}
 		}
 	}

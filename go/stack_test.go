@@ -2,23 +2,11 @@ package sourcing
 
 import (
 	"fmt"
-	"os"
-	"os/exec"
 	"testing"
 )
 
-// onSmallStack runs the body in a new process, whose threads have 128 KB of stack, as musl's do.
-func onSmallStack(t *testing.T, body func()) {
-	t.Parallel()
-	if os.Getenv("HAS_SMALL_STACK") != "" {
-		body()
-		return
-	}
-	const script = `ulimit -s 128 && HAS_SMALL_STACK=1 exec "$0" -test.run "^$1\$"`
-	if out, err := exec.Command("sh", "-c", script, os.Args[0], t.Name()).CombinedOutput(); err != nil {
-		t.Fatalf("%v\n%s", err, out)
-	}
-}
+// This gives each thread 128 KB of stack, as musl does.
+const smallStack = "ulimit -s 128"
 
 // pairsOfLamps is an order of this many sets, which the depot holds in full.
 func pairsOfLamps(count int) Request {
@@ -34,7 +22,7 @@ func pairsOfLamps(count int) Request {
 }
 
 func TestAThousandSetsFitOnASmallStack(t *testing.T) {
-	onSmallStack(t, func() {
+	inNewProcess(t, smallStack, func() {
 		if plan := checkedPlan(t, pairsOfLamps(1000)); plan.Outcome != Best || len(plan.Waiting) > 0 {
 			t.Errorf("%s, with %d items waiting", plan.Outcome, len(plan.Waiting))
 		}
@@ -42,7 +30,7 @@ func TestAThousandSetsFitOnASmallStack(t *testing.T) {
 }
 
 func TestTheStackThatAPlanTakesDoesNotGrowWithTheOrder(t *testing.T) {
-	onSmallStack(t, func() {
+	inNewProcess(t, smallStack, func() {
 		for _, s := range []shape{
 			{lines: 1000, warehouses: 5, stores: 60},
 			{lines: 1000, sets: 500, warehouses: 5, stores: 60},
