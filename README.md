@@ -265,10 +265,10 @@ two exceptions:
   | Up to 16 lines, with competing sets and late sources | 40 to 96 | Everything, with the search cut short too | [go/model_test.go](go/model_test.go) |
   | Eight sets that share a part, which most stores could send | 12 to 60 | The dates, and the cost if it says `Best` | [go/rivals_test.go](go/rivals_test.go) |
   | The same with two of that part each, and a depot | 13 to 61 | Everything | [go/rivals_test.go](go/rivals_test.go) |
-  | 30 to 200 lines, with sets and late sources | 60 to 104 | Everything | [go/size_test.go](go/size_test.go) |
-  | Five lines of 20 units or more | 96 | The dates, and that replacing one shipment saves nothing | [go/size_test.go](go/size_test.go) |
+  | 30 to 200 lines, with sets and late sources | 60 to 104 | Everything | [go/long_model_test.go](go/long_model_test.go) |
+  | Five lines of 20 units or more | 96 | The dates, and that replacing one shipment saves nothing | [go/long_model_test.go](go/long_model_test.go) |
   | The same, all on time and for different products | 96 | The cost | [go/bulk_model_test.go](go/bulk_model_test.go) |
-  | 400 lines, with the search cut short | 98 | The dates | [go/size_test.go](go/size_test.go) |
+  | 400 lines, with the search cut short | 98 | The dates | [go/long_model_test.go](go/long_model_test.go) |
   | A few lines or sets, with up to 11 receipts | 3 | Everything, with the search cut short too | [receipts.tests](receipts.tests) |
   | Up to 12 lines, with 40 to 200 receipts | 10 to 65 | Everything, with the search cut short too | [go/days_model_test.go](go/days_model_test.go) |
   | A few lines or sets under a ceiling, with up to 11 receipts | 3 | Everything, with the search cut short too | [receipts.tests](receipts.tests) |

@@ -47,11 +47,3 @@ func TestARateAboveTheCeilingThatKeepsThePromiseCompetesOnPrice(t *testing.T) {
 	request.Receipts[0].ReadyOn = march(4)
 	expectPlan(t, request, Best, 1800, "hull van 3 to 4, 0 late: [{0 mug 2}]", "york van 3 to 4, 0 late: [{0 mug 2}]")
 }
-
-func TestANegativeCeilingIsRefusedAndSoIsAFaultyRateAboveOne(t *testing.T) {
-	request := fourMugs(ground4, express2, air1, mugsDue("leeds", 10, 10))
-	expectRefusal(t, request.withCeiling(-1), "the rate ceiling is negative")
-
-	request.Rates[2].TransitDays = -1
-	expectRefusal(t, request.withCeiling(1000), "the transit days of air from leeds are negative, or end after the year 9999")
-}

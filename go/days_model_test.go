@@ -158,15 +158,3 @@ func TestASearchThatIsCutShortLeavesNoReceiptIdle(t *testing.T) {
 		t.Errorf("the orders are too easy: %d have their dates in doubt", inDoubt)
 	}
 }
-
-func BenchmarkABasketWithReceipts(b *testing.B) {
-	requests := make([]Request, 20)
-	for i := range requests {
-		requests[i] = restock{shape{lines: 6, sets: 1, warehouses: 5, stores: 60}, 200, 30, 30}.request(uint64(i))
-	}
-	for i := 0; b.Loop(); i++ {
-		if plan, err := PlanOrder(requests[i%len(requests)]); err != nil || plan.Outcome != Best {
-			b.Fatal(plan.Outcome, err)
-		}
-	}
-}

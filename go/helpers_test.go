@@ -42,7 +42,7 @@ func (s Stock) addTo(request *Request)   { request.Stock = append(request.Stock,
 func (r Rate) addTo(request *Request)    { request.Rates = append(request.Rates, r) }
 func (r Receipt) addTo(request *Request) { request.Receipts = append(request.Receipts, r) }
 
-// Leeds's usual rows. The number in a rate's name is its days in transit.
+// The usual rows, which are for Leeds unless they say York. A number is a rate's days in transit.
 var (
 	threeSpare = Stock{"leeds", "mug", 5, 2}
 	ground3    = Rate{"leeds", "ground", 600, 3}
@@ -50,6 +50,10 @@ var (
 	express1   = Rate{"leeds", "express", 1200, 1}
 	express2   = Rate{"leeds", "express", 1200, 2}
 	air1       = Rate{"leeds", "air", 3600, 1}
+
+	yorkStock  = Stock{"york", "mug", 9, 0}
+	yorkGround = Rate{"york", "ground", 900, 4}
+	yorkAir    = Rate{"york", "air", 3600, 1}
 )
 
 // mugsDue is a receipt that's ready on this day of March.
@@ -104,5 +108,21 @@ func inNewProcess(t *testing.T, setup string, body func()) {
 	out, err := exec.Command("sh", "-ec", script, os.Args[0], t.Name()).CombinedOutput()
 	if t.Logf("%s", out); err != nil {
 		t.Fatal(err)
+	}
+}
+
+// The set can only leave from the warehouse, which is late, and the store can spare two mugs.
+func teaOrder() Request {
+	return Request{
+		Order: Order{
+			ShipsOn:    Date{2028, time.February, 27},
+			PromisedBy: Date{2028, time.March, 1},
+			Lines:      []Line{{"cup", 4, "tea"}, {"théière", 1, "tea"}, {"mug", 3, ""}},
+		},
+		Stock: []Stock{
+			{"warehouse", "cup", 50, 0}, {"warehouse", "théière", 5, 0},
+			{"store", "cup", 9, 0}, {"store", "mug", 5, 3},
+		},
+		Rates: []Rate{{"warehouse", "ground", 600, 5}, {"store", "ground", 700, 4}, {"store", "", 1500, 2}},
 	}
 }

@@ -5,8 +5,10 @@ package sourcing
 // that would do as well.
 
 import (
+	"fmt"
 	"maps"
 	"slices"
+	"testing"
 )
 
 // A part is some pieces that share no product with the rest of the order.
@@ -150,4 +152,66 @@ func (m longModel) bestUpTo(limit score, kept []Shipment) score {
 	}
 	s.extend(m.parts, spent)
 	return m.soonest().plus(s.best)
+}
+
+// eachBestPlan plans twenty orders of each shape, and expects all of the plans to be called Best.
+func eachBestPlan(t *testing.T, shapes []shape, check func(*testing.T, Request, Plan)) {
+	for _, s := range shapes {
+		for seed := range uint64(20) {
+			t.Run(fmt.Sprintf("%v seed %d", s, seed), func(t *testing.T) {
+				t.Parallel()
+				request := s.request(seed)
+				plan := checkedPlan(t, request)
+				if plan.Outcome != Best {
+					t.Fatal(plan.Outcome)
+				}
+				check(t, request, plan)
+			})
+		}
+	}
+}
+
+func TestOrdersOfRealSizeGetTheBestPlan(t *testing.T) {
+	eachBestPlan(t, []shape{
+		{lines: 50, sets: 6, warehouses: 8, stores: 96},
+		{lines: 50, sets: 6, stores: 96, flatRate: true},
+		{lines: 50, sets: 6, warehouses: 8, stores: 96, isRushed: true},
+		{lines: 50, sets: 12, stores: 96, isRushed: true},
+		{lines: 30, sets: 6, stores: 60, isRushed: true, flatRate: true},
+		{lines: 200, sets: 40, warehouses: 8, stores: 96, isRushed: true},
+	}, func(t *testing.T, request Request, plan Plan) {
+		got := scoreOfPlan(request, plan)
+		if best := longModelOf(request).bestUpTo(got, nil); got != best {
+			t.Errorf("the plan scores %+v, and the model's %+v", got, best)
+		}
+	})
+}
+
+// These take a dozen shipments or more, which is too many for the model to choose from scratch.
+func TestReplacingAShipmentDoesNotImproveABulkOrder(t *testing.T) {
+	eachBestPlan(t, []shape{{lines: 5, extraUnits: 20, stores: 96}}, func(t *testing.T, request Request, plan Plan) {
+		got, model := scoreOfPlan(request, plan), longModelOf(request)
+		for at, replaced := range plan.Shipments {
+			if best := model.bestUpTo(got, slices.Concat(plan.Shipments[:at], plan.Shipments[at+1:])); got != best {
+				t.Errorf("the plan scores %+v, and %+v with %s replaced", got, best, replaced.Location)
+			}
+		}
+	})
+}
+
+func TestALargeOrderThatIsCutShortStillArrivesAsSoonAsItCan(t *testing.T) {
+	var late int64
+	for seed := range uint64(10) {
+		request := shape{lines: 400, sets: 40, warehouses: 2, stores: 96, isRushed: true}.request(seed)
+		request.SearchSteps = 100_000
+		plan := checkedPlan(t, request)
+		got, soonest := scoreOfPlan(request, plan).dates(), longModelOf(request).soonest()
+		if plan.Outcome != MaybeCheaper || got != soonest {
+			t.Errorf("seed %d: %s with %+v, and the soonest is %+v", seed, plan.Outcome, got, soonest)
+		}
+		late += soonest.late
+	}
+	if late == 0 {
+		t.Error("the orders are too easy: none is late")
+	}
 }

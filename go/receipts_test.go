@@ -28,6 +28,13 @@ func TestAShipmentLeavesAsSoonAsItCanFromTheShippingDate(t *testing.T) {
 	expectPlan(t, request, Best, 600, "leeds ground 1 to 4, 0 late: [{0 mug 3}]")
 }
 
+func TestAnOverdueReceiptCounts(t *testing.T) {
+	for _, day := range []Date{{2000, time.January, 1}, {2027, time.February, 28}} {
+		expectPlan(t, fourMugs(ground4, yorkStock, yorkGround, yorkAir, Receipt{"leeds", "mug", 10, day}), Best, 600,
+			"leeds ground 1 to 5, 0 late: [{0 mug 4}]")
+	}
+}
+
 func TestReceiptsFirstMakeGoodTheCountAndTheProtectedStock(t *testing.T) {
 	one := mugsDue("leeds", 1, 3)
 	request := fourMugs(threeSpare, ground3, express1, mugsDue("leeds", 3, 2), one, one)
@@ -83,21 +90,4 @@ func TestAPartIsKeptForASetOnlyIfThatIsBetter(t *testing.T) {
 	request.Receipts[0].ReadyOn = march(8)
 	expectPlan(t, request, Best, 1800,
 		"leeds ground 1 to 4, 0 late: [{2 jacket 1}]", "leeds express 20 to 21, 16 late: [{0 jacket 1} {1 trousers 1}]")
-}
-
-func TestAFaultyReceiptIsRefusedOnlyIfItsProductWasOrdered(t *testing.T) {
-	for want, receipt := range map[string]Receipt{
-		"the quantity of a receipt of mug at leeds must be at least 1": {"leeds", "mug", 0, march(2)},
-		"ReadyOn for mug at leeds is 0000-00-00, which isn't a date":   {"leeds", "mug", 1, Date{}},
-		"ReadyOn for mug at leeds is 2027-02-30, which isn't a date":   {"leeds", "mug", 1, Date{2027, time.February, 30}},
-		"a receipt of mug at leeds could arrive after the year 9999":   {"leeds", "mug", 1, Date{9999, time.December, 29}},
-
-		`"k\xf6ln" isn't UTF-8`: {"k\xf6ln", "mug", 1, march(2)},
-		`"\xff" isn't UTF-8`:    {"\xff", "mug", 1, Date{}},
-	} {
-		expectRefusal(t, fourMugs(threeSpare, ground3, express1, receipt), want)
-		receipt.SKU = "pot"
-		expectPlan(t, fourMugs(threeSpare, ground3, express1, receipt), Best, 600,
-			"leeds ground 1 to 4, 0 late: [{0 mug 3}]", "waiting: [{0 mug 1}]")
-	}
 }

@@ -1,5 +1,7 @@
 package sourcing
 
+// Orders can share a snapshot and receipts, whatever is wrong with those for other products.
+
 import (
 	"math"
 	"math/rand/v2"
@@ -9,6 +11,26 @@ import (
 	"sync"
 	"testing"
 )
+
+func TestABadNameForAnotherProductIsIgnoredAndLeftInPlace(t *testing.T) {
+	request := fourMugs(Stock{"leeds", "caf\xe9", 9, 0}, threeSpare, ground3)
+	before := slices.Clone(request.Stock)
+	expectPlan(t, request, Best, 600, "leeds ground 1 to 4, 0 late: [{0 mug 3}]", "waiting: [{0 mug 1}]")
+	if !slices.Equal(request.Stock, before) {
+		t.Errorf("the snapshot is now %#v", request.Stock)
+	}
+}
+
+func TestABadLocationOrANearMissForAnotherProductIsIgnored(t *testing.T) {
+	request := fourMugs(threeSpare, ground3, Stock{"k\xf6ln", "pot", 9, 0}, Stock{"leeds", "mug\xff", 9, 0})
+	expectPlan(t, request, Best, 600, "leeds ground 1 to 4, 0 late: [{0 mug 3}]", "waiting: [{0 mug 1}]")
+}
+
+func TestABadByteIsNotTheReplacementCharacter(t *testing.T) {
+	request := fourMugs(threeSpare, ground3)
+	request.Order.Lines[0].SKU, request.Stock[0].SKU = "caf\ufffd", "caf\xe9"
+	expectPlan(t, request, Best, 0, "waiting: [{0 caf\ufffd 4}]")
+}
 
 // nearMiss returns a name that careless code might take for this one. It often isn't UTF-8.
 func nearMiss(rng *rand.Rand, name string) string {

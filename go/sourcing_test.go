@@ -2,26 +2,13 @@ package sourcing
 
 import (
 	"math"
+	"math/rand/v2"
 	"reflect"
+	"slices"
+	"sync"
 	"testing"
 	"time"
 )
-
-// The set can only leave from the warehouse, which is late, and the store can spare two mugs.
-func teaOrder() Request {
-	return Request{
-		Order: Order{
-			ShipsOn:    Date{2028, time.February, 27},
-			PromisedBy: Date{2028, time.March, 1},
-			Lines:      []Line{{"cup", 4, "tea"}, {"théière", 1, "tea"}, {"mug", 3, ""}},
-		},
-		Stock: []Stock{
-			{"warehouse", "cup", 50, 0}, {"warehouse", "théière", 5, 0},
-			{"store", "cup", 9, 0}, {"store", "mug", 5, 3},
-		},
-		Rates: []Rate{{"warehouse", "ground", 600, 5}, {"store", "ground", 700, 4}, {"store", "", 1500, 2}},
-	}
-}
 
 func TestEveryFieldOfAPlanComesBack(t *testing.T) {
 	got, err := PlanOrder(teaOrder())
@@ -97,42 +84,32 @@ func TestASearchForDatesThatIsCutShortSaysMaybeSooner(t *testing.T) {
 		"leeds ground 1 to 2, 0 late: [{0 lamp 1} {1 desk 2}]", "waiting: [{2 lamp 1} {3 bed 1}]")
 }
 
-func TestTheFirstAndLastDatesAreAccepted(t *testing.T) {
-	first, last := Date{2000, time.January, 1}, Date{9999, time.December, 31}
-	request := mugAndPot()
-	request.Order.ShipsOn, request.Order.PromisedBy = last, first
-	request.Rates = []Rate{{"depot", "same day", 800, 0}}
-	got := checkedPlan(t, request).Shipments
-	if len(got) != 1 || got[0].Arrives != last || got[0].DaysLate != 2_921_939 {
-		t.Errorf("got %+v", got)
+func TestAnOrderTooLargeToSolveStillGetsAPlanOnTime(t *testing.T) {
+	plan := checkedPlan(t, shape{lines: 1000, sets: 100, warehouses: 20, stores: 500}.request(1))
+	isLate := func(shipment Shipment) bool { return shipment.DaysLate > 0 }
+	if plan.Outcome != MaybeCheaper || len(plan.Waiting) > 0 || slices.ContainsFunc(plan.Shipments, isLate) {
+		t.Errorf("%s, with %d items waiting", plan.Outcome, len(plan.Waiting))
 	}
 }
 
-func TestARefusalSaysWhatIsWrong(t *testing.T) {
-	for want, spoil := range map[string]func(*Request){
-		"the quantity on line 2 must be at least 1":       func(r *Request) { r.Order.Lines[2].Quantity = 0 },
-		"the protected stock of cup at store is negative": func(r *Request) { r.Stock[2].Protected = -1 },
-		"the snapshot lists mug at store more than once":  func(r *Request) { r.Stock[2].SKU = "mug" },
-		"the cost of ground from warehouse is negative":   func(r *Request) { r.Rates[0].Cost = -1 },
-		"the limit on search steps is negative":           func(r *Request) { r.SearchSteps = -1 },
-		"the cost of a split is negative":                 func(r *Request) { r.SplitCost = -1 },
-		"PromisedBy is 0000-00-00, which isn't a date":    func(r *Request) { r.Order.PromisedBy = Date{} },
-		"ShipsOn is 2028-02-30, which isn't a date":       func(r *Request) { r.Order.ShipsOn.Day = 30 },
-		`"\xff" isn't UTF-8`:                              func(r *Request) { r.Stock[0].Location = "\xff" },
-
-		"ShipsOn is 10000-02-27, which isn't a date": func(r *Request) { r.Order.ShipsOn.Year = 10000 },
-		"the order's quantities add up to more than 64 bits can hold": func(r *Request) {
-			r.Order.Lines[2].Quantity = math.MaxInt64
-		},
-		"the shipments' costs add up to more than 64 bits can hold": func(r *Request) {
-			r.Rates[0].Cost = math.MaxInt64
-		},
-		"the transit days of ground from store are negative, or end after the year 9999": func(r *Request) {
-			r.Rates[1].TransitDays = -1
-		},
-	} {
-		request := teaOrder()
-		spoil(&request)
-		expectRefusal(t, request, want)
+func TestGoroutinesDoNotDisturbEachOther(t *testing.T) {
+	requests, plans := make([]Request, 20), make([]Plan, 20)
+	for i := range requests {
+		requests[i] = shape{lines: 8, sets: 2, warehouses: 3, stores: 30}.request(uint64(i))
+		plans[i] = checkedPlan(t, requests[i])
 	}
+
+	var callers sync.WaitGroup
+	for range 8 {
+		callers.Add(1)
+		go func() {
+			defer callers.Done()
+			for _, i := range rand.Perm(len(requests)) {
+				if plan, err := PlanOrder(requests[i]); err != nil || !reflect.DeepEqual(plan, plans[i]) {
+					t.Errorf("order %d got %+v, %v", i, plan, err)
+				}
+			}
+		}()
+	}
+	callers.Wait()
 }

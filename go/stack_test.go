@@ -41,3 +41,15 @@ func TestTheStackThatAPlanTakesDoesNotGrowWithTheOrder(t *testing.T) {
 		}
 	})
 }
+
+func TestAHundredThousandSetsFitOnTheStack(t *testing.T) {
+	request := shape{lines: 1, stores: 96}.request(1)
+	request.Stock[0].OnHand = 1_000_000
+	request.Order.Lines = nil
+	for i := range 100_000 {
+		request.Order.Lines = append(request.Order.Lines, Line{"sku0", 1 + int64(i%3), fmt.Sprint("set", i)})
+	}
+	if plan := checkedPlan(t, request); len(plan.Waiting) > 0 {
+		t.Errorf("%d items wait", len(plan.Waiting))
+	}
+}
