@@ -1,3 +1,5 @@
+//go:build !quick
+
 package sourcing
 
 // Each of these tests has a process of its own, so that no other test's memory is counted.

@@ -1,3 +1,5 @@
+//go:build !quick
+
 package sourcing
 
 // These orders are too large for an exact model. So each is built from a plan that's known to work,

@@ -1,5 +1,6 @@
 #!/bin/sh
-# Runs the Go tests of large orders' memory and cost. It may run beside hosts.sh, so it has its own build.
+# Runs the Go tests that hosts.sh leaves out, which are of large orders' memory and cost.
+# It may run beside hosts.sh, so it has its own build.
 set -e
 
 package=$(mktemp -d)
@@ -7,4 +8,5 @@ trap 'rm -rf "$package"' EXIT
 cp go/go.mod go/*.go go/*.c go/*.h "$package"
 stet build --lib c sourcing.stet -o "$package/lib"
 cd "$package"
-go test -count=1 -run 'Resident|AsWell' .
+quick=$(go test -tags quick -list . | grep -E '^(Test|Example)' | paste -sd '|' -)
+go test -count=1 -skip "^($quick)\$" .
