@@ -1,7 +1,6 @@
 package main
 
 import (
-	_ "embed"
 	"encoding/json"
 	"io"
 	"runtime"
@@ -10,9 +9,6 @@ import (
 
 	"sourcing"
 )
-
-//go:embed order.json
-var sampleOrder string
 
 func TestTheSampleOrder(t *testing.T) {
 	const want = `leeds by ground for 600, arriving 2027-03-04, on time
@@ -47,9 +43,6 @@ func TestAFaultyRequestPrintsNoPlan(t *testing.T) {
 	}
 }
 
-//go:embed receipts.json
-var sampleReceipts string
-
 func TestOnlyAShipmentAfterTheShippingDateSaysWhenItLeaves(t *testing.T) {
 	want := ending{stdout: `leeds by ground for 600, arriving 2027-03-04, on time
   line 0: 3 x mug
@@ -57,9 +50,7 @@ leeds by express for 1200, leaving 2027-03-10, arriving 2027-03-11, 6 day(s) lat
   line 0: 1 x mug
 shipping costs 1800 (best)
 `}
-	if got := runCommand(t, sampleReceipts); got != want {
-		t.Errorf("got %#v", got)
-	}
+	expectEnding(t, sampleReceipts, want)
 }
 
 func TestAFaultyReceiptPrintsNoPlan(t *testing.T) {
@@ -77,9 +68,6 @@ func TestAFaultyReceiptPrintsNoPlan(t *testing.T) {
 	}
 }
 
-//go:embed ceiling.json
-var sampleCeiling string
-
 func TestABackOrderKeepsToTheCeiling(t *testing.T) {
 	want := ending{stdout: `leeds by ground for 600, arriving 2027-03-05, on time
   line 0: 3 x mug
@@ -87,16 +75,12 @@ leeds by express for 1200, leaving 2027-03-10, arriving 2027-03-12, 7 day(s) lat
   line 0: 1 x mug
 shipping costs 1800 (best)
 `}
-	if got := runCommand(t, sampleCeiling); got != want {
-		t.Errorf("got %#v", got)
-	}
+	expectEnding(t, sampleCeiling, want)
 }
 
 func TestANegativeCeilingPrintsNoPlan(t *testing.T) {
 	want := ending{code: 1, stderr: "sourcing: invalid request: the rate ceiling is negative\n"}
-	if got := runCommand(t, strings.Replace(sampleCeiling, `"RateCeiling": 1200`, `"RateCeiling": -1`, 1)); got != want {
-		t.Errorf("got %#v", got)
-	}
+	expectEnding(t, strings.Replace(sampleCeiling, `"RateCeiling": 1200`, `"RateCeiling": -1`, 1), want)
 }
 
 func TestOnlyOneWholeJSONValueGetsAPlan(t *testing.T) {

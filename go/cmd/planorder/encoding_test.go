@@ -2,14 +2,66 @@ package main
 
 import (
 	"fmt"
-	"io"
 	"math/rand/v2"
 	"slices"
 	"strings"
 	"testing"
-	"testing/iotest"
 	"unicode/utf16"
 )
+
+// fourOf orders four of one product, where Leeds can spare three of another. The names go into the
+// JSON just as they are.
+func fourOf(ordered, stocked string) string {
+	return fmt.Sprintf(`{
+  "Order": {"ShipsOn": "2027-03-01", "PromisedBy": "2027-03-04", "Lines": [{"SKU": "%s", "Quantity": 4}]},
+  "Stock": [{"Location": "leeds", "SKU": "%s", "OnHand": 5, "Protected": 2}],
+  "Rates": [{"Location": "leeds", "Service": "ground", "Cost": 600, "TransitDays": 3}]
+}`, ordered, stocked)
+}
+
+func threeShip(sku string) string {
+	return fmt.Sprintf(`leeds by ground for 600, arriving 2027-03-04, on time
+  line 0: 3 x %[1]s
+waiting
+  line 0: 1 x %[1]s
+shipping costs 600 (best)
+`, sku)
+}
+
+func allWait(sku string) string {
+	return fmt.Sprintf("waiting\n  line 0: 4 x %s\nshipping costs 0 (best)\n", sku)
+}
+
+func TestBadlyEncodedInputCannotBeRead(t *testing.T) {
+	const otherRow = `{"Location": "leeds", "SKU": "caf` + "\xe9" + `", "OnHand": 9}, `
+	for _, c := range []struct{ input, reason string }{
+		{fourOf("caf\xe9", "caf\xe8"), "it isn't UTF-8"},
+		{fourOf(`caf\udce9`, `caf\udce8`), `\udce9 is only half of a surrogate pair`},
+		{strings.Replace(fourOf("mug", "mug"), `"Stock": [`, `"Stock": [`+otherRow, 1), "it isn't UTF-8"},
+	} {
+		expectEnding(t, c.input, unreadable(c.reason))
+	}
+}
+
+func TestValidTextIsPlanned(t *testing.T) {
+	for _, c := range []struct{ ordered, stocked, plan string }{
+		{"café", "cafè", allWait("café")},
+		{`mug\ud83d\ude00`, "mug😀", threeShip("mug😀")},
+		{"caf\ufffd", "caf\ufffd", threeShip("caf\ufffd")},
+		{`a\\udce9`, `a\\udce9`, threeShip(`a\udce9`)},
+	} {
+		expectEnding(t, fourOf(c.ordered, c.stocked), ending{stdout: c.plan})
+	}
+}
+
+func TestInputThatEndsInsideACharacterCannotBeRead(t *testing.T) {
+	input := fourOf(`\\\u00e9\ud83d\ude00`, "é😀")
+	for size := range len(input) {
+		if !isUnreadable(input[:size]) {
+			t.Errorf("%q was read", input[:size])
+		}
+	}
+}
 
 // A spelling is part of a JSON string, with what it means in UTF-16. Bytes that aren't UTF-8 mean nil.
 type spelling struct {
@@ -46,22 +98,6 @@ func nameOf(parts []spelling) name {
 	n.text = string(utf16.Decode(units))
 	n.isValid = n.isValid && slices.Equal(unitsOf(n.text), units)
 	return n
-}
-
-// readersOf gives the input in each way that it might arrive.
-func readersOf(input string) []io.Reader {
-	whole := func() io.Reader { return strings.NewReader(input) }
-	return []io.Reader{whole(), iotest.OneByteReader(whole()), iotest.HalfReader(whole()), iotest.DataErrReader(whole())}
-}
-
-func isUnreadable(input string) bool {
-	for _, in := range readersOf(input) {
-		var out strings.Builder
-		if err := run(in, &out); err == nil || !strings.HasPrefix(err.Error(), "can't read the request: ") || out.Len() > 0 {
-			return false
-		}
-	}
-	return true
 }
 
 // A trial is a request whose plan shows whether two names were taken for the same.
