@@ -25,6 +25,12 @@ func TestPlacesAreComparedByTheRatesThatRemain(t *testing.T) {
 	expectPlan(t, request.withCeiling(1000), Best, 900, "york ground 10 to 13, 8 late: [{0 mug 4}]")
 }
 
+func TestACeilingCanMakeABackOrderBothLaterAndDearer(t *testing.T) {
+	request := fourMugs(ground4, express2, mugsDue("leeds", 9, 10), Rate{"york", "courier", 9000, 3}, mugsDue("york", 9, 10))
+	expectPlan(t, request, Best, 1200, "leeds express 10 to 12, 7 late: [{0 mug 4}]")
+	expectPlan(t, request.withCeiling(1000), Best, 9000, "york courier 10 to 13, 8 late: [{0 mug 4}]")
+}
+
 func TestTheCeilingAppliesToStockOnHandThatIsLateAnyway(t *testing.T) {
 	request := fourMugs(threeSpare, ground4, express2, air1).withCeiling(1000)
 	request.Order.PromisedBy = Date{2027, 2, 28}
@@ -46,4 +52,16 @@ func TestARateAboveTheCeilingThatKeepsThePromiseCompetesOnPrice(t *testing.T) {
 	expectPlan(t, request, Best, 1200, "leeds express 3 to 5, 0 late: [{0 mug 4}]")
 	request.Receipts[0].ReadyOn = march(4)
 	expectPlan(t, request, Best, 1800, "hull van 3 to 4, 0 late: [{0 mug 2}]", "york van 3 to 4, 0 late: [{0 mug 2}]")
+}
+
+func TestASplitCostCanMakeARateAboveTheCeilingWorthPaying(t *testing.T) {
+	request := fourMugs(
+		Stock{"york", "mug", 2, 0}, Rate{"york", "ground", 600, 4},
+		Stock{"hull", "mug", 2, 0}, Rate{"hull", "ground", 600, 4},
+		Stock{"leeds", "mug", 4, 0}, Rate{"leeds", "ground", 600, 6}, air1,
+	).withCeiling(1000)
+	request.SplitCost = 2399
+	expectPlan(t, request, Best, 1200, "hull ground 1 to 5, 0 late: [{0 mug 2}]", "york ground 1 to 5, 0 late: [{0 mug 2}]")
+	request.SplitCost = 2400
+	expectPlan(t, request, Best, 3600, "leeds air 1 to 2, 0 late: [{0 mug 4}]")
 }

@@ -19,6 +19,14 @@ func TestALateReceiptBeatsAWaitHoweverFarOff(t *testing.T) {
 		first, "leeds express 2900000 to 2900001, 2899996 late: [{0 mug 1}]")
 }
 
+func TestNoSplitCostHoldsBackALateParcel(t *testing.T) {
+	request := fourMugs(ground4, mugsDue("leeds", 1, 10), mugsDue("leeds", 1, 11), mugsDue("leeds", 1, 12), mugsDue("leeds", 1, 13))
+	request.SplitCost = 100_000
+	expectPlan(t, request, Best, 2400,
+		"leeds ground 10 to 14, 9 late: [{0 mug 1}]", "leeds ground 11 to 15, 10 late: [{0 mug 1}]",
+		"leeds ground 12 to 16, 11 late: [{0 mug 1}]", "leeds ground 13 to 17, 12 late: [{0 mug 1}]")
+}
+
 func TestAShipmentLeavesAsSoonAsItCanFromTheShippingDate(t *testing.T) {
 	early := Receipt{"leeds", "mug", 10, Date{2027, time.February, 20}}
 	expectPlan(t, fourMugs(threeSpare, ground3, express1, early), Best, 600, "leeds ground 1 to 4, 0 late: [{0 mug 4}]")

@@ -115,3 +115,36 @@ func TestANegativeCeilingIsRefusedAndSoIsAFaultyRateAboveOne(t *testing.T) {
 	request.Rates[2].TransitDays = -1
 	expectRefusal(t, request.withCeiling(1000), "the transit days of air from leeds are negative, or end after the year 9999")
 }
+
+// Hull has no rate.
+func TestAReceiptIsCheckedEvenIfThePlanHasNoUseForIt(t *testing.T) {
+	with := func(receipt Receipt) Request { return fourMugs(Stock{"leeds", "mug", 9, 0}, ground4, receipt) }
+	const all = "leeds ground 1 to 5, 0 late: [{0 mug 4}]"
+	expectPlan(t, with(Receipt{"leeds", "mug", 1, Date{9999, time.December, 27}}), Best, 600, all)
+	expectPlan(t, with(Receipt{"hull", "mug", 1, Date{9999, time.December, 31}}), Best, 600, all)
+	expectRefusal(t, with(Receipt{"leeds", "mug", 1, Date{9999, time.December, 28}}),
+		"a receipt of mug at leeds could arrive after the year 9999")
+	expectRefusal(t, with(Receipt{"hull", "mug", 1, Date{1999, time.December, 31}}),
+		"ReadyOn for mug at hull is before the year 2000")
+	expectRefusal(t, with(mugsDue("hull", 0, 2)), "the quantity of a receipt of mug at hull must be at least 1")
+}
+
+func TestARequestIsRefusedForItsFirstFault(t *testing.T) {
+	request := fourMugs(Stock{"leeds", "mug", 9, -1}, mugsDue("leeds", 0, 2), Rate{"leeds", "ground", -1, 4})
+	request.SplitCost, request.Order.Lines[0].Quantity, request.Order.PromisedBy = -1, 0, Date{1999, time.December, 31}
+	for _, fault := range []struct {
+		message string
+		mend    func()
+	}{
+		{"the cost of a split is negative", func() { request.SplitCost = 0 }},
+		{"the quantity on line 0 must be at least 1", func() { request.Order.Lines[0].Quantity = 4 }},
+		{"PromisedBy is before the year 2000", func() { request.Order.PromisedBy = march(5) }},
+		{"the protected stock of mug at leeds is negative", func() { request.Stock[0].Protected = 0 }},
+		{"the quantity of a receipt of mug at leeds must be at least 1", func() { request.Receipts[0].Quantity = 1 }},
+		{"the cost of ground from leeds is negative", func() { request.Rates[0].Cost = 600 }},
+	} {
+		expectRefusal(t, request, fault.message)
+		fault.mend()
+	}
+	expectPlan(t, request, Best, 600, "leeds ground 1 to 5, 0 late: [{0 mug 4}]")
+}

@@ -113,3 +113,36 @@ func TestAnUnsetDatePrintsNoPlan(t *testing.T) {
 		expectEnding(t, strings.Replace(sampleReceipts, date, "0001-01-01", 1), want)
 	}
 }
+
+func TestTheDecodersFaultComesFirstAndThenTextThatFollows(t *testing.T) {
+	const stock = `"Stock": [{"Location": "leeds", "SKU": "mug", "OnHand": 9}]`
+	const twice = `"SplitCost": -1, "SplitCost": -1`
+	expectEnding(t, fourMugs(groundRates, stock, twice), unreadable("SplitCost is given twice"))
+	expectEnding(t, fourMugs(groundRates, stock, twice)+"{}", unreadable("more text follows it"))
+	expectEnding(t, fourMugs(groundRates, stock, twice, `"Gift": true`)+"{}", unreadable(`json: unknown field "Gift"`))
+}
+
+func TestAnEmptyOrderGetsAPlanButEmptyInputDoesNot(t *testing.T) {
+	const noLines = `{"Order": {"ShipsOn": "2027-03-01", "PromisedBy": "2027-03-05", "Lines": []}, ` + groundRates + "}"
+	expectEnding(t, noLines, ending{stdout: "shipping costs 0 (best)\n"})
+	expectEnding(t, "", unreadable("EOF"))
+}
+
+func TestThePlanSaysIfItsSearchWasCutShort(t *testing.T) {
+	const fields = `
+  "Order": {"ShipsOn": "2027-03-01", "PromisedBy": "2027-03-05",
+    "Lines": [{"SKU": "mug", "Quantity": 1}, {"SKU": "pot", "Quantity": 1}]},
+  "Stock": [
+    {"Location": "leeds", "SKU": "mug", "OnHand": 1}, {"Location": "leeds", "SKU": "pot", "OnHand": 1},
+    {"Location": "york", "SKU": "mug", "OnHand": 1}, {"Location": "hull", "SKU": "pot", "OnHand": 1}],
+  "Rates": [
+    {"Location": "leeds", "Service": "ground", "Cost": 600, "TransitDays": 4},
+    {"Location": "york", "Service": "ground", "Cost": 400, "TransitDays": 4},
+    {"Location": "hull", "Service": "ground", "Cost": 400, "TransitDays": 4}]`
+	const plan = `leeds by ground for 600, arriving 2027-03-05, on time
+  line 0: 1 x mug
+  line 1: 1 x pot
+`
+	expectEnding(t, "{"+fields+`, "SearchSteps": 1}`, ending{stdout: plan + "shipping costs 600 (maybe cheaper)\n"})
+	expectEnding(t, "{"+fields+"}", ending{stdout: plan + "shipping costs 600 (best)\n"})
+}
