@@ -12,7 +12,7 @@ GOEXPERIMENT=cgocheck2 go test -count=1 -tags quick ./...
 package=$PWD
 service=$(mktemp -d)
 trap 'rm -rf "$service"' EXIT
-cp cmd/planorder/main.go cmd/planorder/fields.go "$service"
+cp cmd/planorder/* "$service"
 cd "$service"
 go mod init service
 go mod edit -require sourcing@v0.0.0 -replace "sourcing=$package"
