@@ -260,8 +260,8 @@ two exceptions:
 
   | Orders | Locations | What the model checks | Where |
   |-|-:|-|-|
-  | A few lines or sets | 4 | Everything, with the search cut short too | [model.tests](model.tests) |
-  | Three loose lines, all on time, with huge numbers | 10 | Everything | [model.tests](model.tests) |
+  | A few lines or sets | 4 | Everything, with the search cut short too | [models/](models/) |
+  | Three loose lines, all on time, with huge numbers | 10 | Everything | [models/](models/) |
   | Up to 16 lines, with competing sets and late sources | 40 to 96 | Everything, with the search cut short too | [go/model_test.go](go/model_test.go) |
   | Eight sets that share a part, which most stores could send | 12 to 60 | The dates, and the cost if it says `Best` | [go/rivals_test.go](go/rivals_test.go) |
   | The same with two of that part each, and a depot | 13 to 61 | Everything | [go/rivals_test.go](go/rivals_test.go) |
@@ -269,9 +269,9 @@ two exceptions:
   | Five lines of 20 units or more | 96 | The dates, and that replacing one shipment saves nothing | [go/long_model_test.go](go/long_model_test.go) |
   | The same, all on time and for different products | 96 | The cost | [go/bulk_model_test.go](go/bulk_model_test.go) |
   | 400 lines, with the search cut short | 98 | The dates | [go/long_model_test.go](go/long_model_test.go) |
-  | A few lines or sets, with up to 11 receipts | 3 | Everything, with the search cut short too | [receipts.tests](receipts.tests) |
+  | A few lines or sets, with up to 11 receipts | 3 | Everything, with the search cut short too | [models/](models/) |
   | Up to 12 lines, with 40 to 200 receipts | 10 to 65 | Everything, with the search cut short too | [go/days_model_test.go](go/days_model_test.go) |
-  | A few lines or sets under a ceiling, with up to 11 receipts | 3 | Everything, with the search cut short too | [receipts.tests](receipts.tests) |
+  | A few lines or sets under a ceiling, with up to 11 receipts | 3 | Everything, with the search cut short too | [models/](models/) |
   | Six lines under a ceiling, with 60 receipts | 20 | Everything, with the search cut short too | [go/days_model_test.go](go/days_model_test.go) |
 
 - That nearly all orders of 40 to 75 two- or three-piece suits do as well as the few depots that could send them.
