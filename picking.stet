@@ -61,10 +61,10 @@ pub spec fn Remains.follows(self, before: Remains, items: [Item], from: Departur
 // Whether a location has a unit of this line to spare, or all of the set that it's in.
 pub spec fn Remains.could_send(self, lines: [Line], line: Line, from: Departure) -> Bool {
   name = line.set else return @stock.can_spare(from, line.sku, 1)
-  @holds_set(lines, name, from)
+  @can_spare_set(lines, name, from)
 }
 
-spec fn Remains.holds_set(self, lines: [Line], name: Text, from: Departure) -> Bool {
+spec fn Remains.can_spare_set(self, lines: [Line], name: Text, from: Departure) -> Bool {
   every sku: Text { @stock.can_spare(from, sku, units_in_set(lines, name, sku)) }
 }
 
@@ -77,7 +77,7 @@ pub proof fn taking_frees_nothing(
 ) {
   require after.follows(before, items, from), were_ordered(items, lines)
   claim every name: Text, other: Departure {
-    if after.holds_set(lines, name, other) { before.holds_set(lines, name, other) }
+    if after.can_spare_set(lines, name, other) { before.can_spare_set(lines, name, other) }
   }
 
   claim every line in lines, other: Departure {
@@ -131,14 +131,14 @@ fn Remains.pick_sets(
   claim @is_from(lines), @follows(old self, result, from), were_ordered(result, lines)
   claim keeps_sets_whole(result, lines), are_all_in_sets(result, lines)
   claim every kit in kits {
-    not (@has(kit) and may_take(kit.name) and @holds_set(lines, kit.name, from))
+    not (@has(kit) and may_take(kit.name) and @can_spare_set(lines, kit.name, from))
   }
 
   var items = List<Item>()
   for at, kit in kits {
     invariant @is_from(lines), @follows(old self, items, from), were_ordered(items, lines)
     invariant every seen in kits[..at] {
-      not (@has(seen) and may_take(seen.name) and @holds_set(lines, seen.name, from))
+      not (@has(seen) and may_take(seen.name) and @can_spare_set(lines, seen.name, from))
     }
 
     if @has(kit) and may_take(kit.name) and kit.fits(@stock, from) {

@@ -101,7 +101,7 @@ spec fn could_send(
 }
 
 // Whether a location could fill all of these lines by itself on that day.
-spec fn holds_all(stock: [Stock], receipts: [Receipt], from: Departure, lines: [Line]) -> Bool {
+spec fn can_spare_all(stock: [Stock], receipts: [Receipt], from: Departure, lines: [Line]) -> Bool {
   every line in lines {
     units_ordered(lines, line.sku) <= spare_by(stock, receipts, from.location, line.sku, from.day)
   }
@@ -230,7 +230,7 @@ export fn plan(
   // from there at a rate that isn't passed over.
   claim if succeeds {
     every rate in rates, from: Departure {
-      if can_leave(order, rate, from) and holds_all(stock, receipts, from, order.lines) {
+      if can_leave(order, rate, from) and can_spare_all(stock, receipts, from, order.lines) {
         result.waiting.is_empty() and every shipment in result.shipments {
           shipment.source.days_late <= lateness(order, rate, from.day)
             or is_passed_over(order, rates, options.rate_ceiling, rate, from.day)
@@ -297,7 +297,7 @@ export fn plan(
   }
 
   prove every rate in rates, from: Departure {
-    if can_leave(order, rate, from) and holds_all(stock, receipts, from, order.lines) {
+    if can_leave(order, rate, from) and can_spare_all(stock, receipts, from, order.lines) {
       allocation.waiting.is_empty() and every shipment in allocation.shipments {
         shipment.source.days_late <= lateness(order, rate, from.day)
           or is_passed_over(order, rates, options.rate_ceiling, rate, from.day)

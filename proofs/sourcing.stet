@@ -215,7 +215,9 @@ proof fn nothing_leaves_later(
   lines: [Line],
   first_day: Int,
 ) {
-  require is_complete(got, lines), holds_all(stock, receipts, from, lines), from.day >= first_day
+  require is_complete(got, lines),
+    can_spare_all(stock, receipts, from, lines),
+    from.day >= first_day
   require is_counted(inventory, lines, stock, receipts),
     shipments.are_prompt(got.shipments, inventory, first_day)
   claim shipments.have_left_by(got.shipments, from.location, from.day)
@@ -312,7 +314,7 @@ proof fn the_rest_is_undrawn(got: Allocation, location: Text, lines: [Line], at:
   }
 }
 
-// A location that held the whole order still has whatever it didn't send.
+// A location that had the whole order still has whatever it didn't send.
 proof fn the_rest_is_left(
   stock: [Stock],
   receipts: [Receipt],
@@ -321,7 +323,7 @@ proof fn the_rest_is_left(
   lines: [Line],
   at: Int,
 ) {
-  require is_complete(got, lines), 0 <= at < lines.size, holds_all(stock, receipts, from, lines)
+  require is_complete(got, lines), 0 <= at < lines.size, can_spare_all(stock, receipts, from, lines)
   require are_positive(receipts, lines)
   claim sent_from(got.shipments, from.location, at) == lines[at].quantity
     or could_send(stock, receipts, got.shipments, from, lines, lines[at])
@@ -349,7 +351,7 @@ proof fn one_location_is_enough(
   days: Int,
   lines: [Line],
 ) {
-  require is_complete(got, lines), holds_all(stock, receipts, from, lines)
+  require is_complete(got, lines), can_spare_all(stock, receipts, from, lines)
   require are_positive(receipts, lines)
   require every each in got.shipments {
     each.items.size >= 1

@@ -226,7 +226,7 @@ fn Draft.next_sources(self) -> List<Size> {
 }
 
 // Packs the sets into the sources in use, and makes that the best cover. If some don't fit, it
-// returns the need for another source that could hold one of them.
+// returns the need for another source that could send one of them.
 fn Search.finish(self, draft: Draft, edit best: Cover, edit budget: Budget) -> Need? {
   budget.spend(@task.groups.sum(group => group.steps_over(group.waves.size)))
   is_used = draft.decisions.map(decision => decision is :used)
@@ -242,8 +242,8 @@ fn Search.finish(self, draft: Draft, edit best: Cover, edit budget: Budget) -> N
       match packed {
         :packed(homes) => placements[at] = homes
         :stuck(sets) => {
-          holders = Set.of(sets.flat_map(set => group.sets[set].holders)).keys()
-          return needs.one_of(holders.filter(it => wave.has(it) and draft.is_undecided(it)))
+          suppliers = Set.of(sets.flat_map(set => group.sets[set].suppliers)).keys()
+          return needs.one_of(suppliers.filter(it => wave.has(it) and draft.is_undecided(it)))
         }
       }
     }

@@ -138,13 +138,13 @@ fn Search.with_next(
   (next, delay)
 }
 
-// Returns the holders that the next set is to be tried at, and then none, for waiting. In each
+// Returns the suppliers that the next set is to be tried at, and then none, for waiting. In each
 // wave, the first at which it holds nothing back stands for all of those.
 fn choices_for_next(group: Group, homes: Homes) -> Homes {
   soonest = hopeful_waves(group, homes)[homes.size] else return [none]
   set = group.sets[homes.size]
   var choices: Homes = []
-  for run in set.holders.chunks_by(source => group.wave_of(source)) {
+  for run in set.suppliers.chunks_by(source => group.wave_of(source)) {
     if group.wave_of(run[0]) < soonest { continue }
     plain = run.find_where(source => not group.may_hold_back(set, source))
     for at, source in run {

@@ -39,7 +39,7 @@ pub data MatchedSet {
   parts: List<Part>,
   // The sources that have all of it, if nothing else is taken, and that it might be worth waiting
   // for.
-  holders: List<Size>,
+  suppliers: List<Size>,
   // Whether the set before it has the same parts. Swapping twins changes nothing, so the searches
   // never send one from an earlier source than the twin before it.
   is_twin: Bool = false,
@@ -153,7 +153,7 @@ fn group_of(
   group
 }
 
-// A product that's only in sets is no use to anything until its location holds one of them.
+// A product that's only in sets is no use to anything until its location could send one of them.
 // Counting it as fresh from then on means that it needn't be held back, which leaves far less to
 // search.
 fn Group.defer_idle_parts(edit self) {
@@ -162,7 +162,7 @@ fn Group.defer_idle_parts(edit self) {
   var is_useful = @products.map(product => List.filled(@source_count(), product.loose > 0))
   for set in @sets {
     for part in set.parts {
-      for source in set.holders { is_useful[part.product][source] = true }
+      for source in set.suppliers { is_useful[part.product][source] = true }
     }
   }
 
@@ -175,19 +175,20 @@ fn Group.defer_idle_parts(edit self) {
 }
 
 fn Group.mark_twins(edit self) {
-  // The twins so far have taken `taken` copies from the holder at `next`, and all that the holders
-  // before it have.
+  // The twins so far have taken `taken` copies from the supplier at `next`, and all that the
+  // suppliers before it have.
   var next = 0, taken = 0
   for at in 0..@sets.size {
     is_twin = at > 0 and @sets[at].parts == @sets[at - 1].parts
     @sets[at].is_twin = is_twin
     if not is_twin { (next, taken) = (0, 0) }
 
-    while @sets[at].holders.get(next) is some(holder) and taken == @new_copies(@sets[at], holder) {
+    while @sets[at].suppliers.get(next) is some(supplier)
+        and taken == @new_copies(@sets[at], supplier) {
       (next, taken) = (next + 1, 0)
     }
 
-    source = @sets[at].holders.get(next) else continue
+    source = @sets[at].suppliers.get(next) else continue
     @sets[at].soonest_wave = @wave_of(source)
     taken += 1
   }
@@ -196,7 +197,7 @@ fn Group.mark_twins(edit self) {
 fn Group.mark_waves_that_use_older(edit self) {
   for set in @sets {
     if set.is_twin { continue }
-    for source in set.holders {
+    for source in set.suppliers {
       if @may_hold_back(set, source) { @uses_older[@wave_of(source)] = true }
     }
   }
@@ -229,7 +230,7 @@ fn set_of(
   days: Timetable,
 ) -> MatchedSet {
   parts = quantities.map((product, quantity) => Part { product, quantity })
-  var holders = List<Size>()
+  var suppliers = List<Size>()
   for source in 0..products[parts[0].product].spare.size {
     if parts.any(part => products[part.product].spare[source] < part.quantity) { continue }
     if days.sooner(source) is some(sooner)
@@ -237,10 +238,10 @@ fn set_of(
       continue
     }
 
-    holders.push(source)
+    suppliers.push(source)
   }
 
-  MatchedSet { name, parts, holders }
+  MatchedSet { name, parts, suppliers: suppliers }
 }
 
 // Whether a location gets more of this between two of its sources, while it's short of the order.

@@ -11,7 +11,7 @@ import ./packing { Packing, Shelves }
 
 const moves_per_set = 5
 
-// A set, the sources that could hold it alone, and the one that it's at.
+// A set, the sources that could send it alone, and the one that it's at.
 type Member { set: Size, choices: List<Size>, source: Size, rests_until: Int = 0 }
 
 // Does as `packing.repack` does, but may be stuck on sets that would have fitted.
@@ -31,8 +31,9 @@ pub fn repack(
   var shelves = copy full, members = List<Member>()
   for at in leaving {
     set = group.sets[at]
-    budget.spend(set.holders.size * set.parts.size)
-    choices = set.holders.filter(it => wave.has(it) and is_usable[it] and full.holds(set, it))
+    budget.spend(set.suppliers.size * set.parts.size)
+    choices =
+      set.suppliers.filter(it => wave.has(it) and is_usable[it] and full.has_enough(set, it))
     source = choices.min_by(it => lacking(shelves, set, it)) else return :stuck([at])
     shelves.remove(set, source)
     members.push(Member { set: at, choices, source })

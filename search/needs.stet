@@ -36,7 +36,7 @@ pub fn of_group(group: Group, placed: Placement) -> List<Need> {
     members = packing.leaving_in(wave, placed.homes)
     for twins in members.chunks_by(at => group.sets[at].parts[..]) {
       set = group.sets[twins[0]]
-      var offers = set.holders.filter(source => wave.has(source)).map(source => {
+      var offers = set.suppliers.filter(source => wave.has(source)).map(source => {
         copies = set.copies(product => shelves.units[product][source])
         Offer { source, units: min(copies, twins.size) }
       })
@@ -69,8 +69,8 @@ fn of_shared_parts(group: Group, shelves: Shelves, wave: Wave, members: [Size]) 
     if are_alike(group, all) { continue }
     needs.push(room_for(group, shelves, wave, product, all))
 
-    // Room for the others is no help to the sets that few sources hold, so they get a need too.
-    scarce = all.filter(use => group.sets[use.set].holders.count(it => wave.has(it)) < all.size)
+    // Room for the others is no help to the sets that few sources have, so they get a need too.
+    scarce = all.filter(use => group.sets[use.set].suppliers.count(it => wave.has(it)) < all.size)
     if scarce.size < all.size and not are_alike(group, scarce) {
       needs.push(room_for(group, shelves, wave, product, scarce))
     }
@@ -87,7 +87,7 @@ fn are_alike(group: Group, uses: [Use]) -> Bool {
 fn room_for(group: Group, shelves: Shelves, wave: Wave, product: Size, uses: [Use]) -> Need {
   var left = copy shelves.units[product], fitted = Map<Size, Int>()
   for use in uses.sorted_by(each => each.quantity) {
-    for source in group.sets[use.set].holders {
+    for source in group.sets[use.set].suppliers {
       if not wave.has(source) or left[source] < use.quantity { continue }
       left[source] -= use.quantity
       fitted.increment(source)

@@ -50,7 +50,7 @@ fn limit_earlier_days(edit units: [Int], days: Timetable, source: Size) {
   }
 }
 
-pub fn Shelves.holds(self, set: MatchedSet, source: Size) -> Bool {
+pub fn Shelves.has_enough(self, set: MatchedSet, source: Size) -> Bool {
   set.parts.all(part => @units[part.product][source] >= part.quantity)
 }
 
@@ -62,12 +62,14 @@ pub fn Shelves.put_back(edit self, set: MatchedSet, source: Size) {
   for part in set.parts { @units[part.product][source] += part.quantity }
 }
 
-// Returns the first of these sources that holds the set, if between them they hold `wanted` copies.
+// Returns the first of these sources that has the set, if between them they have `wanted` copies.
 fn Shelves.first_with_room(self, set: MatchedSet, wanted: Int, sources: [Size]) -> Size? {
   var missing = wanted
   for source in sources {
     missing -= set.copies(product => @units[product][source])
-    if missing <= 0 { return copy sources.first_where(each => @holds(set, each)) }
+    if missing <= 0 {
+      return copy sources.first_where(each => @has_enough(set, each))
+    }
   }
 
   none
@@ -77,8 +79,8 @@ fn Shelves.first_with_room(self, set: MatchedSet, wanted: Int, sources: [Size]) 
 pub fn first_fit(group: Group) -> Placement {
   var shelves = Shelves.by_day(group), homes: Homes = []
   for set in group.sets {
-    home = copy set.holders.first_where(
-      source => group.days.is_fullest[source] and shelves.holds(set, source)
+    home = copy set.suppliers.first_where(
+      source => group.days.is_fullest[source] and shelves.has_enough(set, source)
     )
     if home is some(source) { shelves.send(group.days.value, set, source) }
     homes.push(home)
@@ -123,8 +125,8 @@ pub fn repack(
   var next = 0, first = wave.first, stuck_end = 0
   while next < members.size {
     set = group.sets[members[next]]
-    budget.spend(set.holders.size * set.parts.size)
-    usable = set.holders.filter(source => first <= source < wave.end and is_usable[source])
+    budget.spend(set.suppliers.size * set.parts.size)
+    usable = set.suppliers.filter(source => first <= source < wave.end and is_usable[source])
     if shelves.first_with_room(set, in_a_row[next], usable) is some(source) {
       shelves.remove(set, source)
       packed[members[next]] = source
@@ -143,9 +145,9 @@ pub fn repack(
   :packed(packed)
 }
 
-// Puts the sets with the fewest usable holders first, and keeps twins side by side. A set that has
-// more holders than there are sets before it always fits. So in this order only the scarce ones are
-// ever moved, and a set that any store could send isn't tried at each in turn.
+// Puts the sets with the fewest usable suppliers first, and keeps twins side by side. A set that
+// has more suppliers than there are sets before it always fits. So in this order only the scarce
+// ones are ever moved, and a set that any store could send isn't tried at each in turn.
 fn scarcest_first(
   group: Group,
   members: [Size],
@@ -154,9 +156,9 @@ fn scarcest_first(
 ) -> List<Size> {
   var ranked = List<(Size, Size)>()
   for twins in members.chunks_by(at => group.sets[at].parts[..]) {
-    holders = group.sets[twins[0]].holders
-    budget.spend(holders.size)
-    usable = holders.count(is_usable)
+    suppliers = group.sets[twins[0]].suppliers
+    budget.spend(suppliers.size)
+    usable = suppliers.count(is_usable)
     for at in twins { ranked.push((usable, at)) }
   }
 
