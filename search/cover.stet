@@ -234,9 +234,10 @@ fn Search.finish(self, draft: Draft, edit best: Cover, edit budget: Budget) -> N
   for at, group in @task.groups {
     for wave in group.waves {
       holds = @task.placements[at].holds
+      load = packing.load_of(group, placements[at], holds, wave, is_used, edit budget) else continue
       packed = match @effort {
-        :thorough => packing.repack(group, placements[at], holds, wave, is_used, edit budget)
-        :hasty => juggling.repack(group, placements[at], holds, wave, is_used, edit budget)
+        :thorough => packing.repack(load, edit budget)
+        :hasty => juggling.repack(load, edit budget)
       }
 
       match packed {

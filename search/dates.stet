@@ -124,14 +124,10 @@ fn Search.with_next(
 
   for source in givers {
     wave = group.waves[group.wave_of(source)]
-    :packed(moved) = packing.repack(
-      group,
-      next.homes,
-      next.holds,
-      wave,
-      group.days.is_fullest,
-      edit budget,
-    ) else return none
+    is_usable = group.days.is_fullest
+    load =
+      packing.load_of(group, next.homes, next.holds, wave, is_usable, edit budget) else continue
+    :packed(moved) = packing.repack(load, edit budget) else return none
     next.homes = moved
   }
 

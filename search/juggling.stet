@@ -5,9 +5,8 @@
 // leaves the fewest units overdrawn.
 import random
 import ./budget { Budget }
-import ./groups { Group, Homes, MatchedSet, Wave }
-import ./holds { Holds }
-import ./packing { Packing, Shelves }
+import ./groups { Group, MatchedSet }
+import ./packing { Load, Packing, Shelves }
 
 const moves_per_set = 5
 
@@ -15,21 +14,10 @@ const moves_per_set = 5
 type Member { set: Size, choices: List<Size>, source: Size, rests_until: Int = 0 }
 
 // Does as `packing.repack` does, but may be stuck on sets that would have fitted.
-pub fn repack(
-  group: Group,
-  homes: Homes,
-  holds: Holds,
-  wave: Wave,
-  is_usable: [Bool],
-  edit budget: Budget,
-) -> Packing {
-  leaving = packing.leaving_in(wave, homes)
-  if leaving.is_empty() { return :packed(homes) }
-
-  budget.spend(homes.size + group.products.size * is_usable.size)
-  full = Shelves.by_wave(group, holds)
+pub fn repack(load: Load, edit budget: Budget) -> Packing {
+  Load { group, homes, wave, is_usable, sets, shelves: full } = load
   var shelves = copy full, members = List<Member>()
-  for at in leaving {
+  for at in sets {
     set = group.sets[at]
     budget.spend(set.suppliers.size * set.parts.size)
     choices =

@@ -17,8 +17,9 @@ test "juggling only sends sets where they fit" (seed: u64, usable: [Bool; 4]) {
     first = packing.first_fit(group)
     for wave in group.waves {
       var budget = Budget(1_000_000)
-      :packed(homes) =
-        repack(group, first.homes, first.holds, wave, is_usable, edit budget) else continue
+      load =
+        packing.load_of(group, first.homes, first.holds, wave, is_usable, edit budget) else continue
+      :packed(homes) = repack(load, edit budget) else continue
       expect packing.leaving_in(wave, homes) == packing.leaving_in(wave, first.homes)
       for source in wave.first..wave.end {
         sent = lines.filter(line => {

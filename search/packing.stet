@@ -90,7 +90,7 @@ pub fn first_fit(group: Group) -> Placement {
 }
 
 // Returns the positions of the sets that leave in this wave.
-pub fn leaving_in(wave: Wave, homes: Homes) -> List<Size> {
+pub fn leaving_in(wave: Wave, homes: [Size?]) -> List<Size> {
   var members = List<Size>()
   for at, home in homes {
     if home is some(source) and wave.has(source) { members.push(at) }
@@ -99,25 +99,42 @@ pub fn leaving_in(wave: Wave, homes: Homes) -> List<Size> {
   members
 }
 
-// Either homes where every set fits, or the positions of some sets that couldn't all be fitted.
-pub type Packing = packed(Homes) | stuck(List<Size>)
+// The sets that leave in one wave, which are to be moved among its usable sources until they all
+// fit. `homes` is for all of the group's sets.
+pub data Load {
+  group: read Group,
+  homes: [Size?],
+  wave: Wave,
+  is_usable: [Bool],
+  sets: List<Size>,
+  shelves: Shelves,
+}
 
-// Moves the sets that leave in this wave among its usable sources, so that they all fit.
-pub fn repack(
+// Returns none if no set leaves in this wave.
+pub fn load_of(
   group: Group,
-  homes: Homes,
+  homes: [Size?],
   holds: Holds,
   wave: Wave,
   is_usable: [Bool],
   edit budget: Budget,
-) -> Packing {
-  leaving = leaving_in(wave, homes)
-  if leaving.is_empty() { return :packed(homes) }
+) -> Load? {
+  sets = leaving_in(wave, homes)
+  if sets.is_empty() { return none }
 
   budget.spend(homes.size + group.products.size * is_usable.size)
+  Load { group, homes, wave, is_usable, sets, shelves: Shelves.by_wave(group, holds) }
+}
+
+// Either homes where every set fits, or the positions of some sets that couldn't all be fitted.
+pub type Packing = packed(Homes) | stuck(List<Size>)
+
+// Backtracks, so it's only stuck if there's no way to fit the sets.
+pub fn repack(take load: Load, edit budget: Budget) -> Packing {
+  var shelves = take load.shelves, packed = copy load.homes
+  Load { group, wave, is_usable, sets, .. } = load
   members =
-    scarcest_first(group, leaving, source => wave.has(source) and is_usable[source], edit budget)
-  var shelves = Shelves.by_wave(group, holds), packed = copy homes
+    scarcest_first(group, sets, source => wave.has(source) and is_usable[source], edit budget)
   in_a_row = twins_in_a_row(group, members)
 
   // The members before `next` are placed, and it's to be tried at the sources from `first` on.
