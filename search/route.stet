@@ -3,12 +3,13 @@ import ../inventory { Departure, Inventory }
 import ../request { Line, Options }
 import ../shipments { Allocation, Routing }
 import ../sources { Source }
-import ./budget { Budget, OutOfSteps }
+import ./budget { Budget }
 import ./cover { Cover, Task }
 import ./dates
+import ./first_look
 import ./groups { Group }
 import ./hasten
-import ./holds { Placement }
+import ./second_look
 import ./timetable { Timetable }
 
 // How far the search got within its limit.
@@ -40,16 +41,11 @@ pub fn choose(lines: [Line], inventory: Inventory, sources: [Source], options: O
   placements = all.map(group => dates.soonest(group, edit for_dates))
 
   weights = weights_of(sources, options.split_cost)
-  task = Task { groups: all, placements, weights, days: days.value }
+  float_weights = weights.map(weight => F64(weight))
+  task = Task { groups: all, placements, weights, float_weights, days: days.value }
   var best = cover.first(task)
-  {
-    cover.improve(task, edit best, edit for_cost)
-    if not for_dates.has_run_out { try_ties(task, edit best, edit for_cost) }
-  } catch OutOfSteps(_) {
-    // Its steps are extra, so that the first search still finishes whenever it can.
-    var for_second_look = Budget(options.search_steps / 4)
-    cover.aim_low(task, edit best, edit for_second_look) catch OutOfSteps(_) {}
-  }
+  first_look.improve(task, is_soonest: not for_dates.has_run_out, edit best, edit for_cost)
+  if for_cost.has_run_out { second_look.improve(task, edit best, options.search_steps) }
 
   hasten.to_first_days(edit best, all, days.value)
   outcome: Outcome = if for_dates.has_run_out {
@@ -61,31 +57,6 @@ pub fn choose(lines: [Line], inventory: Inventory, sources: [Source], options: O
   }
 
   Choice { routing: routing_of(best, all, sources), outcome }
-}
-
-// Sets can sometimes trade waves without changing the delay, as when either of two could have the
-// last part. This tries every combination of such trades.
-fn try_ties(task: Task, edit best: Cover, edit budget: Budget) {
-  var ties = List<List<Placement>>()
-  for at, group in task.groups {
-    ties.push(dates.equally_soon(group, task.placements[at], edit budget))
-  }
-
-  // `picked` counts like an odometer. All zeros is `task` itself, which has been tried.
-  var picked = List.filled(ties.size, 0)
-  while advance(edit picked, ties) {
-    placements = List.filled_by(ties.size, at => ties[at][picked[at]])
-    cover.improve(Task { ..task, placements }, edit best, edit budget)
-  }
-}
-
-fn advance(edit picked: [Int], ties: [List<Placement>]) -> Bool {
-  for at, choices in ties {
-    picked[at] = (picked[at] + 1) % choices.size
-    if picked[at] > 0 { return true }
-  }
-
-  false
 }
 
 // A lighter choice of sources costs less, or costs the same in fewer shipments. The first shipment
