@@ -26,6 +26,11 @@ pub fn due(location: Str, sku: Str, quantity: Int, day: Int) -> Receipt {
   Receipt { location, sku, quantity, ready_on: march(day) }
 }
 
+// A receipt of one unit, on this day of the last December.
+pub fn due_in_9999(location: Str, sku: Str, day: Int) -> Receipt {
+  Receipt { location, sku, quantity: 1, ready_on: Date { year: 9999, month: 12, day } }
+}
+
 pub fn leaving(location: Str, day: Int = 1) -> Departure {
   Departure { location, day: march(day).day_number() }
 }

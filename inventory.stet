@@ -1,5 +1,6 @@
 // Keeps count of the stock that may still be shipped, and from which day.
-import ./request { Line, Problem, Receipt, Stock }
+import ./checks { Accepted }
+import ./request { Receipt, Stock }
 import ./shelf { Shelf }
 
 // Protected stock is left out when this is built, so nothing that reads it can ship any.
@@ -7,8 +8,6 @@ pub type Inventory { shelves: Map<(Text, Text), Shelf> }
 
 // A place, and the number of a day on which a shipment could leave it.
 pub data Departure { location: Text, day: Int }
-
-pub spec fn is_ordered(lines: [Line], sku: Text) -> Bool { lines.any(line => line.sku == sku) }
 
 // The count less the protected stock, or 0 if there's no row.
 pub spec fn unprotected(stock: [Stock], location: Text, sku: Text) -> Int {
@@ -24,37 +23,19 @@ pub spec fn received(receipts: [Receipt], location: Text, sku: Text, day: Int) -
   })
 }
 
-// Whether the rows for the products on these lines have no faults. The others may have any.
-pub spec fn is_sound(stock: [Stock], lines: [Line]) -> Bool {
-  every i in 0..stock.size {
-    if is_ordered(lines, stock[i].sku) {
-      stock[i].protected >= 0 and every j in 0..i {
-        stock[i].location != stock[j].location or stock[i].sku != stock[j].sku
-      }
-    }
-  }
-}
-
-pub spec fn are_positive(receipts: [Receipt], lines: [Line]) -> Bool {
-  every each in receipts { each.quantity >= 1 or not is_ordered(lines, each.sku) }
-}
-
-// Reads the rows and receipts for the products on these lines. The others are ignored, so a fault
-// in one of them doesn't hold up the order.
-pub fn Inventory.new(stock: [Stock], lines: [Line], receipts: [Receipt] = []) -> Inventory {
+// Counts the rows and receipts for the products that were ordered, and ignores the others.
+pub fn Inventory.new(request: Accepted) -> Inventory {
   claim never panics
-  claim succeeds == (is_sound(stock, lines) and are_positive(receipts, lines))
-  claim if succeeds {
-    every location: Text, sku: Text, day: Int {
-      balance = unprotected(stock, location, sku) + received(receipts, location, sku, day)
-      result.left(location, sku, day) == if is_ordered(lines, sku) { max(0, balance) } else { 0 }
-    }
+  claim every location: Text, sku: Text, day: Int {
+    balance =
+      unprotected(request.stock, location, sku) + received(request.receipts, location, sku, day)
+    result.left(location, sku, day) == if request.products.has(sku) { max(0, balance) } else { 0 }
   }
 
-  var inventory = on_hand(stock, lines)
+  var inventory = on_hand(request)
 
   // In order of date, each receipt only changes the end of its shelf.
-  inventory.receive(receipts.sorted_by(receipt => receipt.ready_on), lines)
+  inventory.receive(request.receipts.sorted_by(receipt => receipt.ready_on), request.products)
   inventory
 }
 
@@ -64,32 +45,24 @@ spec fn Inventory.balance(self, location: Text, sku: Text, day: Int) -> Int {
   counts.on(day)
 }
 
-fn on_hand(stock: [Stock], lines: [Line]) -> Inventory {
+fn on_hand(request: Accepted) -> Inventory {
   claim never panics
-  claim succeeds == is_sound(stock, lines)
-  claim if succeeds {
-    every location: Text, sku: Text, day: Int {
-      result.balance(location, sku, day)
-        == if is_ordered(lines, sku) { unprotected(stock, location, sku) } else { 0 }
-    }
+  claim every location: Text, sku: Text, day: Int {
+    result.balance(location, sku, day)
+      == if request.products.has(sku) { unprotected(request.stock, location, sku) } else { 0 }
   }
 
-  claim if succeeds {
-    every location: Text, sku: Text, day: Int {
-      result.balance(location, sku, day) <= Int.max_value()
-    }
+  claim every location: Text, sku: Text, day: Int {
+    result.balance(location, sku, day) <= Int.max_value()
   }
 
-  ordered = Set.of(lines.map(line => line.sku))
+  Accepted { stock, products, .. } = request
   var shelves = Map<(Text, Text), Shelf>()
+  shelves.reserve(stock.size)
   for at, row in stock {
-    invariant is_sound(stock[..at], lines)
-    invariant every seen in stock[..at] {
-      if ordered.has(seen.sku) { shelves.has((seen.location, seen.sku)) }
-    }
-
     invariant every key, _ in shelves {
-      ordered.has(key.1) and any j in 0..at { stock[j].location == key.0 and stock[j].sku == key.1 }
+      products.has(key.1)
+        and any j in 0..at { stock[j].location == key.0 and stock[j].sku == key.1 }
     }
 
     invariant every location: Text, sku: Text, day: Int {
@@ -97,39 +70,33 @@ fn on_hand(stock: [Stock], lines: [Line]) -> Inventory {
         counts.on(day) == unprotected(stock[..at], location, sku)
           and counts.on(day) <= Int.max_value()
       } else {
-        not ordered.has(sku) or unprotected(stock[..at], location, sku) == 0
+        not products.has(sku) or unprotected(stock[..at], location, sku) == 0
       }
     }
 
-    if not ordered.has(row.sku) { continue }
-    if row.protected < 0 { fail Problem.negative_protected(row.location, row.sku) }
-
-    // A second row could be a correction or another bin, and a wrong guess would oversell.
-    if shelves.has((row.location, row.sku)) { fail Problem.repeated_stock(row.location, row.sku) }
+    if not products.has(row.sku) { continue }
     shelves[(row.location, row.sku)] = Shelf(i128(row.on_hand) - row.protected)
   }
 
   Inventory { shelves }
 }
 
-fn Inventory.receive(edit self, receipts: [Receipt], lines: [Line]) {
+fn Inventory.receive(edit self, receipts: [Receipt], products: Set<Text>) {
+  proved require every each in receipts { each.quantity >= 1 or not products.has(each.sku) }
   proved require every location: Text, sku: Text, day: Int {
     @balance(location, sku, day) <= Int.max_value()
   }
 
   claim never panics
-  claim succeeds == are_positive(receipts, lines)
-  claim if succeeds { @has_received(old self, receipts, lines) }
+  claim @has_received(old self, receipts, products)
 
-  ordered = Set.of(lines.map(line => line.sku))
   for at, each in receipts {
-    invariant @has_received(old self, receipts[..at], lines)
+    invariant @has_received(old self, receipts[..at], products)
     invariant every location: Text, sku: Text, day: Int {
       @balance(location, sku, day) <= (at + 1) * Int.max_value()
     }
 
-    if not ordered.has(each.sku) { continue }
-    if each.quantity < 1 { fail Problem.receipt_not_positive(each.location, each.sku) }
+    if not products.has(each.sku) { continue }
     @add_from(each.location, each.sku, each.ready_on.day_number(), each.quantity)
   }
 }
@@ -138,10 +105,10 @@ spec fn Inventory.has_received(
   self,
   before: Inventory,
   receipts: [Receipt],
-  lines: [Line],
+  products: Set<Text>,
 ) -> Bool {
   every location: Text, sku: Text, day: Int {
-    added = if is_ordered(lines, sku) { received(receipts, location, sku, day) } else { 0 }
+    added = if products.has(sku) { received(receipts, location, sku, day) } else { 0 }
     @balance(location, sku, day) == before.balance(location, sku, day) + added
   }
 }

@@ -1,11 +1,11 @@
-import ./helpers { due, leaving }
+import ./helpers { due, leaving, loose, order_of }
 
 fn mugs(on_hand: Int, protected: Int) -> Stock {
   Stock { location: "leeds", sku: "mug", on_hand, protected }
 }
 
 fn for_mugs(stock: [Stock], receipts: [Receipt] = []) -> Inventory {
-  Inventory(stock, [Line { sku: "mug", quantity: 1 }], receipts)
+  Inventory(checks.accept(order_of([loose("mug", 1)]), stock, [], receipts: receipts))
 }
 
 test "only what's above the protected stock is spare" {
@@ -18,11 +18,6 @@ test "only what's above the protected stock is spare" {
 
 test "a shelf that's at or below its protected stock has nothing spare" {
   expect for_mugs([mugs(each(2, 1, -3, Int.min_value()), 2)]).spare(leaving("leeds"), "mug") == 0
-}
-
-test "a faulty row is refused" {
-  expect for_mugs([mugs(5, -1)]) fails :negative_protected("leeds", "mug")
-  expect for_mugs([mugs(0, 0), mugs(5, 0)]) fails :repeated_stock("leeds", "mug")
 }
 
 test "a faulty row for a product that wasn't ordered is ignored" {
@@ -59,11 +54,6 @@ test "what's drawn for a later day comes from the latest receipts, and then from
   expect inventory.by_day() == [1, 1, 1, 6]
 }
 
-test "a receipt of less than one unit is refused, unless its product wasn't ordered" {
-  quantity = each(0, -1)
-  expect for_mugs([], [due("leeds", "mug", quantity, 2)]) fails :receipt_not_positive(
-    "leeds",
-    "mug",
-  )
-  expect for_mugs([], [due("leeds", "bowl", quantity, 2)]).by_day() == [0, 0, 0, 0]
+test "a faulty receipt for a product that wasn't ordered is ignored" {
+  expect for_mugs([], [due("leeds", "bowl", each(0, -1), 2)]).by_day() == [0, 0, 0, 0]
 }

@@ -1,6 +1,6 @@
-// What the order service passes in, and the reasons for refusing it.
+// What the order service passes in, and what makes it well formed.
 //
-// The numbers are plain Ints, checked here, so that a refusal can say which row is wrong.
+// The numbers are plain Ints, checked in checks.stet, so that a refusal can say which row is wrong.
 import time { Date }
 
 pub data Order {
@@ -37,89 +37,63 @@ pub data Options {
   rate_ceiling: Int = 0,
 }
 
-pub type Problem =
-  | quantity_not_positive(line: Size)
-  | too_many_units
-  | negative_protected(location: Text, sku: Text)
-  | repeated_stock(location: Text, sku: Text)
-  | negative_cost(location: Text, service: Text)
-  | bad_transit_days(location: Text, service: Text)
-  | too_costly
-  | negative_split_cost
-  | negative_search_steps
-  | receipt_not_positive(location: Text, sku: Text)
-  | receipt_too_late(location: Text, sku: Text)
-  | negative_rate_ceiling
-  | early_shipping_date
-  | early_promised_date
-  | receipt_too_early(location: Text, sku: Text)
+// Whether a request has none of the faults that checks.stet looks for.
+pub spec fn is_well_formed(
+  order: Order,
+  stock: [Stock],
+  rates: [Rate],
+  options: Options,
+  receipts: [Receipt],
+) -> Bool {
+  order.lines.all(line => line.quantity >= 1)
+    and order.lines.sum(line => line.quantity) <= Int.max_value()
+    and are_valid_rows(stock, order.lines)
+    and are_positive(receipts, order.lines)
+    and are_usable(order, rates, receipts)
+    and are_dated_from_2000(order, receipts)
+    and options.split_cost >= 0
+    and options.search_steps >= 0
+    and options.rate_ceiling >= 0
+}
 
-pub Problem is Shown {
-  fn text(self) -> Text {
-    match self {
-      :quantity_not_positive(line) => "the quantity on line {line} must be at least 1"
-      :too_many_units => "the order's quantities add up to more than 64 bits can hold"
-      :negative_protected(location, sku) => "the protected stock of {sku} at {location} is negative"
-      :repeated_stock(location, sku) => "the snapshot lists {sku} at {location} more than once"
-      :negative_cost(location, service) => "the cost of {service} from {location} is negative"
-      :bad_transit_days(location, service) =>
-        "the transit days of {service} from {location} are negative, or end after the year 9999"
-      :too_costly => "the shipments' costs add up to more than 64 bits can hold"
-      :negative_split_cost => "the cost of a split is negative"
-      :negative_search_steps => "the limit on search steps is negative"
-      :receipt_not_positive(location, sku) =>
-        "the quantity of a receipt of {sku} at {location} must be at least 1"
-      :receipt_too_late(location, sku) =>
-        "a receipt of {sku} at {location} could arrive after the year 9999"
-      :negative_rate_ceiling => "the rate ceiling is negative"
-      :early_shipping_date => "ShipsOn is before the year 2000"
-      :early_promised_date => "PromisedBy is before the year 2000"
-      :receipt_too_early(location, sku) => "ReadyOn for {sku} at {location} is before the year 2000"
+// Whether every date that a plan could depend on is from the year 2000 on, which is day 10,957.
+pub spec fn are_dated_from_2000(order: Order, receipts: [Receipt]) -> Bool {
+  order.ships_on.day_number() >= 10_957
+    and order.promised_by.day_number() >= 10_957
+    and every each in receipts {
+      each.ready_on.day_number() >= 10_957 or not is_ordered(order.lines, each.sku)
+    }
+}
+
+pub spec fn is_ordered(lines: [Line], sku: Text) -> Bool { lines.any(line => line.sku == sku) }
+
+// Whether the rows for the products on these lines have no faults. The others may have any.
+pub spec fn are_valid_rows(stock: [Stock], lines: [Line]) -> Bool {
+  every i in 0..stock.size {
+    if is_ordered(lines, stock[i].sku) {
+      stock[i].protected >= 0 and every j in 0..i {
+        stock[i].location != stock[j].location or stock[i].sku != stock[j].sku
+      }
     }
   }
 }
 
-// Once this has passed, no sum of the order's quantities can overflow.
-pub fn check_lines(lines: [Line]) {
-  claim never panics
-  claim succeeds
-    == (lines.all(line => line.quantity >= 1)
-      and lines.sum(line => line.quantity) <= Int.max_value())
-
-  if lines.find_where(line => line.quantity < 1) is some(at) {
-    fail Problem.quantity_not_positive(at)
-  }
-
-  if lines.sum(line => i128(line.quantity)) > Int.max_value() { fail Problem.too_many_units }
+pub spec fn are_positive(receipts: [Receipt], lines: [Line]) -> Bool {
+  every each in receipts { each.quantity >= 1 or not is_ordered(lines, each.sku) }
 }
 
-pub fn check_options(options: Options) {
-  claim never panics
-
-  if options.split_cost < 0 { fail Problem.negative_split_cost }
-  if options.search_steps < 0 { fail Problem.negative_search_steps }
-  if options.rate_ceiling < 0 { fail Problem.negative_rate_ceiling }
+pub spec fn is_usable(rate: Rate, leaves: Date) -> Bool {
+  // Day 2,932,896 is the last of the year 9999.
+  rate.cost >= 0 and 0 <= rate.transit_days <= 2_932_896 - leaves.day_number()
 }
 
-// A time that was never set turns into a date such as 0001-01-01 or 1970-01-01.
-fn is_unset(date: Date) -> Bool { date.day_number() < first_real_day }
-
-const first_real_day = Date { year: 2000, month: 1, day: 1 }.day_number()
-
-pub fn check_dates(order: Order, receipts: [Receipt]) {
-  claim never panics
-  claim fails
-    == (is_unset(order.ships_on) or is_unset(order.promised_by) or any each in receipts {
-      is_unset(each.ready_on) and order.lines.any(line => line.sku == each.sku)
-    })
-
-  if is_unset(order.ships_on) { fail Problem.early_shipping_date }
-  if is_unset(order.promised_by) { fail Problem.early_promised_date }
-
-  ordered = Set.of(order.lines.map(line => line.sku))
-  for each in receipts {
-    if is_unset(each.ready_on) and ordered.has(each.sku) {
-      fail Problem.receipt_too_early(each.location, each.sku)
+// Whether each rate can be used on the shipping date, and for each receipt at its location.
+pub spec fn are_usable(order: Order, rates: [Rate], receipts: [Receipt]) -> Bool {
+  every rate in rates {
+    is_usable(rate, order.ships_on) and every each in receipts {
+      if each.location == rate.location and is_ordered(order.lines, each.sku) {
+        is_usable(rate, each.ready_on)
+      }
     }
   }
 }

@@ -1,5 +1,6 @@
+import ./checks
 import ./helpers { due, held, in_set, leaving, loose, march, order_of, rate }
-import ./request { Receipt, Stock, check_lines }
+import ./request { Receipt, Stock }
 import ./search/route { Choice }
 import ./sources
 
@@ -17,10 +18,10 @@ fn allocated(
   routing: Routing = routing_of([]),
   receipts: [Receipt] = [],
 ) -> Allocation {
-  check_lines(lines)
   rates = [rate("leeds", 500, 1), rate("york", 600, 1), rate("hull", 1, 4)]
-  ranked = sources.rank(order_of(lines), rates, receipts)
-  allocate(lines, Inventory(stock, lines, receipts), ranked, routing, march(1).day_number())
+  order = order_of(lines)
+  request = checks.accept(order, stock, rates, receipts: receipts)
+  allocate(lines, Inventory(request), sources.rank(request), routing, march(1).day_number())
 }
 
 fn item(line: Size, sku: Str, quantity: Int) -> Item { Item { line, sku, quantity } }

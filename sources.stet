@@ -3,8 +3,9 @@
 // A shipment leaves as soon as its items are there, so that's on the shipping date or on the day of
 // a receipt. A rate's price doesn't depend on what's sent, so it can be chosen before any search.
 import time { Date }
-import ./inventory { Departure, is_ordered }
-import ./request { Order, Problem, Rate, Receipt }
+import ./checks { Accepted }
+import ./inventory { Departure }
+import ./request { Order, Rate, Receipt, is_ordered, is_usable }
 
 // A location and a day, with the rate chosen for them. `days_late` is 0 if it keeps the promise.
 pub data Source { rate: Rate, leaves: Date, arrives: Date, days_late: Int }
@@ -16,22 +17,6 @@ pub fn Source.departure(self) -> Departure {
 // How many days after the promised date a shipment at this rate arrives, or 0 if it's on time.
 pub spec fn lateness(order: Order, rate: Rate, day: Int) -> Int {
   max(0, day + rate.transit_days - order.promised_by.day_number())
-}
-
-pub spec fn is_usable(rate: Rate, leaves: Date) -> Bool {
-  // Day 2,932,896 is the last of the year 9999.
-  rate.cost >= 0 and 0 <= rate.transit_days <= 2_932_896 - leaves.day_number()
-}
-
-// Whether each rate can be used on the shipping date, and for each receipt at its location.
-pub spec fn are_usable(order: Order, rates: [Rate], receipts: [Receipt]) -> Bool {
-  every rate in rates {
-    is_usable(rate, order.ships_on) and every each in receipts {
-      if each.location == rate.location and is_ordered(order.lines, each.sku) {
-        is_usable(rate, each.ready_on)
-      }
-    }
-  }
 }
 
 pub spec fn is_quoted(order: Order, rates: [Rate], source: Source) -> Bool {
@@ -111,43 +96,30 @@ pub spec fn has_every_day(
 // Returns a source for each shipping day at each location that has a rate. The least late come
 // first, and among those the cheapest, which leaves each location's own in order of day. The order
 // of `rates` and `receipts` makes no difference.
-pub fn rank(
-  order: Order,
-  rates: [Rate],
-  receipts: [Receipt] = [],
-  ceiling: Int = 0,
-) -> List<Source> {
+pub fn rank(request: Accepted) -> List<Source> {
   claim never panics
-  claim succeeds == are_usable(order, rates, receipts)
-  claim if succeeds { are_distinct(result) and are_least_late_first(result) }
-  claim if succeeds { has_every_day(order, rates, receipts, result) }
-  claim if succeeds {
-    every source in result {
-      is_quoted(order, rates, source)
-        and has_best_rate(order, rates, ceiling, source)
-        and is_shipping_day(order, receipts, source.departure())
-    }
-  }
+  claim are_distinct(result) and are_least_late_first(result)
+  claim has_every_day(request.order, request.rates, request.receipts, result)
+  claim every source in result { is_chosen_well(request, source) }
 
-  for rate in rates { check_rate(order, rate) }
-
+  Accepted { order, rates, receipts, products, .. } = request
+  ceiling = request.options.rate_ceiling
+  first_day = order.ships_on.day_number()
   by_location = group(rates)
   var best = Map<Departure, Source>()
   for place, own in by_location {
-    invariant are_sound(order, rates, receipts, ceiling, best)
+    invariant are_all_chosen_well(request, best)
     invariant every location, _ in by_location {
-      _rest.has(location) or best.has(Departure { location, day: order.ships_on.day_number() })
+      _rest.has(location) or best.has(Departure { location, day: first_day })
     }
 
-    source = best_source(order, own, ceiling, order.ships_on) else panic("the rates were checked")
+    source = best_source(order, own, ceiling, order.ships_on)
     proof is_best_of_all(order, own, rates, ceiling, place, source)
     best[source.departure()] = source
   }
 
-  ordered = Set.of(order.lines.map(line => line.sku))
   for at, each in receipts {
-    invariant are_sound(order, rates, receipts, ceiling, best),
-      are_usable(order, rates, receipts[..at])
+    invariant are_all_chosen_well(request, best)
     invariant every rate in rates, from: Departure {
       if from.location == rate.location and is_shipping_day(order, receipts[..at], from) {
         best.has(from)
@@ -155,13 +127,9 @@ pub fn rank(
     }
 
     from = Departure { location: each.location, day: each.ready_on.day_number() }
-    if not ordered.has(each.sku) or from.day < order.ships_on.day_number() or best.has(from) {
-      continue
-    }
-
+    if not products.has(each.sku) or from.day < first_day or best.has(from) { continue }
     own = by_location.get(each.location) else continue
     source = best_source(order, own, ceiling, each.ready_on)
-      else fail Problem.receipt_too_late(each.location, each.sku)
     proof is_best_of_all(order, own, rates, ceiling, each.location, source)
     best[from] = source
   }
@@ -171,21 +139,16 @@ pub fn rank(
   ranked
 }
 
-spec fn are_sound(
-  order: Order,
-  rates: [Rate],
-  receipts: [Receipt],
-  ceiling: Int,
-  best: Map<Departure, Source>,
-) -> Bool {
+// Whether a source is for a shipping day, and has its location's best rate for that day.
+pub spec fn is_chosen_well(request: Accepted, source: Source) -> Bool {
+  is_quoted(request.order, request.rates, source)
+    and has_best_rate(request.order, request.rates, request.options.rate_ceiling, source)
+    and is_shipping_day(request.order, request.receipts, source.departure())
+}
+
+spec fn are_all_chosen_well(request: Accepted, best: Map<Departure, Source>) -> Bool {
   every from, source in best {
-    source.departure() == from
-      and is_quoted(order, rates, source)
-      and has_best_rate(order, rates, ceiling, source)
-      and is_shipping_day(order, receipts, from)
-      and every rate in rates {
-        rate.location != from.location or is_usable(rate, source.leaves)
-      }
+    source.departure() == from and is_chosen_well(request, source)
   }
 }
 
@@ -211,38 +174,26 @@ proof fn is_best_of_all(
   location: Text,
   source: Source,
 ) {
-  require are_rates_of(own, rates, location), every rate in own { is_usable(rate, source.leaves) }
+  require are_rates_of(own, rates, location)
   require is_quoted(order, own, source), has_best_rate(order, own, ceiling, source)
   claim source.rate.location == location,
     is_quoted(order, rates, source),
     has_best_rate(order, rates, ceiling, source)
-  claim every rate in rates { rate.location != location or is_usable(rate, source.leaves) }
 }
 
-fn check_rate(order: Order, rate: Rate) {
-  if rate.cost < 0 { fail Problem.negative_cost(rate.location, rate.service) }
-  if rate.transit_days < 0 or order.ships_on.plus_days(rate.transit_days) is none {
-    fail Problem.bad_transit_days(rate.location, rate.service)
-  }
-}
-
-// Chooses among one location's rates. Returns none if any would arrive after the year 9999, even
-// one that's passed over.
-fn best_source(order: Order, rates: [Rate], ceiling: Int, leaves: Date) -> Source? {
-  proved require rates.size >= 1, every rate in rates { is_usable(rate, order.ships_on) }
+// Chooses among one location's rates.
+fn best_source(order: Order, rates: [Rate], ceiling: Int, leaves: Date) -> Source {
+  proved require rates.size >= 1, every rate in rates { is_usable(rate, leaves) }
   proved require every rate in rates { rate.location == rates[0].location }
   proved require leaves.day_number() >= order.ships_on.day_number()
-  claim (result is not none) == every rate in rates { is_usable(rate, leaves) }
-  claim if result is some(source) {
-    source.leaves == leaves
-      and is_quoted(order, rates, source)
-      and has_best_rate(order, rates, ceiling, source)
-  }
+  claim result.leaves == leaves,
+    is_quoted(order, rates, result),
+    has_best_rate(order, rates, ceiling, result)
 
   most_if_late = most_to_pay(rates, ceiling)
+  days_allowed = order.promised_by.day_number() - leaves.day_number()
   var best: Source? = none
   for at, rate in rates {
-    invariant every seen in rates[..at] { is_usable(seen, leaves) }
     invariant if best is some(source) {
       source.leaves == leaves
         and is_quoted(order, rates, source)
@@ -254,15 +205,15 @@ fn best_source(order: Order, rates: [Rate], ceiling: Int, leaves: Date) -> Sourc
       }
     }
 
-    arrives = try leaves.plus_days(rate.transit_days)
-    days_late = max(0, arrives.day_number() - order.promised_by.day_number())
+    days_late = max(0, rate.transit_days - days_allowed)
     if days_late > 0 and rate.cost > most_if_late { continue }
+    arrives = leaves.plus_days(rate.transit_days) else panic("the arrivals were checked")
     source = Source { rate, leaves, arrives, days_late }
     if best is some(rival) and not source.is_before(rival) { continue }
     best = source
   }
 
-  best
+  best else panic("the lowest price is never passed over")
 }
 
 // A location whose rates are all above the ceiling still ships, at its lowest price.

@@ -1,16 +1,21 @@
-import ./helpers { due, loose, march, order_of, rate }
+import ./helpers { due, due_in_9999, loose, march, order_of, rate }
+import ./request { Options }
 
-fn chosen(rates: [Rate]) -> List<Rate> { rank(order_of([]), rates).map(source => source.rate) }
+fn ranked(order: Order, rates: [Rate], receipts: [Receipt] = [], ceiling: Int = 0) -> List<Source> {
+  rank(checks.accept(order, [], rates, Options { rate_ceiling: ceiling }, receipts))
+}
+
+fn chosen(rates: [Rate]) -> List<Rate> { ranked(order_of([]), rates).map(source => source.rate) }
 
 test "a location uses its cheapest service that keeps the promise" {
   rates = [rate("leeds", 400, 4), rate("leeds", 900, 3), rate("leeds", 2000, 1)]
-  expect rank(order_of([]), rates)
+  expect ranked(order_of([]), rates)
     == [Source { rate: rates[1], leaves: march(1), arrives: march(4), days_late: 0 }]
 }
 
 test "a location that can't keep the promise uses its fastest service" {
   rates = [rate("leeds", 400, 9), rate("leeds", 900, 5)]
-  expect rank(order_of([]), rates)
+  expect ranked(order_of([]), rates)
     == [Source { rate: rates[1], leaves: march(1), arrives: march(6), days_late: 2 }]
 }
 
@@ -37,17 +42,11 @@ test "sources are ranked by lateness, then cost, then speed, then name" {
 
 test "a promise that has already passed makes even a same-day service late" {
   order = Order { ships_on: march(5), promised_by: march(4), lines: [] }
-  expect rank(order, [rate("leeds", 0, 0)])[0].days_late == 1
-}
-
-test "a faulty rate is refused" {
-  expect chosen([rate("leeds", -1, 2)]) fails :negative_cost("leeds", "2-day")
-  days = each(-1, 3_000_000, Int.max_value())
-  expect chosen([rate("leeds", 0, days)]) fails :bad_transit_days("leeds", _)
+  expect ranked(order, [rate("leeds", 0, 0)])[0].days_late == 1
 }
 
 fn for_mugs(receipts: [Receipt]) -> List<Source> {
-  rank(order_of([loose("mug", 1)]), [rate("leeds", 600, 3), rate("leeds", 1200, 1)], receipts)
+  ranked(order_of([loose("mug", 1)]), [rate("leeds", 600, 3), rate("leeds", 1200, 1)], receipts)
 }
 
 test "a location may also ship on the day of each receipt, by the service that suits that day" {
@@ -61,12 +60,7 @@ test "a receipt adds no day if it's early, for another product, or where there's
   expect for_mugs([early, due("leeds", "pot", 1, 2), due("york", "mug", 1, 2)]) == for_mugs([])
 }
 
-fn due_in_9999(location: Str, sku: Str, day: Int) -> Receipt {
-  Receipt { location, sku, quantity: 1, ready_on: Date { year: 9999, month: 12, day } }
-}
-
-test "a receipt is refused if any of its location's rates would arrive after the year 9999" {
-  expect for_mugs([due_in_9999("leeds", "mug", 29)]) fails :receipt_too_late("leeds", "mug")
+test "a receipt adds its day even if that's the last that the checks allow" {
   expect for_mugs([due_in_9999("leeds", "mug", 28)]).size == 2
   expect for_mugs([due_in_9999("leeds", "pot", 31), due_in_9999("york", "mug", 31)]).size == 1
 }
@@ -77,7 +71,7 @@ fn leeds_rates() -> List<Rate> {
 
 // The price that's chosen for the shipping date, and then for the day of each receipt.
 fn prices(rates: [Rate], ceiling: Int, receipts: [Receipt] = []) -> List<Int> {
-  rank(order_of([loose("mug", 1)]), rates, receipts, ceiling).map(source => source.rate.cost)
+  ranked(order_of([loose("mug", 1)]), rates, receipts, ceiling).map(source => source.rate.cost)
 }
 
 test "a late shipment takes the fastest service that costs no more than the ceiling" {
@@ -88,7 +82,7 @@ test "a late shipment takes the fastest service that costs no more than the ceil
 
 test "a location whose rates are all above the ceiling takes the fastest at its lowest price" {
   rates = leeds_rates() + [rate("leeds", 600, 5), rate("york", 100, 9)]
-  got = rank(order_of([]), each(rates, rates.reversed()), ceiling: each(1, 599))
+  got = ranked(order_of([]), each(rates, rates.reversed()), ceiling: each(1, 599))
   expect got.map(source => source.rate) == rates[3..]
 }
 
@@ -97,12 +91,4 @@ test "a rate above the ceiling is used on just the days when the promise needs i
   receipts = [2, 3, 4].map(day => due("leeds", "mug", 1, day))
   expect prices(rates, 0, receipts) == [600, 1200, 3600, 3600]
   expect prices(rates, each(1, 1000), receipts) == [600, 1200, 3600, 600]
-}
-
-test "a rate that's passed over is still checked" {
-  ground = rate("leeds", 600, 4)
-  expect prices([ground, rate("leeds", 3600, -1)], 1000) fails :bad_transit_days("leeds", "-1-day")
-  expect prices([ground, rate("leeds", 3600, 9)], 1000, [
-    due_in_9999("leeds", "mug", 25),
-  ]) fails :receipt_too_late("leeds", "mug")
 }

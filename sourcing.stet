@@ -1,18 +1,18 @@
 // Decides which warehouses and stores should fill each line of an order.
 import time { Date }
-import ./inventory {
-  Departure, Inventory, are_positive, is_ordered, is_sound, received, unprotected,
-}
+import ./checks { Problem }
+import ./inventory { Departure, Inventory, received, unprotected }
 import ./kits { units_in_set }
 import ./picking { Item, keeps_sets_whole, units_of_line, units_of_sku, were_ordered }
-import ./request { Line, Options, Order, Problem, Rate, Receipt, Stock }
+import ./request {
+  Line, Options, Order, Rate, Receipt, Stock, are_positive, is_ordered, is_well_formed,
+}
 import ./search/route { Outcome }
 import ./shipments {
   Allocation, Shipment, are_in_order, could_spare, drawn, is_at_most_late, shipped,
 }
 import ./sources {
-  Source, are_usable, has_best_rate, has_every_day, is_passed_over, is_quoted, is_shipping_day,
-  lateness,
+  Source, has_best_rate, has_every_day, is_passed_over, is_quoted, is_shipping_day, lateness,
 }
 
 part proofs/sourcing
@@ -24,33 +24,6 @@ pub data Plan {
   // The total price of the shipments.
   cost: Int,
   outcome: Outcome,
-}
-
-spec fn is_well_formed(
-  order: Order,
-  stock: [Stock],
-  rates: [Rate],
-  options: Options,
-  receipts: [Receipt],
-) -> Bool {
-  order.lines.all(line => line.quantity >= 1)
-    and order.lines.sum(line => line.quantity) <= Int.max_value()
-    and is_sound(stock, order.lines)
-    and are_positive(receipts, order.lines)
-    and are_usable(order, rates, receipts)
-    and has_real_dates(order, receipts)
-    and options.split_cost >= 0
-    and options.search_steps >= 0
-    and options.rate_ceiling >= 0
-}
-
-// Whether every date that a plan could depend on is from the year 2000 on, which is day 10,957.
-spec fn has_real_dates(order: Order, receipts: [Receipt]) -> Bool {
-  order.ships_on.day_number() >= 10_957
-    and order.promised_by.day_number() >= 10_957
-    and every each in receipts {
-      each.ready_on.day_number() >= 10_957 or not is_ordered(order.lines, each.sku)
-    }
 }
 
 // The price of using each rate once, and once more for each receipt at its location.
@@ -273,11 +246,9 @@ export fn plan(
       and any route.choose returned found { found.outcome == result.outcome }
   }
 
-  request.check_options(options)
-  request.check_lines(order.lines)
-  request.check_dates(order, receipts)
-  inventory = Inventory(stock, order.lines, receipts)
-  ranked = sources.rank(order, rates, receipts, options.rate_ceiling)
+  request = checks.accept(order, stock, rates, options, receipts)
+  inventory = Inventory(request)
+  ranked = sources.rank(request)
   choice = route.choose(order.lines, inventory, ranked, options)
   first_day = order.ships_on.day_number()
   proof ranked_have_no_gaps(order, stock, rates, receipts, inventory, ranked)

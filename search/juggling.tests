@@ -1,3 +1,4 @@
+import ../checks
 import ../inventory { Inventory }
 import ../models/orders { request_of }
 import ../models/places { can_send }
@@ -10,10 +11,11 @@ import ./timetable { Timetable }
 test "juggling only sends sets where they fit" (seed: u64, usable: [Bool; 4]) {
   request = request_of(:crowded, seed)
   lines = request.order.lines
-  ranked = sources.rank(request.order, request.rates)
+  accepted = checks.accept(request.order, request.stock, request.rates)
+  ranked = sources.rank(accepted)
   is_usable = usable[..ranked.size]
   days = Frozen.of(Timetable(ranked))
-  for group in groups.split(lines, Inventory(request.stock, lines), ranked, days) {
+  for group in groups.split(lines, Inventory(accepted), ranked, days) {
     first = packing.first_fit(group)
     for wave in group.waves {
       var budget = Budget(1_000_000)

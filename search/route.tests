@@ -1,3 +1,4 @@
+import ../checks
 import ../models/orders { any_kind_on_hand, request_of }
 import ../models/places { can_send }
 import ../models/trial { pieces_of }
@@ -8,9 +9,10 @@ import ../sources
 test "the search never sends sets where they don't fit" (seed: u64, steps: u16) {
   request = request_of(any_kind_on_hand(), seed)
   lines = request.order.lines
-  ranked = sources.rank(request.order, request.rates)
+  accepted = checks.accept(request.order, request.stock, request.rates)
+  ranked = sources.rank(accepted)
   options = Options { search_steps: steps % 1000 }
-  routing = choose(lines, Inventory(request.stock, lines), ranked, options).routing
+  routing = choose(lines, Inventory(accepted), ranked, options).routing
   for _, home in routing.homes {
     sent = lines.filter(line => line.set is some(name) and routing.homes.get(name) == home)
     expect routing.departures.has(home)
