@@ -1,6 +1,105 @@
 // Lemmas for the claims on `plan`.
 part of sourcing
 
+// `allocate` only knows the ranked sources. This extends what it claims to every rate and day.
+proof fn no_rate_is_idle(request: Accepted, inventory: Inventory, ranked: [Source], got: Plan) {
+  spec order = request.order
+  spec stock = request.stock
+  spec rates = request.rates
+  spec receipts = request.receipts
+  spec ceiling = request.options.rate_ceiling
+  spec first_day = order.ships_on.day_number()
+  spec allocation = Allocation { shipments: got.shipments, waiting: got.waiting }
+
+  require is_counted(inventory, order.lines, stock, receipts),
+    has_every_day(order, rates, receipts, ranked)
+  require every source in ranked { is_chosen_well(request, source) }
+  require allocation.is_feasible(order.lines, inventory, ranked),
+    allocation.leaves_nothing_idle(order.lines, inventory, ranked)
+  require shipments.are_prompt(got.shipments, inventory, first_day)
+
+  claim got.leaves_no_stock_idle(order, stock, rates, ceiling, receipts)
+  claim got.rivals_one_location(order, stock, rates, ceiling, receipts)
+
+  prove every rate in rates, at in 0..order.lines.size, from: Departure {
+    if can_leave(order, rate, from)
+        and could_send(stock, receipts, got.shipments, from, order.lines, order.lines[at]) {
+      units_of_line(got.waiting, at) == 0
+        and (is_at_most_late(got.shipments, at, lateness(order, rate, from.day))
+          or is_passed_over(order, rates, ceiling, rate, from.day))
+    }
+  } by {
+    no_day_is_idle(
+      order, stock, rates, receipts, inventory, ranked, ceiling, allocation, rate, from, at,
+    )
+  }
+
+  prove every rate in rates, from: Departure {
+    if can_leave(order, rate, from) and can_spare_all(stock, receipts, from, order.lines) {
+      got.waiting.is_empty() and every shipment in got.shipments {
+        shipment.source.days_late <= lateness(order, rate, from.day)
+          or is_passed_over(order, rates, ceiling, rate, from.day)
+      }
+    }
+  } by {
+    nothing_leaves_later(stock, receipts, inventory, allocation, from, order.lines, first_day)
+
+    // A rate that's passed over sets no limit on the days, but its location still ships.
+    days = if is_passed_over(order, rates, ceiling, rate, from.day) {
+      Int.max_value()
+    } else {
+      lateness(order, rate, from.day)
+    }
+
+    one_location_is_enough(stock, receipts, allocation, from, days, order.lines)
+  }
+}
+
+// An ordered product has at most one row at a location, so `unprotected` is that row's count.
+proof fn one_row_at_most(stock: [Stock], lines: [Line], location: Text, sku: Text) {
+  require are_valid_rows(stock, lines), is_ordered(lines, sku)
+  claim every row in stock {
+    if row.location == location and row.sku == sku {
+      unprotected(stock, location, sku) == row.on_hand - row.protected and row.protected >= 0
+    }
+  }
+
+  claim unprotected(stock, location, sku) == 0
+    or any row in stock { row.location == location and row.sku == sku }
+  decreases stock.size
+
+  if stock.size > 0 {
+    one_row_at_most(stock[..stock.size - 1], lines, location, sku)
+  }
+}
+
+proof fn no_row_is_overdrawn(request: Accepted, got: Plan) {
+  spec stock = request.stock
+  spec receipts = request.receipts
+  spec lines = request.order.lines
+
+  require got.sends_only_spare_stock(stock, receipts)
+  require every location: Text, sku: Text, day: Int {
+    is_ordered(lines, sku) or drawn(got.shipments, location, sku, day) <= 0
+  }
+
+  claim got.keeps_protected_stock(stock, receipts), got.invents_no_stock(stock, receipts)
+
+  prove every location: Text, sku: Text {
+    if is_ordered(lines, sku) {
+      (every row in stock {
+        if row.location == location and row.sku == sku {
+          unprotected(stock, location, sku) == row.on_hand - row.protected and row.protected >= 0
+        }
+      })
+        and (unprotected(stock, location, sku) == 0
+          or any row in stock { row.location == location and row.sku == sku })
+    }
+  } by {
+    one_row_at_most(stock, lines, location, sku)
+  }
+}
+
 // No location ships twice on a day. So each shipment can be set against one of the `unused` rates,
 // or a receipt of its own.
 proof fn costs_at_most_all(
