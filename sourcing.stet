@@ -5,8 +5,7 @@ import ./inventory { Departure, Inventory, received, unprotected }
 import ./kits { units_in_set }
 import ./picking { Item, keeps_sets_whole, units_of_line, units_of_sku, were_ordered }
 import ./request {
-  Line, Options, Order, Rate, Receipt, Stock, are_positive, are_valid_rows, is_ordered,
-  is_well_formed,
+  Line, Options, Order, Rate, Receipt, Stock, are_positive, is_ordered, is_well_formed,
 }
 import ./search/route { Outcome }
 import ./shipments {

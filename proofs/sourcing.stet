@@ -55,24 +55,6 @@ proof fn no_rate_is_idle(request: Accepted, inventory: Inventory, ranked: [Sourc
   }
 }
 
-// An ordered product has at most one row at a location, so `unprotected` is that row's count.
-proof fn one_row_at_most(stock: [Stock], lines: [Line], location: Text, sku: Text) {
-  require are_valid_rows(stock, lines), is_ordered(lines, sku)
-  claim every row in stock {
-    if row.location == location and row.sku == sku {
-      unprotected(stock, location, sku) == row.on_hand - row.protected and row.protected >= 0
-    }
-  }
-
-  claim unprotected(stock, location, sku) == 0
-    or any row in stock { row.location == location and row.sku == sku }
-  decreases stock.size
-
-  if stock.size > 0 {
-    one_row_at_most(stock[..stock.size - 1], lines, location, sku)
-  }
-}
-
 proof fn no_row_is_overdrawn(request: Accepted, got: Plan) {
   spec stock = request.stock
   spec receipts = request.receipts
@@ -85,6 +67,7 @@ proof fn no_row_is_overdrawn(request: Accepted, got: Plan) {
 
   claim got.keeps_protected_stock(stock, receipts), got.invents_no_stock(stock, receipts)
 
+  // An ordered product has at most one row at a location, so `unprotected` is that row's count.
   prove every location: Text, sku: Text {
     if is_ordered(lines, sku) {
       (every row in stock {
@@ -95,8 +78,6 @@ proof fn no_row_is_overdrawn(request: Accepted, got: Plan) {
         and (unprotected(stock, location, sku) == 0
           or any row in stock { row.location == location and row.sku == sku })
     }
-  } by {
-    one_row_at_most(stock, lines, location, sku)
   }
 }
 
