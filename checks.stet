@@ -19,6 +19,7 @@ pub type Problem =
   // Each row is checked for both of these before the next row is.
   | negative_protected(location: Text, sku: Text)
   | repeated_stock(location: Text, sku: Text)
+  // These are looked for in order of date, and the others in the order of their list.
   | receipt_not_positive(location: Text, sku: Text)
   // And each rate for both of these.
   | negative_cost(location: Text, service: Text)
@@ -59,10 +60,12 @@ pub type Accepted {
   pub readonly rates: [Rate],
   pub readonly options: Options,
   pub readonly receipts: [Receipt],
+  pub readonly receipts_by_date: List<Receipt>,
   // The products that were ordered.
   pub readonly products: Set<Text>,
 }
   claim is_well_formed(@order, @stock, @rates, @options, @receipts)
+  claim is_permutation(@receipts_by_date, @receipts)
   claim are_products_of(@products, @order.lines)
 
 spec fn are_products_of(products: Set<Text>, lines: [Line]) -> Bool {
@@ -89,14 +92,15 @@ pub fn accept(
   }
 
   products = Set.of(order.lines.map(line => line.sku))
+  receipts_by_date = receipts.sorted_by(each => each.ready_on)
   check_options(options)
   check_lines(order.lines)
   check_dates(order, receipts, products)
   check_stock(stock, products)
-  check_quantities(receipts, products)
+  check_quantities(receipts_by_date, products)
   check_rates(rates, order.ships_on)
   check_arrivals(rates, receipts, products)
-  Accepted { order, stock, rates, options, receipts, products }
+  Accepted { order, stock, rates, options, receipts, receipts_by_date, products }
 }
 
 fn check_options(options: Options) {
@@ -165,11 +169,11 @@ fn check_stock(stock: [Stock], products: Set<Text>) {
   }
 }
 
-// Of several faulty receipts, this names the one that's ready first.
 fn check_quantities(receipts: [Receipt], products: Set<Text>) {
-  faulty = receipts.filter(each => each.quantity < 1 and products.has(each.sku))
-  if faulty.min_by(each => each.ready_on) is some(first) {
-    fail Problem.receipt_not_positive(first.location, first.sku)
+  for each in receipts {
+    if each.quantity < 1 and products.has(each.sku) {
+      fail Problem.receipt_not_positive(each.location, each.sku)
+    }
   }
 }
 

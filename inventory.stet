@@ -3,8 +3,9 @@ import ./checks { Accepted }
 import ./request { Receipt, Stock }
 import ./shelf { Shelf }
 
-// Protected stock is left out when this is built, so nothing that reads it can ship any.
-pub type Inventory { shelves: Map<(Text, Text), Shelf> }
+// Protected stock is left out when this is built, so nothing that reads it can ship any. Its names
+// are borrowed from the request, since it has a pair for each row, and is copied for picking.
+pub type Inventory { shelves: Map<(Str, Str), Shelf> }
 
 // A place, and the number of a day on which a shipment could leave it.
 pub data Departure { location: Text, day: Int }
@@ -35,7 +36,7 @@ pub fn Inventory.new(request: Accepted) -> Inventory {
   var inventory = on_hand(request)
 
   // In order of date, each receipt only changes the end of its shelf.
-  inventory.receive(request.receipts.sorted_by(receipt => receipt.ready_on), request.products)
+  inventory.receive(request.receipts_by_date, request.products)
   inventory
 }
 
@@ -57,7 +58,7 @@ fn on_hand(request: Accepted) -> Inventory {
   }
 
   Accepted { stock, products, .. } = request
-  var shelves = Map<(Text, Text), Shelf>()
+  var shelves = Map<(Str, Str), Shelf>()
   shelves.reserve(stock.size)
   for at, row in stock {
     invariant every key, _ in shelves {
@@ -82,6 +83,7 @@ fn on_hand(request: Accepted) -> Inventory {
 }
 
 fn Inventory.receive(edit self, receipts: [Receipt], products: Set<Text>) {
+  from receipts
   proved require every each in receipts { each.quantity >= 1 or not products.has(each.sku) }
   proved require every location: Text, sku: Text, day: Int {
     @balance(location, sku, day) <= Int.max_value()
@@ -114,6 +116,7 @@ spec fn Inventory.has_received(
 }
 
 fn Inventory.add_from(edit self, location: Text, sku: Text, first: Int, units: Int) {
+  from location, sku
   proved require every day: Int {
     day < first or i128.min_value() <= @balance(location, sku, day) + units <= i128.max_value()
   }
@@ -156,5 +159,7 @@ pub fn Inventory.draw(edit self, from: Departure, sku: Text, quantity: Int) {
     @left(place, product, day) == (old self).left(place, product, day) - drawn
   }
 
-  @add_from(from.location, sku, from.day, -quantity)
+  prove @left(from.location, sku, from.day) >= 1
+  edit counts = @shelves.get((from.location, sku)) else panic("the shelf has units to spare")
+  counts.add_from(from.day, -quantity)
 }
